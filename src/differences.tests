@@ -1,0 +1,18 @@
+fn above(marker: Size, base: Size, mm: i128) -> Difference {
+  Difference { marker: MarkerId(marker), base: MarkerId(base), mm }
+}
+
+test "markers are compared through their root" {
+  expect between(above(1, 0, 30), above(2, 0, 100)) == above(1, 2, -70)
+  expect between(above(1, 0, 30), above(2, 9, 100)) is none
+}
+
+test "a reading within a group has to agree exactly" {
+  (first, second) = (above(1, 0, 130), above(2, 0, 100))
+  expect judge(above(1, 2, 30), first, second) == :agrees
+  expect judge(above(1, 2, each(29, 31, -30)), first, second) == :conflicts(above(1, 2, 30))
+}
+
+test "a reading across groups says how their roots differ" {
+  expect judge(above(1, 2, 5), above(1, 0, 30), above(2, 9, 100)) == :joins(above(0, 9, 75))
+}
