@@ -1,6 +1,4 @@
-fn above(marker: Size, base: Size, mm: i128) -> Difference {
-  Difference { marker: MarkerId(marker), base: MarkerId(base), mm }
-}
+import ./helpers { above }
 
 test "markers are compared through their root" {
   expect between(above(1, 0, 30), above(2, 0, 100)) == above(1, 2, -70)
