@@ -1,0 +1,116 @@
+// A file of pages, which are read as they're needed and changed all together or not at all.
+//
+// Changes stay in memory until `commit` saves them in the journal, and `settle` then writes them in
+// place. Recovery has no code of its own: the pages of a journal that was left behind become the
+// next run's first changes. So a run that only reads never has to write.
+import io
+import ./journal { Journal }
+import ./pages { Damaged, Page, page_size }
+
+const default_cache_size = 65_536  // in pages, so 256 MiB
+
+pub type Pager {
+  folder: Path,
+  lock: io.Lock,
+  file: io.File,
+  pub readonly page_count: Size,
+  pending: Journal,
+  cache: Map<Size, Page> = Map(),  // unchanged pages
+  cache_size: Size,
+}
+
+// Runs that only read may share the store. Any other waits to have it alone.
+pub type Access = reading | writing
+
+pub fn Pager.open(folder: Path, access: Access, cache_size: Size = default_cache_size) -> Pager {
+  lock = io.lock("{folder}/", shared: access is :reading)
+  file = io.open("{folder}/pages")
+  file_size = file.size()
+  pending = journal.load("{folder}/journal")
+    else Journal { settled_count: file_size.ceil_div(page_size) }
+  if pending.settled_count > file_size / page_size {
+    fail Damaged { what: "the page file is cut short" }
+  }
+
+  added = pending.changed.count((number, _) => number >= pending.settled_count)
+  Pager { folder, lock, file, page_count: pending.settled_count + added, pending, cache_size }
+}
+
+// Like `open`, but first makes the folder and an empty page file if they're missing.
+pub fn Pager.create(folder: Path) -> Pager {
+  io.make_folders(folder)
+  _ = io.open_to_write("{folder}/pages")
+  Pager.open(folder, :writing)
+}
+
+// Returns what `decode` makes of the page.
+pub fn Pager.read<T: Owned, E>(edit self, number: Size, decode: fn([u8]) -> T fails E) -> T {
+  if @pending.changed.position(number) is some(at) { return decode(@pending.changed.value_at(at)) }
+  if @cache.position(number) is some(at) { return decode(@cache.value_at(at)) }
+
+  if @cache.size >= @cache_size { @cache.clear() }
+  @cache[number] = read_from(@file, number)
+  decode(@cache[number])
+}
+
+pub fn Pager.write(edit self, number: Size, at: Size, bytes: [u8]) {
+  require at + bytes.size <= pages.content_size
+
+  if not @pending.changed.has(number) {
+    @pending.changed[number] = @cache.swap_remove(number) else read_from(@file, number)
+  }
+
+  @pending.changed[number][at..at + bytes.size].copy_from(bytes)
+}
+
+// Adds a page of zeros, and returns its number.
+pub fn Pager.add(edit self) -> Size {
+  number = @page_count
+  @pending.changed[number] = pages.blank()
+  @page_count += 1
+  number
+}
+
+// Once this returns, the changes survive a power cut.
+pub fn Pager.commit(edit self) {
+  // Nothing is written in place until the journal is safely on the disk.
+  claim before Pager.settle(_) { io.save_with returned _ }
+  claim never uses files except [Journal.save, Pager.settle]
+
+  if @pending.changed.is_empty() { return }
+  @pending.save("{@folder}/journal")
+  @settle() catch e {
+    Log.line("heights: the change is saved, but is still in the journal: {e}")
+  }
+}
+
+fn Pager.settle(edit self) {
+  claim before io.remove(_, _) { io.File.sync returned _ }
+  claim before io.File.write_at(_, _, _) { io.File.sync never called }
+
+  file = io.open_to_write("{@folder}/pages", create: false)
+
+  // If an earlier sync failed, the blocks that it added may never be saved unless they're cut off.
+  settled_size = @pending.settled_count * page_size
+  if file.size() > settled_size { file.resize(settled_size) }
+
+  for number in @pending.changed.keys().sorted() {
+    file.write_at(number * page_size, @pending.changed[number])
+  }
+
+  file.sync()
+  @pending = Journal { settled_count: @page_count }
+
+  // If a power cut brings the journal back, it only repeats what the page file says.
+  io.remove("{@folder}/journal", durable: false)
+}
+
+fn read_from(file: io.File, number: Size) -> Page {
+  at = number.checked_mul(page_size) else fail Damaged { what: "page {number} is missing" }
+  page = file.read_exact(at, page_size) else fail Damaged { what: "page {number} is missing" }
+  if pages.sealed_number(page) != number {
+    fail Damaged { what: "page {number} fails its checksum" }
+  }
+
+  page
+}

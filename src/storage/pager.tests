@@ -1,0 +1,82 @@
+import system { FakeDisk, FakeLog }
+
+with Fs, Disk, FileInfo, FileControl = FakeDisk.new(), Log = FakeLog {}
+
+// Grows the store to `count` pages, and begins each with `mark`.
+fn mark_pages(count: Size, mark: u8) {
+  var pager = Pager.create("dig")
+  while pager.page_count < count { _ = pager.add() }
+  for number in 0..count { pager.write(number, 0, [mark]) }
+  pager.commit()
+}
+
+fn marks() -> List<u8> {
+  var pager = Pager.open("dig", :reading)
+  List.filled_by(pager.page_count, number => pager.read(number, page => page[0]))
+}
+
+test "only what's committed is kept" {
+  mark_pages(2, 7)
+  var pager = Pager.open("dig", :writing)
+  pager.write(1, 0, [8])
+  expect pager.add() == 2 and pager.read(1, page => page[0]) == 8
+  _ = take pager
+  expect marks() == [7, 7] and not Fs.files.has("dig/journal")
+}
+
+test "a full cache drops no change" {
+  mark_pages(6, 7)
+  var pager = Pager.open("dig", :writing, cache_size: 2)
+  expect pager.read(3, page => page[0]) == 7
+  pager.write(3, 0, [8])
+  expect List.filled_by(6, number => pager.read(number, page => page[0])) == [7, 7, 7, 8, 7, 7]
+  expect pager.cache.size <= 2
+}
+
+test "a power cut leaves the old pages or the new ones" {
+  mark_pages(2, 7)
+  Disk.garbles_torn_writes = true
+  Disk.power_loss_after = each(0..16)
+  var is_saved = true
+  mark_pages(3, 8) catch _ { is_saved = false }
+  Disk.restart(each(0..10))
+  expect marks() == [8, 8, 8] or (marks() == [7, 7] and not is_saved)
+}
+
+test "a change that only fits in the journal can be read, and the next one finishes it" {
+  mark_pages(1, 7)
+  Fs.free_bytes = 4 * page_size
+  mark_pages(3, 8)
+  expect Fs.files.has("dig/journal") and marks() == [8, 8, 8]
+
+  Fs.free_bytes = 100 * page_size
+  mark_pages(1, 9)
+  expect not Fs.files.has("dig/journal") and marks() == [9, 8, 8]
+}
+
+test "a damaged journal is reported and not skipped" {
+  mark_pages(1, 7)
+  Fs.free_bytes = 4 * page_size
+  mark_pages(3, 8)
+  at = each(0, page_size, 4 * page_size - 1)
+  if each(true, false) {
+    Fs.files["dig/journal"][at] ^= 1
+  } else {
+    Fs.files["dig/journal"].truncate(at)
+  }
+
+  expect marks() fails Damaged { .. }
+}
+
+test "a page that's damaged, cut short or in the wrong place is reported" {
+  mark_pages(2, 7)
+  var bytes = copy Fs.files["dig/pages"]
+  match each(0..3) {
+    0 => bytes[5000] ^= 1
+    1 => bytes.truncate(5000)
+    else => bytes.copy_items(0, page_size, page_size)
+  }
+
+  Fs.files["dig/pages"] = bytes
+  expect marks() fails Damaged { .. }
+}
