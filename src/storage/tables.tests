@@ -1,0 +1,44 @@
+import system { FakeDisk, FakeLog }
+
+with Fs, Disk, FileInfo, FileControl = FakeDisk.new(), Log = FakeLog {}
+
+test "tables that grow side by side keep their records, through two levels of directories" {
+  count = directory_size * Table.name_index.per_page() + 100
+  create("dig")
+  var tables = Tables.open("dig", :writing)
+  for index in 0..count {
+    expect tables.append(:name_index, u64(index).le_bytes()) == index
+    if index < 1000 {
+      expect tables.append(:markers, u64(2 * index).le_bytes()) == index
+    }
+  }
+
+  tables.commit()
+  _ = take tables
+  var reopened = Tables.open("dig", :reading)
+  expect Table.all.map(table => reopened.count(table)) == [1000, 0, count, 0]
+  for index in 0..count {
+    expect reopened.read(:name_index, index, record => load_size(record, 0)) == index
+    if index < 1000 {
+      expect reopened.read(:markers, index, record => load_size(record, 0)) == 2 * index
+    }
+  }
+
+  expect reopened.read(:markers, 1000, record => record.size) fails Damaged { .. }
+}
+
+test "a store is made once, and has to be made before it's opened" {
+  expect Tables.open("dig", each(Access.all)) fails OpenError.no_store
+  create("dig")
+  expect create("dig") fails OpenError.already_exists
+}
+
+test "a file that has lost whole pages is reported" {
+  create("dig")
+  var tables = Tables.open("dig", :writing)
+  _ = tables.append(:markers, [1])
+  tables.commit()
+  _ = take tables
+  Fs.files["dig/pages"].truncate(pages.page_size)
+  expect Tables.open("dig", :reading) fails Damaged { .. }
+}
