@@ -1,0 +1,107 @@
+// The markers' names, and an index from a name to its marker.
+//
+// The index is a hash trie. Entry n belongs to marker n, and a search starts at entry 0 and takes
+// the branch that the next two bits of the name's hash choose. It's never rebalanced, so a new name
+// changes only one older entry.
+import xxh
+import ./differences { MarkerId }
+import ./storage/pages { Damaged, load_size }
+import ./storage/tables { Table, Tables }
+
+pub type Name = Text where is_name(it), "must be one word, with no control characters"
+
+fn is_name(text: Str) -> Bool {
+  for char in text.chars {
+    if char.is_space() or char.is_unsafe_to_print() { return false }
+  }
+
+  not text.is_empty()
+}
+
+// The name fills the records of name_text from `text_at` on. A branch of 0 leads nowhere.
+data Entry { hash: u64, text_at: Size, text_size: Size, branches: [Size; 4] = [0; 4] }
+
+type Search = found(MarkerId) | vacant(index: Size, branch: Size) | empty_index
+
+pub fn find(edit tables: Tables, name: Str) -> MarkerId? {
+  if search(edit tables, name) is :found(marker) { marker } else { none }
+}
+
+// A new name gets the next unused id.
+pub fn find_or_add(edit tables: Tables, name: Name) -> MarkerId {
+  match search(edit tables, name) {
+    :found(marker) => return marker
+    :empty_index => {}
+    :vacant(index, branch) => {
+      var entry = read_entry(edit tables, index)
+      entry.branches[branch] = tables.count(:name_index)
+      tables.write(:name_index, index, entry.encode())
+    }
+  }
+
+  text_at = tables.count(:name_text)
+  for piece in name.bytes.chunks(Table.name_text.record_size) {
+    _ = tables.append(:name_text, piece)
+  }
+
+  entry = Entry { hash: xxh.xxh64(name), text_at, text_size: name.size }
+  MarkerId(tables.append(:name_index, entry.encode()))
+}
+
+pub fn name_of(edit tables: Tables, marker: MarkerId) -> Name {
+  entry = read_entry(edit tables, marker.value)
+  text = read_text(edit tables, entry).into_text() else fail Damaged { what: "a name isn't UTF-8" }
+  Name.of(text) else fail Damaged { what: "a name isn't one word" }
+}
+
+fn search(edit tables: Tables, name: Str) -> Search {
+  if tables.count(:name_index) == 0 { return :empty_index }
+
+  hash = xxh.xxh64(name)
+  var index: Size = 0, bits = hash
+  loop {
+    entry = read_entry(edit tables, index)
+    if entry.hash == hash and read_text(edit tables, entry) == name.bytes {
+      return :found(MarkerId(index))
+    }
+
+    bits = bits.rotate_left(2)
+    branch = Int(bits & 3)
+    next = entry.branches[branch]
+    if next == 0 { return :vacant(index, branch) }
+    if next <= index { fail Damaged { what: "the index of names has a loop" } }
+    index = next
+  }
+}
+
+fn read_text(edit tables: Tables, entry: Entry) -> List<u8> {
+  var text = List<u8>()
+  for piece in 0..entry.text_size.ceil_div(Table.name_text.record_size) {
+    tables.read(:name_text, entry.text_at + piece, record => text.extend(record))
+  }
+
+  text.truncate(entry.text_size)
+  text
+}
+
+fn read_entry(edit tables: Tables, index: Size) -> Entry {
+  tables.read(:name_index, index, record => {
+    var entry = Entry {
+      hash: record.load_le64(0),
+      text_at: load_size(record, 8),
+      text_size: load_size(record, 16),
+    }
+
+    for branch in 0..4 { entry.branches[branch] = load_size(record, 24 + 8 * branch) }
+    entry
+  })
+}
+
+fn Entry.encode(self) -> List<u8> {
+  var record = List<u8>()
+  record.put_le64(@hash)
+  record.put_le64(u64(@text_at))
+  record.put_le64(u64(@text_size))
+  for branch in @branches { record.put_le64(u64(branch)) }
+  record
+}

@@ -1,0 +1,38 @@
+import system { FakeDisk, FakeLog }
+import ./helpers { empty_tables }
+
+with Fs, Disk, FileInfo, FileControl = FakeDisk.new(), Log = FakeLog {}
+
+test is_name {
+  "T1/nail-4" => true
+  "Süd"       => true
+  ""          => false
+  "a b"       => false
+  "a\u{a0}b"  => false
+  "a\n"       => false
+  "\u{1b}[2J" => false
+}
+
+test "each name keeps the marker that it was first given" {
+  var tables = empty_tables()
+  var names: List<Name> = ["a", "A", "é".repeat(8), "x".repeat(17), "€".repeat(5000)]
+  for number in 0..2000 { names.push("peg{number}") }
+  for index, name in names {
+    expect find(edit tables, name) is none
+    expect find_or_add(edit tables, name) == MarkerId(index)
+  }
+
+  for index, name in names {
+    expect find(edit tables, name) == MarkerId(index)
+    expect find_or_add(edit tables, name) == MarkerId(index)
+    expect name_of(edit tables, MarkerId(index)) == name
+  }
+}
+
+test "a name isn't taken for another that has the same hash" {
+  var tables = empty_tables()
+  _ = find_or_add(edit tables, "a")
+  twin = Entry { ..read_entry(edit tables, 0), hash: xxh.xxh64("b") }
+  tables.write(:name_index, 0, twin.encode())
+  expect find(edit tables, "b") is none
+}
