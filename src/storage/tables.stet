@@ -7,7 +7,7 @@ import ./pager { Access, Pager }
 import ./pages { Damaged, content_size, load_size, store_size }
 
 pub table Table | record_size: Size {
-  markers       | 40
+  markers       | 41
   readings      | 41
   name_index    | 56
   name_text     | 16
