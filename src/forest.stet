@@ -1,0 +1,80 @@
+// The forest has a tree for each group of markers that readings connect.
+import ./differences { Difference, MarkerId }
+import ./nodes { Child, Group, Join }
+import ./readings { Reading, ReadingNumber }
+import ./storage/pages { Damaged }
+import ./storage/tables { Tables }
+
+// The smaller group always goes under the larger, so each link on the way to a root at least
+// doubles the size of the group.
+pub const max_depth = 64
+
+// The way from a marker to its root. `total` is how far the marker lies above that root.
+pub data Climb { links: List<Difference>, total: Difference, group: Group }
+
+// The forest already has another difference for a reading's two markers.
+pub data Contradiction { known: Difference }
+
+pub fn climb(edit tables: Tables, marker: MarkerId) -> Climb {
+  var links = List<Difference>(), total = Difference.zero(marker)
+  for _ in 0..max_depth {
+    match nodes.read(edit tables, total.base) {
+      :root(group) => return Climb { links, total, group }
+      :child(child) => {
+        link = Difference { marker: total.base, base: child.parent, mm: child.offset }
+        links.push(link)
+        total = total.followed_by(link)
+      }
+    }
+  }
+
+  fail Damaged { what: "a marker's parents lead to no root" }
+}
+
+// Returns none if the markers are in separate groups.
+pub fn difference(edit tables: Tables, marker: MarkerId, base: MarkerId) -> Difference? {
+  first = climb(edit tables, marker)
+  second = climb(edit tables, base)
+  differences.between(first.total, second.total)
+}
+
+// Stores a reading as its group's newest, unless it contradicts the forest. That takes one write
+// for the reading, and one for each root.
+pub fn admit(edit tables: Tables, number: ReadingNumber, reading: Difference) {
+  first = climb(edit tables, reading.marker)
+  second = climb(edit tables, reading.base)
+  earlier: [ReadingNumber?; 2] = match differences.judge(reading, first.total, second.total) {
+    :conflicts(known) => fail Contradiction { known }
+    :agrees => {
+      nodes.write(edit tables, first.total.base, :root(Group { ..first.group, newest: number }))
+      [first.group.newest, none]
+    }
+    :joins(roots) => {
+      join(edit tables, number, roots, first.group, second.group)
+      [first.group.newest, second.group.newest]
+    }
+  }
+
+  readings.write(edit tables, number, Reading { difference: reading, earlier })
+}
+
+// `roots` says how far the first group's root lies above the second's.
+fn join(
+  edit tables: Tables,
+  number: ReadingNumber,
+  roots: Difference,
+  first: Group,
+  second: Group,
+) {
+  first_goes_under = first.marker_count <= second.marker_count
+  link = if first_goes_under { roots } else { roots.reversed() }
+  child = Child {
+    parent: link.base,
+    offset: link.mm,
+    join: Join { under: link.base, reading: number, starts_here: first_goes_under },
+  }
+
+  group = Group { marker_count: first.marker_count + second.marker_count, newest: number }
+  nodes.write(edit tables, link.marker, :child(child))
+  nodes.write(edit tables, link.base, :root(group))
+}
