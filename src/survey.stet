@@ -1,5 +1,6 @@
 // The engine's interface, in which markers go by their names.
 import ./differences { Difference, MarkerId }
+import ./evidence
 import ./forest
 import ./names { Name }
 import ./nodes
@@ -12,6 +13,16 @@ pub type Survey { tables: Tables }
 
 // `marker` lies `mm` millimeters above `base`.
 pub data Measurement { marker: Name, base: Name, mm: Int }
+
+// The same, but it may be a sum of readings, or one that's turned around.
+pub data Relation { marker: Name, base: Name, mm: i128 }
+
+pub data Step { number: ReadingNumber, relation: Relation }
+
+// A relation, with the readings that lead from its marker to its base.
+pub data Finding { relation: Relation, steps: List<Step> }
+
+pub data Conflict { refused: Measurement, known: Finding }
 
 pub type Mistake = unknown_marker(Name) | same_marker
 
@@ -30,15 +41,49 @@ pub fn Survey.record(edit self, measurement: Measurement) -> ReadingNumber {
   marker = @find_or_add(measurement.marker)
   base = @find_or_add(measurement.base)
   number = readings.count(@tables) + 1
-  forest.admit(edit @tables, number, Difference { marker, base, mm: measurement.mm })
+  forest.admit(edit @tables, number, Difference {
+    marker,
+    base,
+    mm: measurement.mm,
+  }) catch forest.Contradiction(found) {
+    fail Conflict { refused: measurement, known: @finding(found.known) }
+  }
+
   number
 }
 
 // Returns how far one marker lies above another, or none if they're unrelated.
 pub fn Survey.compare(edit self, marker_name: Name, base_name: Name) -> i128? {
+  @difference(marker_name, base_name)?.mm
+}
+
+// Like `compare`, with the readings that support the answer.
+pub fn Survey.explain(edit self, marker_name: Name, base_name: Name) -> Finding? {
+  answer = try @difference(marker_name, base_name)
+  @finding(answer)
+}
+
+fn Survey.difference(edit self, marker_name: Name, base_name: Name) -> Difference? {
   marker = @find(marker_name)
   base = @find(base_name)
-  forest.difference(edit @tables, marker, base)?.mm
+  forest.difference(edit @tables, marker, base)
+}
+
+fn Survey.finding(edit self, answer: Difference) -> Finding {
+  var steps = List<Step>()
+  for step in evidence.support(edit @tables, answer) {
+    steps.push(Step { number: step.number, relation: @named(step.difference) })
+  }
+
+  Finding { relation: @named(answer), steps }
+}
+
+fn Survey.named(edit self, difference: Difference) -> Relation {
+  Relation {
+    marker: names.name_of(edit @tables, difference.marker),
+    base: names.name_of(edit @tables, difference.base),
+    mm: difference.mm,
+  }
 }
 
 fn Survey.find(edit self, name: Name) -> MarkerId {

@@ -1,4 +1,5 @@
 import system { FakeDisk, FakeLog }
+import ./model { Note, Notebook }
 import ./storage/pages { page_size }
 
 with Fs, Disk, FileInfo, FileControl = FakeDisk.new(), Log = FakeLog {}
@@ -60,7 +61,7 @@ test "a sum may be larger than any one reading can be" {
   survey.note("a", "b", Int.max_value())
   survey.note("c", "b", Int.min_value())
   expect survey.compare("a", "c") == 18_446_744_073_709_551_615
-  expect survey.note("a", "c", -1) fails forest.Contradiction { .. }
+  expect survey.note("a", "c", -1) fails Conflict { .. }
 }
 
 test "joining two large groups writes their roots, the reading and the header" {
@@ -71,4 +72,91 @@ test "joining two large groups writes their roots, the reading and the header" {
   survey.note("east0", "west0", 7)
   expect survey.pages_written() == 4
   expect survey.compare("east1000", "west10") == 1_000_000 + 7 - 100
+}
+
+fn Finding.notes(self) -> List<Note> {
+  @steps.map(step => Note {
+    number: step.number,
+    marker: step.relation.marker,
+    base: step.relation.base,
+    mm: step.relation.mm,
+  })
+}
+
+test "a reading that's 1 mm out is refused with the chain against it, and changes nothing" {
+  var survey = empty_survey()
+  survey.note("a", "b", 10)
+  survey.note("b", "x", 1)
+  survey.note("c", "b", 4)
+  survey.commit()
+  expect survey.note("a", "c", 7) fails Conflict { .. }
+  survey.note("a", "c", 7) catch Conflict(conflict) {
+    expect conflict.known.relation == Relation { marker: "a", base: "c", mm: 6 }
+    expect conflict.known.notes().map(note => (note.number, note.mm)) == [(1, 10), (3, -4)]
+  }
+
+  expect survey.pages_written() == 0
+}
+
+// The engine and the model, side by side.
+data Pair { survey: Survey, model: Notebook = Notebook {} }
+
+type Peg = Int where 0 <= it < 12
+
+type Action =
+  | record(marker: Peg, base: Peg, mm: Int)
+  | confirm(marker: Peg, base: Peg)  // Records what's known already, which closes a loop.
+  | explain(marker: Peg, base: Peg)
+  | commit
+
+fn peg(number: Peg) -> Name { "peg{number}" }
+
+fn Pair.record(edit self, marker: Name, base: Name, mm: Int) {
+  if marker == base { return }
+
+  expected = @model.record(marker, base, mm)
+  number = @survey.record(Measurement { marker, base, mm }) catch Conflict(conflict) {
+    expect expected is none and conflict.known.relation.mm == @model.height(marker, base)
+    expect conflict.known.notes() == @model.chain(marker, base)
+    return
+  }
+
+  expect number == expected
+}
+
+fn Pair.explain(edit self, marker: Name, base: Name) {
+  if not (@model.markers.has(marker) and @model.markers.has(base)) {
+    expect @survey.explain(marker, base) fails Mistake.unknown_marker(_)
+    return
+  }
+
+  finding = @survey.explain(marker, base)
+  expect finding?.relation == @model.height(marker, base).map(mm => Relation { marker, base, mm })
+  expect finding?.notes() == @model.chain(marker, base)
+}
+
+fn Pair.act(edit self, action: Action) {
+  match action {
+    :record(marker, base, mm) => @record(peg(marker), peg(base), mm)
+    :confirm(marker, base) => if @model.height(peg(marker), peg(base)) is some(known)
+        and Int.of(known) is some(mm) {
+      @record(peg(marker), peg(base), mm)
+    }
+    :explain(marker, base) => @explain(peg(marker), peg(base))
+    :commit => @survey.commit()
+  }
+}
+
+test "the engine agrees with a plain list of readings" (starts_deep: Bool, actions: List<Action>) {
+  var pair = Pair { survey: empty_survey() }
+  if starts_deep {
+    for index, (marker, base) in [(0, 1), (2, 3), (4, 5), (6, 7), (0, 2), (7, 4), (1, 6)] {
+      pair.record(peg(marker), peg(base), 1 << index)
+    }
+  }
+
+  for action in actions { pair.act(action) }
+  for marker in 0..12 {
+    for base in 0..=marker { pair.explain(peg(marker), peg(base)) }
+  }
 }

@@ -1,0 +1,85 @@
+// Finds the readings that connect two markers, without searching their group.
+//
+// Each marker keeps the join that ended its time as a root, and those joins form a shallow tree
+// that shortening never touches. The newest join between two markers in that tree is the reading
+// that first connected them, and what's left is to connect each of them to its own end of that
+// reading. This is Nieuwenhuis and Oliveras's way to explain a union-find.
+import ./chains
+import ./differences { Difference, Heights, MarkerId }
+import ./forest
+import ./nodes { Join }
+import ./readings { ReadingNumber }
+import ./storage/pages { Damaged }
+import ./storage/tables { Tables }
+
+// A reading, turned to face the way that its chain runs.
+pub data Step { number: ReadingNumber, difference: Difference }
+
+// Returns a chain of standing readings that adds up to a difference that the forest gave.
+pub fn support(edit tables: Tables, answer: Difference) -> List<Step> {
+  claim if succeeds { chains.supports(result.map(step => step.difference), answer) }
+
+  steps = connect(edit tables, answer.marker, answer.base)
+  if not chains.supports(steps.map(step => step.difference), answer) {
+    fail Damaged { what: "the forest disagrees with the readings" }
+  }
+
+  steps
+}
+
+fn connect(edit tables: Tables, start: MarkerId, end: MarkerId) -> List<Step> {
+  // `ahead` has the steps that are known but not yet reached, with the nearest last.
+  var steps = List<Step>(), ahead = List<Step>(), reached = start
+  while steps.size + ahead.size < nodes.count(tables) {
+    target = ahead.last()?.difference.marker else end
+    if reached != target {
+      ahead.push(bridge(edit tables, reached, target))
+    } else {
+      step = ahead.pop() else return steps
+      reached = step.difference.base
+      steps.push(step)
+    }
+  }
+
+  fail Damaged { what: "a chain of readings has a loop" }
+}
+
+// Returns the reading that first put two different markers in one group.
+fn bridge(edit tables: Tables, start: MarkerId, end: MarkerId) -> Step {
+  var near = joins_above(edit tables, start), far = joins_above(edit tables, end)
+  while not near.is_empty() and near.last() == far.last() {
+    _ = near.pop()
+    _ = far.pop()
+  }
+
+  if near.last() is some(join) and join.reading > (far.last()?.reading else 0) {
+    return read_step(edit tables, join.reading, is_forward: join.starts_here)
+  }
+
+  join = far.last() else fail Damaged { what: "no join connects two markers of a group" }
+  read_step(edit tables, join.reading, is_forward: not join.starts_here)
+}
+
+// Returns the joins from a marker up to its root, which is from the oldest to the newest.
+fn joins_above(edit tables: Tables, marker: MarkerId) -> List<Join> {
+  var joins = List<Join>(), reached = marker
+  for _ in 0..forest.max_depth {
+    :child(child) = nodes.read(edit tables, reached) else return joins
+    joins.push(child.join)
+    reached = child.join.under
+  }
+
+  fail Damaged { what: "a marker's joins lead to no root" }
+}
+
+fn read_step(edit tables: Tables, number: ReadingNumber, is_forward: Bool) -> Step {
+  reading = readings.read(edit tables, number)
+  if reading.is_withdrawn {
+    fail Damaged { what: "withdrawn reading {number} is still in use" }
+  }
+
+  Step {
+    number,
+    difference: if is_forward { reading.difference } else { reading.difference.reversed() },
+  }
+}
