@@ -1,4 +1,5 @@
 // The forest has a tree for each group of markers that readings connect.
+import ./chains
 import ./differences { Difference, MarkerId }
 import ./nodes { Child, Group, Join }
 import ./readings { Reading, ReadingNumber }
@@ -8,6 +9,9 @@ import ./storage/tables { Tables }
 // The smaller group always goes under the larger, so each link on the way to a root at least
 // doubles the size of the group.
 pub const max_depth = 64
+
+// A chain of this many links is worth a write to shorten.
+const long_chain = 3
 
 // The way from a marker to its root. `total` is how far the marker lies above that root.
 pub data Climb { links: List<Difference>, total: Difference, group: Group }
@@ -31,15 +35,36 @@ pub fn climb(edit tables: Tables, marker: MarkerId) -> Climb {
   fail Damaged { what: "a marker's parents lead to no root" }
 }
 
-// Returns none if the markers are in separate groups.
+// Returns none if the markers are in separate groups. It shortens any long chain that it reads.
 pub fn difference(edit tables: Tables, marker: MarkerId, base: MarkerId) -> Difference? {
-  first = climb(edit tables, marker)
-  second = climb(edit tables, base)
-  differences.between(first.total, second.total)
+  first = climb_and_shorten(edit tables, marker)
+  second = climb_and_shorten(edit tables, base)
+  differences.between(first, second)
+}
+
+// Returns how far the marker lies above its root.
+fn climb_and_shorten(edit tables: Tables, marker: MarkerId) -> Difference {
+  found = climb(edit tables, marker)
+  if found.links.size >= long_chain {
+    // The last link goes to the root already.
+    shortcuts = chains.shortened(found.links)
+    for shortcut in shortcuts[..shortcuts.size - 1] { relink(edit tables, shortcut) }
+  }
+
+  found.total
+}
+
+fn relink(edit tables: Tables, link: Difference) {
+  :child(child) = nodes.read(edit tables, link.marker) else panic("only a child has a link")
+  nodes.write(edit tables, link.marker, :child(Child {
+    ..child,
+    parent: link.base,
+    offset: link.mm,
+  }))
 }
 
 // Stores a reading as its group's newest, unless it contradicts the forest. That takes one write
-// for the reading, and one for each root.
+// for the reading, and one for each root. To keep it so, it shortens nothing.
 pub fn admit(edit tables: Tables, number: ReadingNumber, reading: Difference) {
   first = climb(edit tables, reading.marker)
   second = climb(edit tables, reading.base)

@@ -63,6 +63,13 @@ pub fn Survey.explain(edit self, marker_name: Name, base_name: Name) -> Finding?
   @finding(answer)
 }
 
+// Returns the stored links from a marker to its root, and leaves them as they are.
+pub fn Survey.parents(edit self, name: Name) -> List<Relation> {
+  marker = @find(name)
+  climb = forest.climb(edit @tables, marker)
+  climb.links.map(link => @named(link))
+}
+
 fn Survey.difference(edit self, marker_name: Name, base_name: Name) -> Difference? {
   marker = @find(marker_name)
   base = @find(base_name)

@@ -98,6 +98,32 @@ test "a reading that's 1 mm out is refused with the chain against it, and change
   expect survey.pages_written() == 0
 }
 
+test "reading a long chain shortens it once, and changes no answer" {
+  var survey = empty_survey()
+  survey.note_deep_group("m", 4)
+  survey.commit()
+  expect survey.parents("m0").map(link => link.base) == ["m1", "m3", "m7", "m15"]
+
+  expect survey.compare("m0", "m15") == -225 and survey.pages_written() == 1
+  for n in [0, 1, 3, 7] {
+    expect survey.parents("m{n}") == [Relation { marker: "m{n}", base: "m15", mm: n * n - 225 }]
+  }
+
+  expect survey.compare("m0", "m15") == -225 and survey.pages_written() == 0
+  for a in 0..16 {
+    for b in 0..16 {
+      expect survey.explain("m{a}", "m{b}")?.relation.mm == a * a - b * b
+    }
+  }
+}
+
+test "reading a short chain writes nothing" {
+  var survey = empty_survey()
+  survey.note_deep_group("m", 2)
+  survey.commit()
+  expect survey.compare("m0", "m3") == -9 and survey.pages_written() == 0
+}
+
 // The engine and the model, side by side.
 data Pair { survey: Survey, model: Notebook = Notebook {} }
 
