@@ -1,6 +1,6 @@
 // The original readings, which are kept for good.
 import ./differences { Difference, MarkerId }
-import ./storage/pages { load_size }
+import ./storage/pages { Damaged, load_size }
 import ./storage/tables { Tables }
 
 // Readings are numbered from 1, in the order that they were accepted.
@@ -28,6 +28,24 @@ pub fn write(edit tables: Tables, number: ReadingNumber, reading: Reading) {
   } else {
     tables.write(:readings, number - 1, encode(reading))
   }
+}
+
+// Returns the readings of the group that has this newest one, from the oldest on.
+pub fn of_group(edit tables: Tables, newest: ReadingNumber?) -> List<(ReadingNumber, Difference)> {
+  var found = List<(ReadingNumber, Difference)>(), waiting: List<ReadingNumber?> = [newest]
+  while waiting.pop() is some(next) {
+    number = next else continue
+    reading = read(edit tables, number)
+    if reading.is_withdrawn or found.size == count(tables) {
+      fail Damaged { what: "reading {number} is wrongly listed in a group" }
+    }
+
+    found.push((number, reading.difference))
+    waiting.extend(reading.earlier)
+  }
+
+  found.sort_by_int(((number, _)) => number)
+  found
 }
 
 fn encode(reading: Reading) -> List<u8> {

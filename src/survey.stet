@@ -7,6 +7,7 @@ import ./nodes
 import ./readings { ReadingNumber }
 import ./storage/pager { Access }
 import ./storage/tables { Tables }
+import ./withdrawal { Rebuilt }
 
 // An open store. Nothing that's done to it reaches the disk until `commit`.
 pub type Survey { tables: Tables }
@@ -24,7 +25,11 @@ pub data Finding { relation: Relation, steps: List<Step> }
 
 pub data Conflict { refused: Measurement, known: Finding }
 
-pub type Mistake = unknown_marker(Name) | same_marker
+pub type Mistake =
+  | unknown_marker(Name)
+  | same_marker
+  | unknown_reading(ReadingNumber)
+  | already_withdrawn(ReadingNumber)
 
 pub fn create(folder: Path) { tables.create(folder) }
 
@@ -50,6 +55,12 @@ pub fn Survey.record(edit self, measurement: Measurement) -> ReadingNumber {
   }
 
   number
+}
+
+pub fn Survey.withdraw(edit self, number: ReadingNumber) -> Rebuilt {
+  if number > readings.count(@tables) { fail Mistake.unknown_reading(number) }
+  if readings.read(edit @tables, number).is_withdrawn { fail Mistake.already_withdrawn(number) }
+  withdrawal.withdraw(edit @tables, number)
 }
 
 // Returns how far one marker lies above another, or none if they're unrelated.

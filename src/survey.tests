@@ -124,6 +124,32 @@ test "reading a short chain writes nothing" {
   expect survey.compare("m0", "m3") == -9 and survey.pages_written() == 0
 }
 
+test "a group holds together until the last reading across it is withdrawn" {
+  var survey = empty_survey()
+  survey.note("a", "b", 10)
+  survey.note("b", "c", 5)
+  survey.note("a", "c", 15)
+  expect survey.withdraw(1) == Rebuilt { marker_count: 3, is_split: false }
+  expect survey.compare("a", "b") == 10
+  expect survey.withdraw(3) == Rebuilt { marker_count: 3, is_split: true }
+  expect survey.compare("a", "b") is none
+  expect survey.withdraw(3) fails Mistake.already_withdrawn(3)
+  expect survey.withdraw(4) fails Mistake.unknown_reading(4)
+
+  survey.note("a", "b", 11)
+  expect survey.compare("a", "c") == 16
+}
+
+test "a withdrawal leaves another group's pages alone" {
+  var survey = empty_survey()
+  survey.note_deep_group("large", 10)
+  survey.note_deep_group("small", 2)
+  _ = survey.compare("large0", "large500")  // A rebuild would undo this shortening.
+  survey.commit()
+  expect survey.withdraw(1026) == Rebuilt { marker_count: 4, is_split: true }
+  expect survey.pages_written() == 2 and survey.parents("large0").size == 1
+}
+
 // The engine and the model, side by side.
 data Pair { survey: Survey, model: Notebook = Notebook {} }
 
@@ -133,6 +159,7 @@ type Action =
   | record(marker: Peg, base: Peg, mm: Int)
   | confirm(marker: Peg, base: Peg)  // Records what's known already, which closes a loop.
   | explain(marker: Peg, base: Peg)
+  | withdraw(choice: u8)
   | commit
 
 fn peg(number: Peg) -> Name { "peg{number}" }
@@ -161,6 +188,17 @@ fn Pair.explain(edit self, marker: Name, base: Name) {
   expect finding?.notes() == @model.chain(marker, base)
 }
 
+fn Pair.withdraw(edit self, choice: Int) {
+  if @model.standing.is_empty() { return }
+
+  position = choice % @model.standing.size
+  note = copy @model.standing[position]
+  marker_count = @model.markers.count(other => @model.height(note.marker, other) is not none)
+  _ = @model.standing.remove(position)
+  is_split = @model.height(note.marker, note.base) is none
+  expect @survey.withdraw(note.number) == Rebuilt { marker_count, is_split }
+}
+
 fn Pair.act(edit self, action: Action) {
   match action {
     :record(marker, base, mm) => @record(peg(marker), peg(base), mm)
@@ -169,6 +207,7 @@ fn Pair.act(edit self, action: Action) {
       @record(peg(marker), peg(base), mm)
     }
     :explain(marker, base) => @explain(peg(marker), peg(base))
+    :withdraw(choice) => @withdraw(choice)
     :commit => @survey.commit()
   }
 }
