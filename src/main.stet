@@ -4,6 +4,7 @@
 import cli
 import io
 import system
+import ./field_book { BadLine, RefusedLine }
 import ./names { Name }
 import ./readings { ReadingNumber }
 import ./storage/pages { Damaged }
@@ -18,8 +19,11 @@ type Command =
   | init                                       // make an empty store
   | record(marker: Name, base: Name, mm: Int)  // record that MARKER lies MM millimeters above BASE
   // print how far MARKER lies above BASE, and the readings that say so
+  // record a MARKER BASE MM from each line of FILE or standard input, or none
+  | load(file: cli.File?)
   | diff(marker: Name, base: Name, Diff)
   | withdraw(reading: ReadingNumber)  // withdraw a reading, by its number
+  | list                              // print every reading
   | parents(marker: Name)             // print the stored chain from MARKER to its root
 
 data Diff {
@@ -36,6 +40,7 @@ table Exit | code: u8 {
 }
 
 data Reply { text: Text, exit: Exit = :done }
+data NotRead { cause: io.Error }
 data NotSaved { cause: io.Error }
 
 fn run(store: Path, command: Command) -> Reply {
@@ -45,10 +50,14 @@ fn run(store: Path, command: Command) -> Reply {
       Reply { text: "" }
     }
     :record(marker, base, mm) => record(store, Measurement { marker, base, mm })
+    :load(file) => load(store, io.reader_or_stdin(file?.path()).read_all() catch cause {
+      fail NotRead { cause }
+    })
     :diff(marker, base, options) => diff(store, marker, base, options.brief)
     :withdraw(number) => Reply {
       text: wording.withdrawn(number, change(store, (edit site) => site.withdraw(number))),
     }
+    :list => list(store)
     :parents(marker) => {
       var site = Survey.open(store, :reading)
       Reply { text: wording.parents(marker, site.parents(marker)) }
@@ -69,7 +78,25 @@ fn record(store: Path, measurement: Measurement) -> Reply {
     return Reply { text: wording.conflict(conflict), exit: :no }
   }
 
-  Reply { text: "recorded reading {number}\n" }
+  Reply { text: wording.recorded(number) }
+}
+
+fn load(store: Path, book: [u8]) -> Reply {
+  added = change(
+    store,
+    (edit site) => field_book.record_all(edit site, book),
+  ) catch RefusedLine(refused) {
+    conflict = wording.conflict(refused.conflict, refused.added)
+    return Reply { text: "line {refused.line} {conflict}nothing was recorded\n", exit: :no }
+  }
+
+  Reply { text: wording.imported(added) }
+}
+
+fn list(store: Path) -> Reply {
+  var site = Survey.open(store, :reading), text = ""
+  for number in 1..=site.reading_count() { text.add(wording.listed(number, site.original(number))) }
+  Reply { text }
 }
 
 fn diff(store: Path, marker: Name, base: Name, is_brief: Bool) -> Reply {
@@ -94,6 +121,8 @@ fn main() -> u8 {
   reply = run(options.store.path(), options.command) catch failure {
     return match failure {
       Mistake(made) => report(:mistake, wording.mistake(made))
+      BadLine(bad) => report(:mistake, wording.bad_line(bad))
+      NotRead(unread) => report(:mistake, "{unread.cause}")
       OpenError(:no_store) =>
         report(:mistake, "there's no store in that folder; make one with init")
       OpenError(:already_exists) => report(:mistake, "there's already a store in that folder")

@@ -64,6 +64,45 @@ test "trenches are related only while a reading ties them" with scenarios {
   })
 }
 
+test "a field book is loaded, and every reading is listed" with scenarios {
+  with_trenches(() => {
+    write_file("book", "\u{feff}peg wall 0\r\n\r\nwall floor -8")
+    expect run_command("dig load book") == printed("recorded readings 4 to 5")
+    expect run_command("dig load") == printed("recorded no readings")
+    expect run_command("dig withdraw 2").exit_code == 0
+    expect run_command("dig withdraw 2") == complained("reading 2 is already withdrawn")
+    listed = """
+      reading 1: nail is 420 mm above hearth
+      reading 2: floor is 35 mm below hearth (withdrawn)
+      reading 3: peg is 900 mm above ditch
+      reading 4: peg is level with wall
+      reading 5: wall is 8 mm below floor
+      """
+    expect run_command("dig list") == printed(listed)
+  })
+}
+
+test "one bad line keeps a whole book out" with scenarios {
+  with_trenches(() => {
+    before = read_file_bytes("dig/pages")
+    refusal = """
+      line 3 refused: wall is 400 mm above hearth
+      that is 25 mm out, because wall is 425 mm above hearth
+        line 2: wall is 5 mm above nail
+        reading 1: nail is 420 mm above hearth
+      nothing was recorded
+      """
+    expect run_command("dig load", input: "\nwall nail 5\nwall hearth 400\n")
+      == printed(refusal, exit_code: 1)
+    expect run_command("dig load", input: "wall nail 5\nwall 400\n")
+      == complained("line 2: expected two names and a whole number of millimeters")
+    expect run_command("dig load", input: "wall nail 5\nwall wall 0\n")
+      == complained("line 2: a reading needs two different markers")
+    expect run_command("dig load book") == complained(`"book": no such file or folder`)
+    expect read_file_bytes("dig/pages") == before
+  })
+}
+
 test "mistakes exit with 2" with scenarios {
   with_trenches(() => {
     expect run_command("dig init") == complained("there's already a store in that folder")

@@ -23,6 +23,8 @@ pub data Step { number: ReadingNumber, relation: Relation }
 // A relation, with the readings that lead from its marker to its base.
 pub data Finding { relation: Relation, steps: List<Step> }
 
+pub data Original { relation: Relation, is_withdrawn: Bool }
+
 pub data Conflict { refused: Measurement, known: Finding }
 
 pub type Mistake =
@@ -45,7 +47,7 @@ pub fn Survey.record(edit self, measurement: Measurement) -> ReadingNumber {
 
   marker = @find_or_add(measurement.marker)
   base = @find_or_add(measurement.base)
-  number = readings.count(@tables) + 1
+  number = @reading_count() + 1
   forest.admit(edit @tables, number, Difference {
     marker,
     base,
@@ -57,9 +59,18 @@ pub fn Survey.record(edit self, measurement: Measurement) -> ReadingNumber {
   number
 }
 
+pub fn Survey.reading_count(self) -> Size { readings.count(@tables) }
+
+// Returns a reading as it was recorded.
+pub fn Survey.original(edit self, number: ReadingNumber) -> Original {
+  if number > @reading_count() { fail Mistake.unknown_reading(number) }
+
+  reading = readings.read(edit @tables, number)
+  Original { relation: @named(reading.difference), is_withdrawn: reading.is_withdrawn }
+}
+
 pub fn Survey.withdraw(edit self, number: ReadingNumber) -> Rebuilt {
-  if number > readings.count(@tables) { fail Mistake.unknown_reading(number) }
-  if readings.read(edit @tables, number).is_withdrawn { fail Mistake.already_withdrawn(number) }
+  if @original(number).is_withdrawn { fail Mistake.already_withdrawn(number) }
   withdrawal.withdraw(edit @tables, number)
 }
 

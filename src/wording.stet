@@ -1,6 +1,7 @@
 // What the command prints.
+import ./field_book { Added, BadLine }
 import ./readings { ReadingNumber }
-import ./survey { Finding, Mistake, Relation }
+import ./survey { Conflict, Finding, Mistake, Original, Relation }
 import ./withdrawal { Rebuilt }
 
 pub fn sentence(relation: Relation) -> Text {
@@ -10,16 +11,23 @@ pub fn sentence(relation: Relation) -> Text {
   "{relation.marker} is {relation.mm.abs()} mm {side} {relation.base}"
 }
 
-pub fn finding(found: Finding) -> Text {
+// The readings of a refused book are never stored, so they go by their lines.
+pub fn finding(found: Finding, unsaved: Added? = none) -> Text {
   var text = "{sentence(found.relation)}\n"
   for step in found.steps {
-    text.add("  reading {step.number}: {sentence(step.relation)}\n")
+    source = if unsaved?.line_of(step.number) is some(line) {
+      "line {line}"
+    } else {
+      "reading {step.number}"
+    }
+
+    text.add("  {source}: {sentence(step.relation)}\n")
   }
 
   text
 }
 
-pub fn conflict(found: survey.Conflict) -> Text {
+pub fn conflict(found: Conflict, unsaved: Added? = none) -> Text {
   refused = Relation {
     marker: found.refused.marker,
     base: found.refused.base,
@@ -27,7 +35,22 @@ pub fn conflict(found: survey.Conflict) -> Text {
   }
 
   gap = (refused.mm - found.known.relation.mm).abs()
-  "refused: {sentence(refused)}\nthat is {gap} mm out, because {finding(found.known)}"
+  "refused: {sentence(refused)}\nthat is {gap} mm out, because {finding(found.known, unsaved)}"
+}
+
+pub fn imported(added: Added) -> Text {
+  match added.lines.size {
+    0 => "recorded no readings\n"
+    1 => recorded(added.first)
+    else => "recorded readings {added.first} to {added.first + added.lines.size - 1}\n"
+  }
+}
+
+pub fn recorded(number: ReadingNumber) -> Text { "recorded reading {number}\n" }
+
+pub fn listed(number: ReadingNumber, reading: Original) -> Text {
+  note = if reading.is_withdrawn { " (withdrawn)" } else { "" }
+  "reading {number}: {sentence(reading.relation)}{note}\n"
 }
 
 pub fn withdrawn(number: ReadingNumber, rebuilt: Rebuilt) -> Text {
@@ -48,5 +71,12 @@ pub fn mistake(made: Mistake) -> Text {
     :same_marker => "a reading needs two different markers"
     :unknown_reading(number) => "there's no reading {number}"
     :already_withdrawn(number) => "reading {number} is already withdrawn"
+  }
+}
+
+pub fn bad_line(bad: BadLine) -> Text {
+  match bad.problem {
+    :unreadable => "line {bad.line}: expected two names and a whole number of millimeters"
+    :mistake(made) => "line {bad.line}: {mistake(made)}"
   }
 }

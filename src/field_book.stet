@@ -1,0 +1,51 @@
+// A field book is a text with a reading on each line, as in `nail hearth 420`.
+import ./names { Name }
+import ./readings { ReadingNumber }
+import ./survey { Conflict, Measurement, Mistake, Survey }
+
+pub type Problem = unreadable | mistake(Mistake)
+pub data BadLine { line: Size, problem: Problem }
+
+// The readings that a book has added so far: the first one's number, and each one's line.
+pub data Added { first: ReadingNumber, lines: List<Size> = [] }
+
+// The conflict's chain may have readings from earlier in the book.
+pub data RefusedLine { line: Size, conflict: Conflict, added: Added }
+
+pub fn Added.line_of(self, number: ReadingNumber) -> Size? { @lines.get(number - @first) }
+
+// If this fails, the survey has part of the book, and shouldn't be committed.
+pub fn record_all(edit site: Survey, book: [u8]) -> Added {
+  var added = Added { first: site.reading_count() + 1 }, line = 0
+  for text in (book.strip_prefix("\u{feff}") else book).split('\n') {
+    line += 1
+    if text.trim().is_empty() { continue }
+
+    measurement = parse_line(text) else fail BadLine { line, problem: :unreadable }
+    _ = site.record(measurement) catch failure {
+      match failure {
+        Conflict(conflict) => fail RefusedLine { line, conflict, added }
+        Mistake(made) => fail BadLine { line, problem: :mistake(made) }
+        else => fail failure
+      }
+    }
+
+    added.lines.push(line)
+  }
+
+  added
+}
+
+fn parse_line(line: [u8]) -> Measurement? {
+  text = try line.utf8()
+  [marker, base, mm] = text.words().list() else return none
+  Measurement { marker: try Name.of(marker), base: try Name.of(base), mm: try mm.to_int() }
+}
+
+test parse_line {
+  "a b 5"         => Measurement { marker: "a", base: "b", mm: 5 }
+  " #1\t#2  -5\r" => Measurement { marker: "#1", base: "#2", mm: -5 }
+  "a b"           => none
+  "a b 5 mm"      => none
+  "a b 0.5"       => none
+}
