@@ -1,5 +1,8 @@
 // These tests run the real main on a simulated machine.
-import server/scenarios { CommandResult, read_file_bytes, run_command, write_file }
+import server/scenarios {
+  CommandResult, check_all_or_nothing, check_concurrent, power_loss, read_file_bytes, run_command,
+  set_disk_fault, write_file,
+}
 
 // Two trenches, which were surveyed separately.
 fn with_trenches(scene: fn()) {
@@ -131,4 +134,94 @@ test "damage exits with 3" with scenarios {
     expect run_command("dig diff nail floor")
       == complained("the store is damaged: page 0 fails its checksum", exit_code: 3)
   })
+}
+
+// Marker a is three links from its root, h. The pegs put a and b on different pages, so that
+// shortening a's chain takes two writes.
+fn with_long_chain(scene: fn()) {
+  var book = ""
+  for peg in 1..98 { book.add("peg{peg} peg0 {peg}\n") }
+  book.add("a b 1\nc d 2\ne f 4\ng h 8\na c 16\ne g 32\na e 64\n")
+  scenarios.run(main, autostart: false, files: [("book", "x a 5\ny x 6\n")], () => {
+    expect run_command("dig init") == CommandResult {}
+    expect run_command("dig load", input: book) == printed("recorded readings 1 to 104")
+    expect run_command("dig parents a").stdout.lines().size == 4
+    scene()
+  })
+}
+
+const shortened = "a is 104 mm above h\nh is the root"
+
+fn expect_original_heights() {
+  for (marker, mm) in [
+    ("a", 104),
+    ("b", 103),
+    ("c", 88),
+    ("d", 86),
+    ("e", 40),
+    ("f", 36),
+    ("g", 8),
+  ] {
+    expect run_command("dig diff {marker} h").stdout.starts_with("{marker} is {mm} mm above h\n")
+  }
+}
+
+test "whatever stops a shortening, no difference changes" with scenarios {
+  with_long_chain(() => {
+    simulate(() => { _ = run_command("dig diff a h") })
+    if each(false, true) { power_loss() }
+    expect_original_heights()
+    power_loss()
+    expect_original_heights()
+    expect run_command("dig parents a") == printed(shortened)
+  })
+}
+
+test "a query is answered even if its shortening can't be saved" with scenarios {
+  with_long_chain(() => {
+    set_disk_fault(:full)
+    reply = run_command("dig diff a h --brief")
+    expect reply.exit_code == 0 and reply.stdout == "a is 104 mm above h\n"
+    expect reply.stderr.contains("couldn't save the shortened chains")
+    expect run_command("dig record a z 1").exit_code == 3
+    set_disk_fault(:ok)
+    expect_original_heights()
+  })
+}
+
+const state: List<Text> = ["dig list", "dig parents a", "dig parents b"]
+
+test "making a store happens completely or not at all" with scenarios {
+  scenarios.run(main, autostart: false, () => check_all_or_nothing("dig init", reads: state))
+}
+
+test "a join happens completely or not at all" with scenarios {
+  with_long_chain(() => check_all_or_nothing("dig record a peg1 7", reads: state))
+}
+
+test "a withdrawal happens completely or not at all" with scenarios {
+  with_long_chain(() => check_all_or_nothing("dig withdraw 102", reads: state))
+}
+
+test "a load that grows the file happens completely or not at all" with scenarios {
+  scenarios.run(main, autostart: false, () => {
+    expect run_command("dig init") == CommandResult {}
+    check_all_or_nothing("dig load", input: "a b 1\nb c 2\n", reads: state)
+  })
+}
+
+table Concurrent | arguments: Str {
+  join           | "dig record a peg1 7"
+  rival_join     | "dig record b peg2 7"
+  load           | "dig load book"
+  withdraw       | "dig withdraw 102"
+  shorten        | "dig diff a h"
+  look           | "dig parents a"
+}
+
+test "two commands at once act as if one ran after the other" (
+  first: Concurrent,
+  second: Concurrent,
+) with scenarios {
+  with_long_chain(() => check_concurrent(first.arguments, second.arguments, reads: state))
 }
