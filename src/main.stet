@@ -23,8 +23,9 @@ type Command =
   | load(file: cli.File?)
   | diff(marker: Name, base: Name, Diff)
   | withdraw(reading: ReadingNumber)  // withdraw a reading, by its number
-  | list                              // print every reading
-  | parents(marker: Name)             // print the stored chain from MARKER to its root
+  | list  // print every reading
+  | parents(marker: Name)  // print the stored chain from MARKER to its root
+  | check  // read the whole store, and compare the forest with the readings
 
 data Diff {
   brief: Bool,  // leave out the readings
@@ -61,6 +62,10 @@ fn run(store: Path, command: Command) -> Reply {
     :parents(marker) => {
       var site = Survey.open(store, :reading)
       Reply { text: wording.parents(marker, site.parents(marker)) }
+    }
+    :check => {
+      var site = Survey.open(store, :reading)
+      Reply { text: wording.census(site.audit()) }
     }
   }
 }

@@ -189,7 +189,7 @@ test "a query is answered even if its shortening can't be saved" with scenarios 
   })
 }
 
-const state: List<Text> = ["dig list", "dig parents a", "dig parents b"]
+const state: List<Text> = ["dig check", "dig list", "dig parents a", "dig parents b"]
 
 test "making a store happens completely or not at all" with scenarios {
   scenarios.run(main, autostart: false, () => check_all_or_nothing("dig init", reads: state))

@@ -1,4 +1,5 @@
 // The engine's interface, in which markers go by their names.
+import ./audit { Census }
 import ./differences { Difference, MarkerId }
 import ./evidence
 import ./forest
@@ -91,6 +92,8 @@ pub fn Survey.parents(edit self, name: Name) -> List<Relation> {
   climb = forest.climb(edit @tables, marker)
   climb.links.map(link => @named(link))
 }
+
+pub fn Survey.audit(edit self) -> Census { audit.audit(edit @tables) }
 
 fn Survey.difference(edit self, marker_name: Name, base_name: Name) -> Difference? {
   marker = @find(marker_name)

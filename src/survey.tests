@@ -1,6 +1,6 @@
 import system { FakeDisk, FakeLog }
 import ./model { Note, Notebook }
-import ./storage/pages { page_size }
+import ./storage/pages { Damaged, page_size }
 
 with Fs, Disk, FileInfo, FileControl = FakeDisk.new(), Log = FakeLog {}
 
@@ -150,6 +150,16 @@ test "a withdrawal leaves another group's pages alone" {
   expect survey.pages_written() == 2 and survey.parents("large0").size == 1
 }
 
+test "an offset that the readings don't bear out is reported as damage" {
+  var survey = empty_survey()
+  survey.note("a", "b", 10)
+  :child(child) = nodes.read(edit survey.tables, MarkerId(0)) else panic("a went under b")
+  nodes.write(edit survey.tables, MarkerId(0), :child(nodes.Child { ..child, offset: 11 }))
+  expect survey.audit() fails Damaged { .. }
+  expect survey.explain("a", "b") fails Damaged { .. }
+  expect survey.note("a", "b", 10) fails Damaged { .. }
+}
+
 // The engine and the model, side by side.
 data Pair { survey: Survey, model: Notebook = Notebook {} }
 
@@ -221,6 +231,8 @@ test "the engine agrees with a plain list of readings" (starts_deep: Bool, actio
   }
 
   for action in actions { pair.act(action) }
+  census = pair.survey.audit()
+  expect census.markers == pair.model.markers.size and census.standing == pair.model.standing.size
   for marker in 0..12 {
     for base in 0..=marker { pair.explain(peg(marker), peg(base)) }
   }

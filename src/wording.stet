@@ -1,4 +1,5 @@
 // What the command prints.
+import ./audit { Census }
 import ./field_book { Added, BadLine }
 import ./readings { ReadingNumber }
 import ./survey { Conflict, Finding, Mistake, Original, Relation }
@@ -63,6 +64,13 @@ pub fn parents(marker: Str, links: [Relation]) -> Text {
   for link in links { text.add("{sentence(link)}\n") }
   root: Str = if links.last() is some(last) { last.base } else { marker }
   text + "{root} is the root\n"
+}
+
+pub fn census(found: Census) -> Text {
+  markers = found.markers.with_noun("marker", "markers")
+  groups = found.groups.with_noun("group", "groups")
+  standing = found.standing.with_noun("standing reading", "standing readings")
+  "ok: {markers} in {groups}, {standing}, {found.withdrawn.with_commas()} withdrawn\n"
 }
 
 pub fn mistake(made: Mistake) -> Text {
