@@ -5,7 +5,7 @@
 // that first connected them, and what's left is to connect each of them to its own end of that
 // reading. This is Nieuwenhuis and Oliveras's way to explain a union-find.
 import ./chains
-import ./differences { Difference, Heights, MarkerId }
+import ./differences { Difference, MarkerId }
 import ./forest
 import ./nodes { Join }
 import ./readings { ReadingNumber }

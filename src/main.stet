@@ -18,14 +18,12 @@ data Options { store: cli.File, command: Command }
 type Command =
   | init                                       // make an empty store
   | record(marker: Name, base: Name, mm: Int)  // record that MARKER lies MM millimeters above BASE
-  // print how far MARKER lies above BASE, and the readings that say so
-  // record a MARKER BASE MM from each line of FILE or standard input, or none
-  | load(file: cli.File?)
-  | diff(marker: Name, base: Name, Diff)
-  | withdraw(reading: ReadingNumber)  // withdraw a reading, by its number
-  | list  // print every reading
-  | parents(marker: Name)  // print the stored chain from MARKER to its root
-  | check  // read the whole store, and compare the forest with the readings
+  | load(file: cli.File?)                      // record each MARKER BASE MM line of FILE or stdin
+  | diff(marker: Name, base: Name, Diff)       // print how far MARKER lies above BASE, and why
+  | withdraw(reading: ReadingNumber)           // withdraw a reading, by its number
+  | list                                       // print every reading
+  | parents(marker: Name)                      // print the stored chain from MARKER to its root
+  | check                                      // compare the whole forest with the readings
 
 data Diff {
   brief: Bool,  // leave out the readings
@@ -51,9 +49,7 @@ fn run(store: Path, command: Command) -> Reply {
       Reply { text: "" }
     }
     :record(marker, base, mm) => record(store, Measurement { marker, base, mm })
-    :load(file) => load(store, io.reader_or_stdin(file?.path()).read_all() catch cause {
-      fail NotRead { cause }
-    })
+    :load(file) => load(store, read_book(file))
     :diff(marker, base, options) => diff(store, marker, base, options.brief)
     :withdraw(number) => Reply {
       text: wording.withdrawn(number, change(store, (edit site) => site.withdraw(number))),
@@ -86,6 +82,11 @@ fn record(store: Path, measurement: Measurement) -> Reply {
   Reply { text: wording.recorded(number) }
 }
 
+// The book is read before the store is locked, since it may be piped from a command on that store.
+fn read_book(file: cli.File?) -> List<u8> {
+  io.reader_or_stdin(file?.path()).read_all() catch cause { fail NotRead { cause } }
+}
+
 fn load(store: Path, book: [u8]) -> Reply {
   added = change(
     store,
@@ -95,7 +96,7 @@ fn load(store: Path, book: [u8]) -> Reply {
     return Reply { text: "line {refused.line} {conflict}nothing was recorded\n", exit: :no }
   }
 
-  Reply { text: wording.imported(added) }
+  Reply { text: wording.loaded(added) }
 }
 
 fn list(store: Path) -> Reply {
@@ -106,7 +107,7 @@ fn list(store: Path) -> Reply {
 
 fn diff(store: Path, marker: Name, base: Name, is_brief: Bool) -> Reply {
   var site = Survey.open(store, :writing)
-  text = if is_brief {
+  answer = if is_brief {
     site.compare(marker, base).map(mm => "{wording.sentence(Relation { marker, base, mm })}\n")
   } else {
     site.explain(marker, base).map(found => wording.finding(found))
@@ -114,7 +115,8 @@ fn diff(store: Path, marker: Name, base: Name, is_brief: Bool) -> Reply {
 
   // The answer stands even if the disk is full or read-only.
   site.commit() catch e { Log.line("heights: couldn't save the shortened chains: {e}") }
-  Reply { text: text else return Reply { text: "{marker} and {base} are unrelated\n", exit: :no } }
+  text = answer else return Reply { text: "{marker} and {base} are unrelated\n", exit: :no }
+  Reply { text }
 }
 
 fn report(exit: Exit, message: Str) -> u8 {

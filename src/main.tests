@@ -126,6 +126,13 @@ test "mistakes exit with 2" with scenarios {
   })
 }
 
+test "the help describes each command beside its name" with scenarios {
+  scenarios.run(main, autostart: false, () => {
+    help = run_command("--help").stdout.words().list().join(" ")
+    expect help.contains("load [FILE] record each") and help.contains("diff MARKER BASE print how")
+  })
+}
+
 test "damage exits with 3" with scenarios {
   with_trenches(() => {
     var bytes = read_file_bytes("dig/pages") else panic("the store has a page file")

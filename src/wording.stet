@@ -39,7 +39,7 @@ pub fn conflict(found: Conflict, unsaved: Added? = none) -> Text {
   "refused: {sentence(refused)}\nthat is {gap} mm out, because {finding(found.known, unsaved)}"
 }
 
-pub fn imported(added: Added) -> Text {
+pub fn loaded(added: Added) -> Text {
   match added.lines.size {
     0 => "recorded no readings\n"
     1 => recorded(added.first)
