@@ -42,12 +42,19 @@ spec fn is_shortcut(shortcuts: [Difference], links: [Difference], i: Int) -> Boo
 pub fn shortened(links: [Difference]) -> List<Difference> {
   require every i in 1..links.size { links[i].marker == links[i - 1].base }
   claim are_shortcuts(result, links)
+  claim every heights: Heights {
+    if all_hold(links, heights) { all_hold(result, heights) }
+  }
 
   var shortcuts = copy links
   for i in reverse 0..links.size - 1 {
     invariant shortcuts.size == links.size
     invariant every j in 0..links.size {
       if j < i { shortcuts[j] == links[j] } else { is_shortcut(shortcuts, links, j) }
+    }
+
+    invariant every heights: Heights {
+      if all_hold(links, heights) { all_hold(shortcuts, heights) }
     }
 
     shortcuts[i] = links[i].followed_by(shortcuts[i + 1])

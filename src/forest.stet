@@ -1,6 +1,9 @@
 // The forest has a tree for each group of markers that readings connect.
+//
+// The claims hold for any heights that fit the nodes which a call reads. That the tables give back
+// what was written to them is left to the tests.
 import ./chains
-import ./differences { Difference, MarkerId }
+import ./differences { Difference, Heights, MarkerId, all_hold }
 import ./nodes { Child, Group, Join }
 import ./readings { Reading, ReadingNumber }
 import ./storage/pages { Damaged }
@@ -19,9 +22,29 @@ pub data Climb { links: List<Difference>, total: Difference, group: Group }
 // The forest already has another difference for a reading's two markers.
 pub data Contradiction { known: Difference }
 
+spec fn nodes_read_fit(heights: Heights) -> Bool {
+  every nodes.read(_, marker) returned node { node.holds(marker, heights) }
+}
+
+spec fn nodes_written_fit(heights: Heights) -> Bool {
+  every nodes.write(_, marker, node) returned _ { node.holds(marker, heights) }
+}
+
 pub fn climb(edit tables: Tables, marker: MarkerId) -> Climb {
+  claim if succeeds { result.total.marker == marker }
+  claim every heights: Heights {
+    if succeeds and nodes_read_fit(heights) {
+      all_hold(result.links, heights) and result.total.holds(heights)
+    }
+  }
+
   var links = List<Difference>(), total = Difference.zero(marker)
   for _ in 0..max_depth {
+    invariant total.marker == marker
+    invariant every heights: Heights {
+      if nodes_read_fit(heights) { all_hold(links, heights) and total.holds(heights) }
+    }
+
     match nodes.read(edit tables, total.base) {
       :root(group) => return Climb { links, total, group }
       :child(child) => {
@@ -37,6 +60,20 @@ pub fn climb(edit tables: Tables, marker: MarkerId) -> Climb {
 
 // Returns none if the markers are in separate groups. It shortens any long chain that it reads.
 pub fn difference(edit tables: Tables, marker: MarkerId, base: MarkerId) -> Difference? {
+  // The answer follows from the stored links.
+  claim if succeeds and result is some(answer) {
+    answer.marker == marker and answer.base == base and every heights: Heights {
+      if nodes_read_fit(heights) { answer.holds(heights) }
+    }
+  }
+
+  // So does each link that it writes, whether or not it gets to write the rest.
+  claim before nodes.write(_, written, node) {
+    every heights: Heights {
+      if nodes_read_fit(heights) { node.holds(written, heights) }
+    }
+  }
+
   first = climb_and_shorten(edit tables, marker)
   second = climb_and_shorten(edit tables, base)
   differences.between(first, second)
@@ -66,6 +103,28 @@ fn relink(edit tables: Tables, link: Difference) {
 // Stores a reading as its group's newest, unless it contradicts the forest. That takes one write
 // for the reading, and one for each root. To keep it so, it shortens nothing.
 pub fn admit(edit tables: Tables, number: ReadingNumber, reading: Difference) {
+  // A reading that could be true isn't refused.
+  claim every heights: Heights {
+    if nodes_read_fit(heights) and reading.holds(heights) { never fails Contradiction(_) }
+  }
+
+  claim if fails Contradiction(_) { nodes.write never called and readings.write never called }
+  claim nodes.write.calls.size <= 2 and readings.write.calls.size <= 1
+
+  // What it writes follows from the stored links and the reading.
+  claim before nodes.write(_, written, node) {
+    every heights: Heights {
+      if nodes_read_fit(heights) and reading.holds(heights) { node.holds(written, heights) }
+    }
+  }
+
+  // Once a reading is accepted, it follows from the forest.
+  claim every heights: Heights {
+    if succeeds and nodes_read_fit(heights) and nodes_written_fit(heights) {
+      reading.holds(heights)
+    }
+  }
+
   first = climb(edit tables, reading.marker)
   second = climb(edit tables, reading.base)
   earlier: [ReadingNumber?; 2] = match differences.judge(reading, first.total, second.total) {

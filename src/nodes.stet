@@ -1,5 +1,5 @@
 // Each marker's place in the forest, as it's stored.
-import ./differences { MarkerId }
+import ./differences { Heights, MarkerId }
 import ./readings { ReadingNumber }
 import ./storage/pages { Damaged, load_size }
 import ./storage/tables { Tables }
@@ -15,6 +15,13 @@ pub data Child { parent: MarkerId, offset: i128, join: Join }
 // How a marker stopped being a root: `reading` put its group under the root `under`. If
 // `starts_here`, the reading's marker was in its group, and otherwise the reading's base was.
 pub data Join { under: MarkerId, reading: ReadingNumber, starts_here: Bool }
+
+pub spec fn Node.holds(self, marker: MarkerId, heights: Heights) -> Bool {
+  match self {
+    :root(_) => true
+    :child(child) => heights.at(marker) - heights.at(child.parent) == child.offset
+  }
+}
 
 const root_tag = 0
 const starts_here_tag = 1
