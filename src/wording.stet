@@ -55,8 +55,9 @@ pub fn listed(number: ReadingNumber, reading: Original) -> Text {
 }
 
 pub fn withdrawn(number: ReadingNumber, rebuilt: Rebuilt) -> Text {
+  markers = rebuilt.marker_count.with_commas()
   outcome = if rebuilt.is_split { "split in two" } else { "still holds together" }
-  "withdrew reading {number}; its group of {rebuilt.marker_count} markers {outcome}\n"
+  "withdrew reading {number}; its group of {markers} markers {outcome}\n"
 }
 
 pub fn parents(marker: Str, links: [Relation]) -> Text {
