@@ -16,3 +16,23 @@
 6. A change that I was told is saved survives a crash, and one that was cut short is all there or
    not there at all.
 7. Joining two groups takes a few writes, however large they are.
+
+## Other rules
+- A marker's name is one word of any length, with no control characters. Names are compared byte for
+  byte, so `Peg` and `peg` are different markers.
+- A marker exists from the first accepted reading that names it. It stays, in a group of its own,
+  once all its readings are withdrawn. A query about any other name is a mistake, and not "unrelated".
+- A reading is a signed 64-bit number, and needs two different markers. Sums may be larger.
+- A reading that agrees is kept, even if it repeats an earlier one, and still ties its markers if the
+  earlier one is withdrawn.
+- Readings are numbered from 1, and no number is used twice. A withdrawn one stays in the list, and
+  can't be withdrawn again. A refused one isn't kept.
+- A chain's readings are worded in the direction that it runs, and `list` words them as recorded.
+- `load` records all of its lines or none, and reports the first that's wrong. Blank lines are
+  skipped. There are no comments, since a name may begin with `#`.
+- A chain is long at three links. Only `diff` shortens, and it still answers, with a warning, if it
+  can't save that.
+- A change is saved once its journal is. If it can't then be written in place, the command succeeds
+  with a warning, and a later change or `diff` finishes the job.
+- A change that exits with 3 or is killed may have been saved, so look at `list` before repeating it.
+- Commands on one store wait for each other, but `list`, `parents` and `check` can run together.
