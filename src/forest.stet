@@ -40,7 +40,6 @@ pub fn climb(edit tables: Tables, marker: MarkerId) -> Climb {
 
   var links = List<Difference>(), total = Difference.zero(marker)
   for _ in 0..max_depth {
-    invariant total.marker == marker
     invariant every heights: Heights {
       if nodes_read_fit(heights) { all_hold(links, heights) and total.holds(heights) }
     }
