@@ -61,8 +61,8 @@ size up to 2 s. A command keeps its input, its output and its changed pages in m
   their shortcuts allows exactly the same heights as before.
 - A reading that could be true is never refused as a conflict, and a refused one writes no link and
   no reading.
-- An accepted reading follows from those links and the one that it writes, which claims nothing more.
-  Accepting it rewrites at most two markers.
+- An accepted reading follows from those links and the one that it writes, and that one follows from
+  them and the reading. Accepting it rewrites at most two markers.
 - No page is written in place until the journal is saved, and the journal isn't removed until the
   pages are synced.
 
@@ -72,8 +72,9 @@ checksum is verified as it's read from the disk.
 
 **Only tested:**
 - That the tables give back what was written, the index of names, and the printed words.
-- That markers are unrelated just when no readings connect them, that a chain is always found, and
-  withdrawal. These are compared with a plain model on generated histories.
+- That markers are unrelated just when no readings connect them (so no join or shortening loses a
+  link), that a chain is always found, and withdrawal. These are compared with a plain model on
+  generated histories.
 - That a join of large groups changes four pages, and that a withdrawal leaves other groups alone.
 - Surviving kills, power cuts, disk faults and other commands, on a simulated machine. Scripts also
   kill the real program as it shortens, race it against itself, and give it a million readings.
