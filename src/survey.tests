@@ -74,6 +74,37 @@ test "joining two large groups writes their roots, the reading and the header" {
   expect survey.compare("east1000", "west10") == 1_000_000 + 7 - 100
 }
 
+test "the smaller group goes under the larger, whichever a reading names first" {
+  var survey = empty_survey()
+  survey.note_deep_group("large", 2)
+  survey.note("large4", "large3", 7)
+  survey.note_deep_group("small", 2)
+  if each(true, false) {
+    survey.note("small0", "large0", 5)
+  } else {
+    survey.note("large0", "small0", -5)
+  }
+
+  expect survey.parents("large3").is_empty()
+  expect survey.parents("small3") == [Relation { marker: "small3", base: "large3", mm: 5 }]
+}
+
+test "a line of markers that's longer than any chain may be stays shallow" {
+  var survey = empty_survey()
+  is_forward = each(true, false)
+  for n in 0..100 {
+    if is_forward {
+      survey.note("m{n}", "m{n + 1}", 3)
+    } else {
+      survey.note("m{n + 1}", "m{n}", -3)
+    }
+  }
+
+  for n in 0..=100 { expect survey.parents("m{n}").size <= 1 }
+  finding = survey.explain("m0", "m100")
+  expect finding?.relation.mm == 300 and finding?.steps.size == 100
+}
+
 fn Finding.notes(self) -> List<Note> {
   @steps.map(step => Note {
     number: step.number,
