@@ -1,4 +1,5 @@
 import system { FakeDisk, FakeLog }
+import xxh
 
 with Fs, Disk, FileInfo, FileControl = FakeDisk.new(), Log = FakeLog {}
 
@@ -15,6 +16,11 @@ test "tables that grow side by side keep their records, through two levels of di
 
   tables.commit()
   _ = take tables
+
+  // A store this large is too big to keep beside old_stores.tests, so this stands in for one. It's
+  // the hash of what the first build wrote, which the rest of this test reads.
+  expect xxh.xxh64(Fs.files["dig/pages"]) == 7_113_559_934_137_300_928
+
   var reopened = Tables.open("dig", :reading)
   expect Table.all.map(table => reopened.count(table)) == [1000, 0, count, 0]
   for index in 0..count {
