@@ -143,6 +143,17 @@ test "damage exits with 3" with scenarios {
   })
 }
 
+test "a load that meets damage stops there, and doesn't skip the line" with scenarios {
+  with_trenches(() => {
+    var bytes = read_file_bytes("dig/pages") else panic("the store has a page file")
+    bytes[bytes.size - 100] ^= 1
+    write_file("dig/pages", bytes)
+    expect run_command("dig load", input: "wall nail 5\n")
+      == complained("the store is damaged: page 4 fails its checksum", exit_code: 3)
+    expect read_file_bytes("dig/pages") == bytes
+  })
+}
+
 // Marker a is three links from its root, h. The pegs put a and b on different pages, so that
 // shortening a's chain takes two writes.
 fn with_long_chain(scene: fn()) {

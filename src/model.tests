@@ -36,8 +36,13 @@ pub fn Notebook.record(edit self, marker: Str, base: Str, mm: Int) -> Int? {
 
 pub fn Notebook.height(self, marker: Str, base: Str) -> i128? { search(@standing, marker, base) }
 
+// Returns the height of each marker in the base's group.
+pub fn Notebook.heights_above(self, base: Str) -> Map<Text, i128> { spread(@standing, base) }
+
+fn search(notes: [Note], marker: Str, base: Str) -> i128? { spread(notes, base).get(marker) }
+
 // Calls the base's height 0, and spreads heights along the readings until no more are found.
-fn search(notes: [Note], marker: Str, base: Str) -> i128? {
+fn spread(notes: [Note], base: Str) -> Map<Text, i128> {
   var heights = Map<Text, i128>()
   heights[base] = 0
   loop {
@@ -47,7 +52,7 @@ fn search(notes: [Note], marker: Str, base: Str) -> i128? {
       if heights.get(note.marker) is some(height) { heights[note.base] = height - note.mm }
     }
 
-    if heights.size == known { return heights.get(marker) }
+    if heights.size == known { return heights }
   }
 }
 

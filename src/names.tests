@@ -36,3 +36,15 @@ test "a name isn't taken for another that has the same hash" {
   tables.write(:name_index, 0, twin.encode())
   expect find(edit tables, "b") is none
 }
+
+test "a loop in the index is reported as damage" {
+  var tables = empty_tables()
+  _ = find_or_add(edit tables, "a")
+  _ = find_or_add(edit tables, "b")
+  for index in 0..2 {
+    looped = Entry { ..read_entry(edit tables, index), branches: [1; 4] }
+    tables.write(:name_index, index, looped.encode())
+  }
+
+  expect find(edit tables, "c") fails Damaged { what: "the index of names has a loop" }
+}

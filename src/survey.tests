@@ -1,5 +1,8 @@
+import random
 import system { FakeDisk, FakeLog }
 import ./model { Note, Notebook }
+import ./nodes { Child, Group }
+import ./readings { Reading }
 import ./storage/pages { Damaged, page_size }
 
 with Fs, Disk, FileInfo, FileControl = FakeDisk.new(), Log = FakeLog {}
@@ -181,18 +184,103 @@ test "a withdrawal leaves another group's pages alone" {
   expect survey.pages_written() == 2 and survey.parents("large0").size == 1
 }
 
-test "an offset that the readings don't bear out is reported as damage" {
+// Each test of damage makes one record wrong, as a bug could, so every checksum still passes.
+// Markers 0 to 2 are a, b and c. Reading 1 put a under b, and reading 2 put c there.
+fn triangle() -> Survey {
   var survey = empty_survey()
   survey.note("a", "b", 10)
-  :child(child) = nodes.read(edit survey.tables, MarkerId(0)) else panic("a went under b")
-  nodes.write(edit survey.tables, MarkerId(0), :child(nodes.Child { ..child, offset: 11 }))
-  expect survey.audit() fails Damaged { .. }
-  expect survey.explain("a", "b") fails Damaged { .. }
-  expect survey.note("a", "b", 10) fails Damaged { .. }
+  survey.note("b", "c", 5)
+  survey.note("a", "c", 15)
+  expect survey.audit() == Census { markers: 3, groups: 1, standing: 3, withdrawn: 0 }
+  survey
 }
 
-// The engine and the model, side by side.
-data Pair { survey: Survey, model: Notebook = Notebook {} }
+fn Survey.damage_link(edit self, marker: Size, change: fn(edit Child)) {
+  :child(child) = nodes.read(edit @tables, MarkerId(marker)) else panic("it has a parent")
+  var changed = child
+  change(edit changed)
+  nodes.write(edit @tables, MarkerId(marker), :child(changed))
+}
+
+fn Survey.damage_root(edit self, marker: Size, group: Group) {
+  nodes.write(edit @tables, MarkerId(marker), :root(group))
+}
+
+fn Survey.damage_reading(edit self, number: ReadingNumber, change: fn(edit Reading)) {
+  var reading = readings.read(edit @tables, number)
+  change(edit reading)
+  readings.write(edit @tables, number, reading)
+}
+
+test "an offset that the readings don't bear out is reported as damage" {
+  var survey = triangle()
+  survey.damage_link(0, (edit child) => child.offset = 11)
+  expect survey.audit() fails Damaged { what: "the forest disagrees with reading 1" }
+  expect survey.explain("a", "b") fails Damaged { what: "the forest disagrees with the readings" }
+  expect survey.note("a", "b", 10) fails Damaged { what: "the forest disagrees with the readings" }
+}
+
+test "a withdrawn reading is never shown in a chain, even one that adds up" {
+  var survey = triangle()
+  survey.damage_reading(1, (edit reading) => reading.is_withdrawn = true)
+  expect survey.explain("a", "c") fails Damaged { what: "withdrawn reading 1 is still in use" }
+  expect survey.note("a", "b", 11) fails Damaged { what: "withdrawn reading 1 is still in use" }
+  expect survey.audit() fails Damaged { what: "a is joined by a withdrawn reading" }
+  expect survey.withdraw(2) fails Damaged { what: "reading 1 is wrongly listed in a group" }
+}
+
+test "a group that miscounts its markers is reported as damage" {
+  var survey = triangle()
+  survey.damage_root(1, Group { marker_count: each(2, 4), newest: 3 })
+  expect survey.audit() fails Damaged { what: "the group of b is miscounted" }
+}
+
+test "a group that has lost a reading is reported as damage" {
+  var survey = triangle()
+  survey.damage_root(1, Group { marker_count: 3, newest: 2 })
+  expect survey.audit() fails Damaged { what: "the group of b is miscounted" }
+  expect survey.withdraw(3) fails Damaged { what: "reading 3 isn't in its group" }
+}
+
+test "a group that lists another's reading is reported as damage" {
+  var survey = triangle()
+  survey.note("x", "y", 1)
+  survey.damage_reading(1, (edit reading) => reading.earlier[0] = 4)
+  expect survey.audit() fails Damaged { what: "the group of b is miscounted" }
+}
+
+test "readings that contradict each other are reported as damage" {
+  var survey = triangle()
+  survey.note("c", "a", -15)
+  survey.damage_reading(3, (edit reading) => reading.difference.mm = 16)
+  expect survey.audit() fails Damaged { what: "the forest disagrees with reading 3" }
+  expect survey.withdraw(4) fails Damaged { what: "reading 3 contradicts the ones before it" }
+}
+
+test "a loop of parents, of joins or of readings is reported as damage" {
+  var survey = triangle()
+  survey.damage_reading(1, (edit reading) => reading.earlier[0] = 3)
+  expect survey.withdraw(1) fails Damaged { what: "reading 3 is wrongly listed in a group" }
+  survey.damage_link(0, (edit child) => child.join.under = MarkerId(0))
+  expect survey.explain("a", "b") fails Damaged { what: "a marker's joins lead to no root" }
+  survey.damage_link(0, (edit child) => child.parent = MarkerId(0))
+  expect survey.compare("a", "b") fails Damaged { what: "a marker's parents lead to no root" }
+}
+
+test "a join that faces the wrong way is reported as damage" {
+  var survey = triangle()
+  survey.damage_link(0, (edit child) => child.join.starts_here = false)
+  expect survey.explain("a", "b") fails Damaged { what: "a chain of readings has a loop" }
+}
+
+test "a name that the index has lost is reported as damage" {
+  var survey = triangle()
+  survey.tables.write(:name_text, 2, "x")
+  expect survey.audit() fails Damaged { what: "x isn't in the index" }
+}
+
+// The engine and the model, side by side. `saved` is the model as it was at the last commit.
+data Pair { survey: Survey, model: Notebook = Notebook {}, saved: Notebook = Notebook {} }
 
 type Peg = Int where 0 <= it < 12
 
@@ -202,8 +290,9 @@ type Action =
   | explain(marker: Peg, base: Peg)
   | withdraw(choice: u8)
   | commit
+  | reopen(commits_first: Bool)
 
-fn peg(number: Peg) -> Name { "peg{number}" }
+fn peg(number: Int) -> Name { "peg{number}" }
 
 fn Pair.record(edit self, marker: Name, base: Name, mm: Int) {
   if marker == base { return }
@@ -229,27 +318,63 @@ fn Pair.explain(edit self, marker: Name, base: Name) {
   expect finding?.notes() == @model.chain(marker, base)
 }
 
+fn Pair.confirm(edit self, marker: Name, base: Name) {
+  if @model.height(marker, base) is some(known) and Int.of(known) is some(mm) {
+    @record(marker, base, mm)
+  }
+}
+
 fn Pair.withdraw(edit self, choice: Int) {
   if @model.standing.is_empty() { return }
 
   position = choice % @model.standing.size
   note = copy @model.standing[position]
-  marker_count = @model.markers.count(other => @model.height(note.marker, other) is not none)
+  group = @model.heights_above(note.marker)
+  others = @model.markers.filter(other => not group.has(other))
+  links_before = others.map(other => @survey.parents(other))
+
   _ = @model.standing.remove(position)
   is_split = @model.height(note.marker, note.base) is none
-  expect @survey.withdraw(note.number) == Rebuilt { marker_count, is_split }
+  expect @survey.withdraw(note.number) == Rebuilt { marker_count: group.size, is_split }
+  expect others.map(other => @survey.parents(other)) == links_before
 }
 
-fn Pair.act(edit self, action: Action) {
-  match action {
-    :record(marker, base, mm) => @record(peg(marker), peg(base), mm)
-    :confirm(marker, base) => if @model.height(peg(marker), peg(base)) is some(known)
-        and Int.of(known) is some(mm) {
-      @record(peg(marker), peg(base), mm)
+fn Pair.commit(edit self) {
+  @survey.commit()
+  @saved = @model
+}
+
+// Whatever wasn't committed is lost, as it is when a command fails.
+fn Pair.reopened(take self) -> Pair {
+  Pair { survey, saved, .. } = take self
+  _ = take survey
+  Pair { survey: Survey.open("dig", :writing), model: saved, saved }
+}
+
+// Compares the stored chains with the model's groups, and shortens none of them.
+fn Pair.expect_same_groups(edit self) {
+  var roots = Set<Text>(), seen = Set<Text>()
+  for start in @model.markers {
+    if seen.has(start) { continue }
+
+    root: Text = @survey.parents(start).last()?.base else start
+    expect not roots.has(root)
+    roots.add(root)
+    group = @model.heights_above(root)
+    expect group.has(start)
+    for marker, height in group {
+      seen.add(marker)
+      links = @survey.parents(marker)
+      expect (links.last()?.base else marker) == root and links.sum(link => link.mm) == height
+      expect 1 << links.size <= group.size
     }
-    :explain(marker, base) => @explain(peg(marker), peg(base))
-    :withdraw(choice) => @withdraw(choice)
-    :commit => @survey.commit()
+  }
+
+  expect @survey.audit() == Census {
+    markers: @model.markers.size,
+    groups: roots.size,
+    standing: @model.standing.size,
+    withdrawn: @model.count - @model.standing.size,
   }
 }
 
@@ -261,10 +386,63 @@ test "the engine agrees with a plain list of readings" (starts_deep: Bool, actio
     }
   }
 
-  for action in actions { pair.act(action) }
-  census = pair.survey.audit()
-  expect census.markers == pair.model.markers.size and census.standing == pair.model.standing.size
+  for action in actions {
+    match action {
+      :record(marker, base, mm) => pair.record(peg(marker), peg(base), mm)
+      :confirm(marker, base) => pair.confirm(peg(marker), peg(base))
+      :explain(marker, base) => pair.explain(peg(marker), peg(base))
+      :withdraw(choice) => pair.withdraw(choice)
+      :commit => pair.commit()
+      :reopen(commits_first) => {
+        if commits_first { pair.commit() }
+        pair = pair.reopened()
+      }
+    }
+  }
+
+  pair.expect_same_groups()
   for marker in 0..12 {
     for base in 0..=marker { pair.explain(peg(marker), peg(base)) }
   }
+}
+
+// Each table takes several pages here. A trench's pegs are numbered in steps of `trench_count`, so
+// every group has markers on every page, among those of the other groups.
+test "the engine agrees with the list on a store of many pages, as it's closed and opened" {
+  (trench_count, trench_size) = (8, 32)
+  var rng = random.new(each(1, 2, 3)), pair = Pair { survey: empty_survey() }
+  for half in [1, 2, 4, 8, 16] {
+    for low in 0..trench_size by 2 * half {
+      for trench in 0..trench_count {
+        marker = trench + trench_count * (low + rng.below(half))
+        base = trench + trench_count * (low + half + rng.below(half))
+        pair.record(peg(marker), peg(base), rng.below(2000) - 1000)
+      }
+    }
+  }
+
+  pair.commit()
+  expect Fs.files["dig/pages"].size >= 16 * page_size
+  for _ in 0..12 {
+    pair = pair.reopened()
+    pair.expect_same_groups()
+    for _ in 0..12 {
+      // Now and then the base is in another trench, or is a new marker.
+      marker = rng.below(trench_count * trench_size)
+      is_near = rng.below(8) > 0
+      trench = if is_near { marker % trench_count } else { rng.below(2 * trench_count) }
+      base = trench + trench_count * rng.below(trench_size)
+      match rng.below(4) {
+        0 => pair.record(peg(marker), peg(base), rng.below(2000) - 1000)
+        1 => pair.confirm(peg(marker), peg(base))
+        2 => pair.explain(peg(marker), peg(base))
+        else => pair.withdraw(rng.below(1000))
+      }
+    }
+
+    if rng.below(4) > 0 { pair.commit() }
+  }
+
+  pair = pair.reopened()
+  pair.expect_same_groups()
 }

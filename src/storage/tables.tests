@@ -48,3 +48,18 @@ test "a file that has lost whole pages is reported" {
   Fs.files["dig/pages"].truncate(pages.page_size)
   expect Tables.open("dig", :reading) fails Damaged { .. }
 }
+
+test "a page file or a journal in a later build's format is refused, and not misread" {
+  create("dig")
+  var header: pages.Page = copy Fs.files["dig/pages"]
+  header[title.size - 1] = '2'
+  pages.seal(edit header, 0)
+  Fs.files["dig/pages"] = header
+  expect Tables.open("dig", :reading) fails Damaged { what: "the pages are in an unknown format" }
+
+  var first: pages.Page = pages.blank()
+  first[..17].copy_from("heights journal 2")
+  pages.seal(edit first, 0)
+  Fs.files["dig/journal"] = first
+  expect Tables.open("dig", :reading) fails Damaged { what: "the journal is in an unknown format" }
+}
