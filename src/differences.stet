@@ -10,9 +10,11 @@ pub type MarkerId = distinct Size
 // bits, so no chain of them that fits on a disk can overflow 128.
 pub data Difference { marker: MarkerId, base: MarkerId, mm: i128 }
 
-pub spec data Heights { by_marker: SpecMap<MarkerId, Int> }
+// A height has no limit, since the readings may add up to more than 64 bits. With a limit, no
+// heights would fit such readings, and the claims would say nothing about them.
+pub spec data Heights { by_marker: List<Int> }
 
-pub spec fn Heights.at(self, marker: MarkerId) -> Int { @by_marker.get(marker) else 0 }
+pub spec fn Heights.at(self, marker: MarkerId) -> Int { @by_marker.get(marker.value) else 0 }
 
 pub spec fn Difference.holds(self, heights: Heights) -> Bool {
   heights.at(@marker) - heights.at(@base) == @mm
