@@ -10,16 +10,16 @@ import ./forest
 import ./nodes { Join }
 import ./readings { ReadingNumber }
 import ./storage/pages { Damaged }
-import ./storage/tables { Tables }
+import ./store { Store }
 
 // A reading, turned to face the way that its chain runs.
 pub data Step { number: ReadingNumber, difference: Difference }
 
 // Returns a chain of standing readings that adds up to a difference that the forest gave.
-pub fn support(edit tables: Tables, answer: Difference) -> List<Step> {
+pub fn support(edit store: Store, answer: Difference) -> List<Step> {
   claim if succeeds { chains.supports(result.map(step => step.difference), answer) }
 
-  steps = connect(edit tables, answer.marker, answer.base)
+  steps = connect(edit store, answer.marker, answer.base)
   if not chains.supports(steps.map(step => step.difference), answer) {
     fail Damaged { what: "the forest disagrees with the readings" }
   }
@@ -27,13 +27,13 @@ pub fn support(edit tables: Tables, answer: Difference) -> List<Step> {
   steps
 }
 
-fn connect(edit tables: Tables, start: MarkerId, end: MarkerId) -> List<Step> {
+fn connect(edit store: Store, start: MarkerId, end: MarkerId) -> List<Step> {
   // `ahead` has the steps that are known but not yet reached, with the nearest last.
   var steps = List<Step>(), ahead = List<Step>(), reached = start
-  while steps.size + ahead.size < nodes.count(tables) {
+  while steps.size + ahead.size < nodes.count(store.tables) {
     target = ahead.last()?.difference.marker else end
     if reached != target {
-      ahead.push(bridge(edit tables, reached, target))
+      ahead.push(bridge(edit store, reached, target))
     } else {
       step = ahead.pop() else return steps
       reached = step.difference.base
@@ -45,26 +45,26 @@ fn connect(edit tables: Tables, start: MarkerId, end: MarkerId) -> List<Step> {
 }
 
 // Returns the reading that first put two different markers in one group.
-fn bridge(edit tables: Tables, start: MarkerId, end: MarkerId) -> Step {
-  var near = joins_above(edit tables, start), far = joins_above(edit tables, end)
+fn bridge(edit store: Store, start: MarkerId, end: MarkerId) -> Step {
+  var near = joins_above(edit store, start), far = joins_above(edit store, end)
   while not near.is_empty() and near.last() == far.last() {
     _ = near.pop()
     _ = far.pop()
   }
 
   if near.last() is some(join) and join.reading > (far.last()?.reading else 0) {
-    return read_step(edit tables, join.reading, is_forward: join.starts_here)
+    return read_step(edit store, join.reading, is_forward: join.starts_here)
   }
 
   join = far.last() else fail Damaged { what: "no join connects two markers of a group" }
-  read_step(edit tables, join.reading, is_forward: not join.starts_here)
+  read_step(edit store, join.reading, is_forward: not join.starts_here)
 }
 
 // Returns the joins from a marker up to its root, which is from the oldest to the newest.
-fn joins_above(edit tables: Tables, marker: MarkerId) -> List<Join> {
+fn joins_above(edit store: Store, marker: MarkerId) -> List<Join> {
   var joins = List<Join>(), reached = marker
   for _ in 0..forest.max_depth {
-    :child(child) = nodes.read(edit tables, reached) else return joins
+    :child(child) = store.node(reached) else return joins
     joins.push(child.join)
     reached = child.join.under
   }
@@ -72,8 +72,8 @@ fn joins_above(edit tables: Tables, marker: MarkerId) -> List<Join> {
   fail Damaged { what: "a marker's joins lead to no root" }
 }
 
-fn read_step(edit tables: Tables, number: ReadingNumber, is_forward: Bool) -> Step {
-  reading = readings.read(edit tables, number)
+fn read_step(edit store: Store, number: ReadingNumber, is_forward: Bool) -> Step {
+  reading = store.reading(number)
   if reading.is_withdrawn {
     fail Damaged { what: "withdrawn reading {number} is still in use" }
   }

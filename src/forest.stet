@@ -7,7 +7,7 @@ import ./differences { Difference, Heights, MarkerId, all_hold }
 import ./nodes { Child, Group, Join }
 import ./readings { Reading, ReadingNumber }
 import ./storage/pages { Damaged }
-import ./storage/tables { Tables }
+import ./store { Store }
 
 // The smaller group always goes under the larger, so each link on the way to a root at least
 // doubles the size of the group.
@@ -30,7 +30,7 @@ spec fn nodes_written_fit(heights: Heights) -> Bool {
   every nodes.write(_, marker, node) returned _ { node.holds(marker, heights) }
 }
 
-pub fn climb(edit tables: Tables, marker: MarkerId) -> Climb {
+pub fn climb(edit store: Store, marker: MarkerId) -> Climb {
   claim if succeeds { result.total.marker == marker }
   claim every heights: Heights {
     if succeeds and nodes_read_fit(heights) {
@@ -44,7 +44,7 @@ pub fn climb(edit tables: Tables, marker: MarkerId) -> Climb {
       if nodes_read_fit(heights) { all_hold(links, heights) and total.holds(heights) }
     }
 
-    match nodes.read(edit tables, total.base) {
+    match store.node(total.base) {
       :root(group) => return Climb { links, total, group }
       :child(child) => {
         link = Difference { marker: total.base, base: child.parent, mm: child.offset }
@@ -58,7 +58,7 @@ pub fn climb(edit tables: Tables, marker: MarkerId) -> Climb {
 }
 
 // Returns none if the markers are in separate groups. It shortens any long chain that it reads.
-pub fn difference(edit tables: Tables, marker: MarkerId, base: MarkerId) -> Difference? {
+pub fn difference(edit store: Store, marker: MarkerId, base: MarkerId) -> Difference? {
   // The answer follows from the stored links.
   claim if succeeds and result is some(answer) {
     answer.marker == marker and answer.base == base and every heights: Heights {
@@ -73,35 +73,31 @@ pub fn difference(edit tables: Tables, marker: MarkerId, base: MarkerId) -> Diff
     }
   }
 
-  first = climb_and_shorten(edit tables, marker)
-  second = climb_and_shorten(edit tables, base)
+  first = climb_and_shorten(edit store, marker)
+  second = climb_and_shorten(edit store, base)
   differences.between(first, second)
 }
 
 // Returns how far the marker lies above its root.
-fn climb_and_shorten(edit tables: Tables, marker: MarkerId) -> Difference {
-  found = climb(edit tables, marker)
+fn climb_and_shorten(edit store: Store, marker: MarkerId) -> Difference {
+  found = climb(edit store, marker)
   if found.links.size >= long_chain {
     // The last link goes to the root already.
     shortcuts = chains.shortened(found.links)
-    for shortcut in shortcuts[..shortcuts.size - 1] { relink(edit tables, shortcut) }
+    for shortcut in shortcuts[..shortcuts.size - 1] { relink(edit store, shortcut) }
   }
 
   found.total
 }
 
-fn relink(edit tables: Tables, link: Difference) {
-  :child(child) = nodes.read(edit tables, link.marker) else panic("only a child has a link")
-  nodes.write(edit tables, link.marker, :child(Child {
-    ..child,
-    parent: link.base,
-    offset: link.mm,
-  }))
+fn relink(edit store: Store, link: Difference) {
+  :child(child) = store.node(link.marker) else panic("only a child has a link")
+  store.write_node(link.marker, :child(Child { ..child, parent: link.base, offset: link.mm }))
 }
 
 // Stores a reading as its group's newest, unless it contradicts the forest. That takes one write
 // for the reading, and one for each root. To keep it so, it shortens nothing.
-pub fn admit(edit tables: Tables, number: ReadingNumber, reading: Difference) {
+pub fn admit(edit store: Store, number: ReadingNumber, reading: Difference) {
   // A reading that could be true isn't refused.
   claim every heights: Heights {
     if nodes_read_fit(heights) and reading.holds(heights) { never fails Contradiction(_) }
@@ -124,31 +120,25 @@ pub fn admit(edit tables: Tables, number: ReadingNumber, reading: Difference) {
     }
   }
 
-  first = climb(edit tables, reading.marker)
-  second = climb(edit tables, reading.base)
+  first = climb(edit store, reading.marker)
+  second = climb(edit store, reading.base)
   earlier: [ReadingNumber?; 2] = match differences.judge(reading, first.total, second.total) {
     :conflicts(known) => fail Contradiction { known }
     :agrees => {
-      nodes.write(edit tables, first.total.base, :root(Group { ..first.group, newest: number }))
+      store.write_node(first.total.base, :root(Group { ..first.group, newest: number }))
       [first.group.newest, none]
     }
     :joins(roots) => {
-      join(edit tables, number, roots, first.group, second.group)
+      join(edit store, number, roots, first.group, second.group)
       [first.group.newest, second.group.newest]
     }
   }
 
-  readings.write(edit tables, number, Reading { difference: reading, earlier })
+  store.write_reading(number, Reading { difference: reading, earlier })
 }
 
 // `roots` says how far the first group's root lies above the second's.
-fn join(
-  edit tables: Tables,
-  number: ReadingNumber,
-  roots: Difference,
-  first: Group,
-  second: Group,
-) {
+fn join(edit store: Store, number: ReadingNumber, roots: Difference, first: Group, second: Group) {
   first_goes_under = first.marker_count <= second.marker_count
   link = if first_goes_under { roots } else { roots.reversed() }
   child = Child {
@@ -158,6 +148,6 @@ fn join(
   }
 
   group = Group { marker_count: first.marker_count + second.marker_count, newest: number }
-  nodes.write(edit tables, link.marker, :child(child))
-  nodes.write(edit tables, link.base, :root(group))
+  store.write_node(link.marker, :child(child))
+  store.write_node(link.base, :root(group))
 }

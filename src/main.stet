@@ -6,11 +6,17 @@ import io
 import system
 import ./field_book { BadLine, RefusedLine }
 import ./names { Name }
+import ./nodes
 import ./readings { ReadingNumber }
 import ./storage/pages { Damaged }
 import ./storage/tables { OpenError }
+import ./store { Store }
 import ./survey { Conflict, Measurement, Mistake, Relation, Survey }
 import ./wording
+
+// Nodes and readings only change where the proofs take note of it.
+claim never uses nodes.write except [Store.write_node]
+claim never uses readings.write except [Store.write_reading]
 
 // Keeps readings of how far one marker lies above another, in the folder STORE.
 data Options { store: cli.File, command: Command }

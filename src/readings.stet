@@ -30,24 +30,6 @@ pub fn write(edit tables: Tables, number: ReadingNumber, reading: Reading) {
   }
 }
 
-// Returns the readings of the group that has this newest one, from the oldest on.
-pub fn of_group(edit tables: Tables, newest: ReadingNumber?) -> List<(ReadingNumber, Difference)> {
-  var found = List<(ReadingNumber, Difference)>(), waiting: List<ReadingNumber?> = [newest]
-  while waiting.pop() is some(next) {
-    number = next else continue
-    reading = read(edit tables, number)
-    if reading.is_withdrawn or found.size == count(tables) {
-      fail Damaged { what: "reading {number} is wrongly listed in a group" }
-    }
-
-    found.push((number, reading.difference))
-    waiting.extend(reading.earlier)
-  }
-
-  found.sort_by_int(((number, _)) => number)
-  found
-}
-
 fn encode(reading: Reading) -> List<u8> {
   var record = List<u8>()
   record.put_le64(u64(reading.difference.marker.value))

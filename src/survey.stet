@@ -8,10 +8,11 @@ import ./nodes
 import ./readings { ReadingNumber }
 import ./storage/pager { Access }
 import ./storage/tables { Tables }
+import ./store { Store }
 import ./withdrawal { Rebuilt }
 
 // An open store. Nothing that's done to it reaches the disk until `commit`.
-pub type Survey { tables: Tables }
+pub type Survey { store: Store }
 
 // `marker` lies `mm` millimeters above `base`.
 pub data Measurement { marker: Name, base: Name, mm: Int }
@@ -37,10 +38,10 @@ pub type Mistake =
 pub fn create(folder: Path) { tables.create(folder) }
 
 pub fn Survey.open(folder: Path, access: Access) -> Survey {
-  Survey { tables: Tables.open(folder, access) }
+  Survey { store: Store(Tables.open(folder, access)) }
 }
 
-pub fn Survey.commit(edit self) { @tables.commit() }
+pub fn Survey.commit(edit self) { @store.tables.commit() }
 
 // Adds a reading, and any marker that it's the first to name. A refusal changes nothing.
 pub fn Survey.record(edit self, measurement: Measurement) -> ReadingNumber {
@@ -48,8 +49,8 @@ pub fn Survey.record(edit self, measurement: Measurement) -> ReadingNumber {
 
   marker = @find_or_add(measurement.marker)
   base = @find_or_add(measurement.base)
-  number = @reading_count() + 1
-  forest.admit(edit @tables, number, Difference {
+  number = @store.next_number()
+  forest.admit(edit @store, number, Difference {
     marker,
     base,
     mm: measurement.mm,
@@ -60,19 +61,19 @@ pub fn Survey.record(edit self, measurement: Measurement) -> ReadingNumber {
   number
 }
 
-pub fn Survey.reading_count(self) -> Size { readings.count(@tables) }
+pub fn Survey.reading_count(self) -> Size { readings.count(@store.tables) }
 
 // Returns a reading as it was recorded.
 pub fn Survey.original(edit self, number: ReadingNumber) -> Original {
   if number > @reading_count() { fail Mistake.unknown_reading(number) }
 
-  reading = readings.read(edit @tables, number)
+  reading = @store.reading(number)
   Original { relation: @named(reading.difference), is_withdrawn: reading.is_withdrawn }
 }
 
 pub fn Survey.withdraw(edit self, number: ReadingNumber) -> Rebuilt {
   if @original(number).is_withdrawn { fail Mistake.already_withdrawn(number) }
-  withdrawal.withdraw(edit @tables, number)
+  withdrawal.withdraw(edit @store, number)
 }
 
 // Returns how far one marker lies above another, or none if they're unrelated.
@@ -89,21 +90,21 @@ pub fn Survey.explain(edit self, marker_name: Name, base_name: Name) -> Finding?
 // Returns the stored links from a marker to its root, and leaves them as they are.
 pub fn Survey.parents(edit self, name: Name) -> List<Relation> {
   marker = @find(name)
-  climb = forest.climb(edit @tables, marker)
+  climb = forest.climb(edit @store, marker)
   climb.links.map(link => @named(link))
 }
 
-pub fn Survey.audit(edit self) -> Census { audit.audit(edit @tables) }
+pub fn Survey.audit(edit self) -> Census { audit.audit(edit @store) }
 
 fn Survey.difference(edit self, marker_name: Name, base_name: Name) -> Difference? {
   marker = @find(marker_name)
   base = @find(base_name)
-  forest.difference(edit @tables, marker, base)
+  forest.difference(edit @store, marker, base)
 }
 
 fn Survey.finding(edit self, answer: Difference) -> Finding {
   var steps = List<Step>()
-  for step in evidence.support(edit @tables, answer) {
+  for step in evidence.support(edit @store, answer) {
     steps.push(Step { number: step.number, relation: @named(step.difference) })
   }
 
@@ -112,18 +113,18 @@ fn Survey.finding(edit self, answer: Difference) -> Finding {
 
 fn Survey.named(edit self, difference: Difference) -> Relation {
   Relation {
-    marker: names.name_of(edit @tables, difference.marker),
-    base: names.name_of(edit @tables, difference.base),
+    marker: names.name_of(edit @store.tables, difference.marker),
+    base: names.name_of(edit @store.tables, difference.base),
     mm: difference.mm,
   }
 }
 
 fn Survey.find(edit self, name: Name) -> MarkerId {
-  names.find(edit @tables, name) else fail Mistake.unknown_marker(name)
+  names.find(edit @store.tables, name) else fail Mistake.unknown_marker(name)
 }
 
 fn Survey.find_or_add(edit self, name: Name) -> MarkerId {
-  marker = names.find_or_add(edit @tables, name)
-  if marker.value == nodes.count(@tables) { nodes.add(edit @tables) }
+  marker = names.find_or_add(edit @store.tables, name)
+  if marker.value == nodes.count(@store.tables) { nodes.add(edit @store.tables) }
   marker
 }

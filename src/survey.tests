@@ -196,20 +196,20 @@ fn triangle() -> Survey {
 }
 
 fn Survey.damage_link(edit self, marker: Size, change: fn(edit Child)) {
-  :child(child) = nodes.read(edit @tables, MarkerId(marker)) else panic("it has a parent")
+  :child(child) = @store.node(MarkerId(marker)) else panic("it has a parent")
   var changed = child
   change(edit changed)
-  nodes.write(edit @tables, MarkerId(marker), :child(changed))
+  @store.write_node(MarkerId(marker), :child(changed))
 }
 
 fn Survey.damage_root(edit self, marker: Size, group: Group) {
-  nodes.write(edit @tables, MarkerId(marker), :root(group))
+  @store.write_node(MarkerId(marker), :root(group))
 }
 
 fn Survey.damage_reading(edit self, number: ReadingNumber, change: fn(edit Reading)) {
-  var reading = readings.read(edit @tables, number)
+  var reading = @store.reading(number)
   change(edit reading)
-  readings.write(edit @tables, number, reading)
+  @store.write_reading(number, reading)
 }
 
 test "an offset that the readings don't bear out is reported as damage" {
@@ -275,7 +275,7 @@ test "a join that faces the wrong way is reported as damage" {
 
 test "a name that the index has lost is reported as damage" {
   var survey = triangle()
-  survey.tables.write(:name_text, 2, "x")
+  survey.store.tables.write(:name_text, 2, "x")
   expect survey.audit() fails Damaged { what: "x isn't in the index" }
 }
 
