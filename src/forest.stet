@@ -4,8 +4,9 @@
 // what was written to them is left to the tests.
 import ./chains
 import ./differences { Difference, Heights, MarkerId, all_hold }
-import ./nodes { Child, Group, Join }
+import ./nodes { Child, Group, Join, Node }
 import ./readings { Reading, ReadingNumber }
+import ./shapes { Shape }
 import ./storage/pages { Damaged }
 import ./store { Store }
 
@@ -30,7 +31,34 @@ spec fn nodes_written_fit(heights: Heights) -> Bool {
   every nodes.write(_, marker, node) returned _ { node.holds(marker, heights) }
 }
 
+// Each link is stored, and they lead from the marker to its root.
+spec fn Climb.is_found_in(self, shape: Shape) -> Bool {
+  @total.base == shape.root(@total.marker)
+    and @total.mm == shape.height(@total.marker)
+    and shape.node(@total.base) == :root(@group)
+    and are_links_to(@links, @total.base, shape)
+}
+
+spec fn are_links_to(links: [Difference], end: MarkerId, shape: Shape) -> Bool {
+  (links.is_empty() or links[links.size - 1].base == end) and every link in links {
+    shape.node(link.marker) is :child(_) and shape.gives(link) and shape.relates(link.marker, end)
+  }
+}
+
 pub fn climb(edit store: Store, marker: MarkerId) -> Climb {
+  spec shape = old store.shape
+  claim store.is_unchanged_since(old store)
+
+  // In a balanced forest it never gives up, and a group of 2^n markers has no chain of over n
+  // links.
+  claim if shape.is_balanced() and store.is_faithful {
+    if succeeds {
+      result.is_found_in(shape) and 1 << result.links.size <= result.group.marker_count
+    } else {
+      nodes.read failed _
+    }
+  }
+
   claim if succeeds { result.total.marker == marker }
   claim every heights: Heights {
     if succeeds and nodes_read_fit(heights) {
@@ -39,7 +67,14 @@ pub fn climb(edit store: Store, marker: MarkerId) -> Climb {
   }
 
   var links = List<Difference>(), total = Difference.zero(marker)
-  for _ in 0..max_depth {
+  for depth in 0..max_depth {
+    invariant store.is_unchanged_since(old store) and links.size == depth
+    invariant if shape.is_balanced() and store.is_faithful {
+      shape.gives(total)
+        and are_links_to(links, total.base, shape)
+        and 1 << depth <= shape.weight(total.base)
+    }
+
     invariant every heights: Heights {
       if nodes_read_fit(heights) { all_hold(links, heights) and total.holds(heights) }
     }
@@ -59,7 +94,23 @@ pub fn climb(edit store: Store, marker: MarkerId) -> Climb {
 
 // Returns none if the markers are in separate groups. It shortens any long chain that it reads.
 pub fn difference(edit store: Store, marker: MarkerId, base: MarkerId) -> Difference? {
-  // The answer follows from the stored links.
+  spec was = old store.shape
+  claim store.has_same_readings_as(old store)
+
+  // Shortening changes no difference, and loses none. That holds if the call fails too, which it
+  // can do at any write.
+  claim if was.is_balanced() and store.is_faithful { store.shape.means_the_same_as(was) }
+
+  // The answer is what the links add up to, and there's one whenever the markers have the same
+  // root.
+  claim if succeeds and was.is_balanced() and store.is_faithful {
+    match result {
+      some(answer) => was.gives(answer)
+      none => not was.relates(marker, base)
+    }
+  }
+
+  // Even in a damaged forest, the answer follows from the stored links.
   claim if succeeds and result is some(answer) {
     answer.marker == marker and answer.base == base and every heights: Heights {
       if nodes_read_fit(heights) { answer.holds(heights) }
@@ -80,19 +131,46 @@ pub fn difference(edit store: Store, marker: MarkerId, base: MarkerId) -> Differ
 
 // Returns how far the marker lies above its root.
 fn climb_and_shorten(edit store: Store, marker: MarkerId) -> Difference {
+  spec was = old store.shape
+  claim store.has_same_readings_as(old store)
+  claim if was.is_balanced() and store.is_faithful { store.shape.means_the_same_as(was) }
+  claim if succeeds and was.is_balanced() and store.is_faithful {
+    result.marker == marker and result.base == was.root(marker) and result.mm == was.height(marker)
+  }
+
   found = climb(edit store, marker)
   if found.links.size >= long_chain {
     // The last link goes to the root already.
     shortcuts = chains.shortened(found.links)
-    for shortcut in shortcuts[..shortcuts.size - 1] { relink(edit store, shortcut) }
+    prove if was.is_balanced() and store.is_faithful {
+      every shortcut in shortcuts { was.has_shortcut(shortcut) }
+    } by {
+      shapes.root_is_a_root(was, marker)
+      prove all_hold(found.links, was.heights())
+    }
+
+    spec climbed = store
+    for shortcut in shortcuts[..shortcuts.size - 1] {
+      invariant store.has_same_readings_as(climbed)
+
+      relink(edit store, shortcut)
+    }
   }
 
   found.total
 }
 
 fn relink(edit store: Store, link: Difference) {
+  spec was = old store.shape
+  claim store.has_same_readings_as(old store)
+  claim if was.is_balanced() and was.has_shortcut(link) { store.shape.means_the_same_as(was) }
+
   :child(child) = store.node(link.marker) else panic("only a child has a link")
-  store.write_node(link.marker, :child(Child { ..child, parent: link.base, offset: link.mm }))
+  node: Node = :child(Child { ..child, parent: link.base, offset: link.mm })
+  store.write_node(link.marker, node)
+  proof if was.is_balanced() and was.has_shortcut(link) {
+    shapes.shortcut_changes_nothing(was, link.marker, node)
+  }
 }
 
 // Stores a reading as its group's newest, unless it contradicts the forest. That takes one write

@@ -24,6 +24,17 @@ pub type Store {
 
 pub fn Store.new(take tables: Tables) -> Store { Store { tables } }
 
+// Once a read has been unfaithful, no later one makes up for it.
+pub spec fn Store.continues(self, was: Store) -> Bool { was.is_faithful or not @is_faithful }
+
+pub spec fn Store.has_same_readings_as(self, was: Store) -> Bool {
+  @continues(was) and identical(@standing, was.standing)
+}
+
+pub spec fn Store.is_unchanged_since(self, was: Store) -> Bool {
+  @has_same_readings_as(was) and identical(@shape, was.shape)
+}
+
 pub fn Store.node(edit self, marker: MarkerId) -> Node {
   node = nodes.read(edit @tables, marker)
   @is_faithful = proof_only(@is_faithful and node == @shape.node(marker))
