@@ -8,7 +8,7 @@ import ./nodes { Child, Group, Join, Node }
 import ./readings { Reading, ReadingNumber }
 import ./shapes { Shape }
 import ./storage/pages { Damaged }
-import ./store { Store }
+import ./store { Store, tables_failed }
 
 // The smaller group always goes under the larger, so each link on the way to a root at least
 // doubles the size of the group.
@@ -55,7 +55,7 @@ pub fn climb(edit store: Store, marker: MarkerId) -> Climb {
     if succeeds {
       result.is_found_in(shape) and 1 << result.links.size <= result.group.marker_count
     } else {
-      nodes.read failed _
+      tables_failed()
     }
   }
 
@@ -103,10 +103,13 @@ pub fn difference(edit store: Store, marker: MarkerId, base: MarkerId) -> Differ
 
   // The answer is what the links add up to, and there's one whenever the markers have the same
   // root.
-  claim if succeeds and was.is_balanced() and store.is_faithful {
-    match result {
-      some(answer) => was.gives(answer)
-      none => not was.relates(marker, base)
+  claim if was.is_balanced() and store.is_faithful {
+    if fails {
+      tables_failed()
+    } else if result is some(answer) {
+      was.gives(answer)
+    } else {
+      not was.relates(marker, base)
     }
   }
 
@@ -173,9 +176,43 @@ fn relink(edit store: Store, link: Difference) {
   }
 }
 
+// A reading's record names the newest reading of each group that it touches.
+pub spec fn as_stored(reading: Difference, shape: Shape) -> Reading {
+  second = if shape.relates(reading.marker, reading.base) {
+    none
+  } else {
+    shape.newest(reading.base)
+  }
+
+  Reading { difference: reading, earlier: [shape.newest(reading.marker), second] }
+}
+
 // Stores a reading as its group's newest, unless it contradicts the forest. That takes one write
 // for the reading, and one for each root. To keep it so, it shortens nothing.
 pub fn admit(edit store: Store, number: ReadingNumber, reading: Difference) {
+  spec was = old store.shape
+  claim store.continues(old store)
+
+  // An accepted reading is stored, the forest gives it, and no other difference changes.
+  claim if succeeds and was.is_balanced() and store.is_faithful {
+    store.shape.extends(was, number, reading)
+      and identical(
+        store.standing,
+        (old store.standing).with_entry(number, as_stored(reading, was)),
+      )
+  }
+
+  // Unless the tables fail, it's only refused for another difference that the forest gives.
+  claim if fails Contradiction(_) { store.is_unchanged_since(old store) }
+  claim if fails and was.is_balanced() and store.is_faithful {
+    tables_failed()
+      or (fails Contradiction(found)
+        and was.gives(found.known)
+        and found.known.marker == reading.marker
+        and found.known.base == reading.base
+        and found.known.mm != reading.mm)
+  }
+
   // A reading that could be true isn't refused.
   claim every heights: Heights {
     if nodes_read_fit(heights) and reading.holds(heights) { never fails Contradiction(_) }
@@ -204,10 +241,18 @@ pub fn admit(edit store: Store, number: ReadingNumber, reading: Difference) {
     :conflicts(known) => fail Contradiction { known }
     :agrees => {
       store.write_node(first.total.base, :root(Group { ..first.group, newest: number }))
+      proof if was.is_balanced() and store.is_faithful {
+        shapes.agreeing_extends(was, store.shape, number, reading)
+      }
+
       [first.group.newest, none]
     }
     :joins(roots) => {
       join(edit store, number, roots, first.group, second.group)
+      proof if was.is_balanced() and store.is_faithful {
+        shapes.joining_extends(was, store.shape, number, reading, roots)
+      }
+
       [first.group.newest, second.group.newest]
     }
   }
@@ -217,6 +262,14 @@ pub fn admit(edit store: Store, number: ReadingNumber, reading: Difference) {
 
 // `roots` says how far the first group's root lies above the second's.
 fn join(edit store: Store, number: ReadingNumber, roots: Difference, first: Group, second: Group) {
+  spec was = old store.shape
+  spec is_join = was.is_balanced()
+    and roots.marker != roots.base
+    and was.node(roots.marker) == :root(first)
+    and was.node(roots.base) == :root(second)
+  claim store.has_same_readings_as(old store)
+  claim if succeeds and is_join { store.shape.extends(was, number, roots) }
+
   first_goes_under = first.marker_count <= second.marker_count
   link = if first_goes_under { roots } else { roots.reversed() }
   child = Child {
@@ -228,4 +281,5 @@ fn join(edit store: Store, number: ReadingNumber, roots: Difference, first: Grou
   group = Group { marker_count: first.marker_count + second.marker_count, newest: number }
   store.write_node(link.marker, :child(child))
   store.write_node(link.base, :root(group))
+  proof if is_join { shapes.linking_extends(was, store.shape, number, link) }
 }

@@ -1,6 +1,9 @@
 // The whole forest as one value, for proofs.
+part proofs/shapes
+
 import ./differences { Difference, Heights, MarkerId }
 import ./nodes { Group, Node }
+import ./readings { ReadingNumber }
 
 // A marker's weight is how many markers it counted when it was last a root.
 pub spec data Shape { nodes: SpecMap<MarkerId, Node>, weights: SpecMap<MarkerId, Size> }
@@ -66,6 +69,11 @@ pub spec fn Shape.gives(self, difference: Difference) -> Bool {
     and @height(difference.marker) - @height(difference.base) == difference.mm
 }
 
+// The newest reading of the marker's group.
+pub spec fn Shape.newest(self, marker: MarkerId) -> ReadingNumber? {
+  if @node(@root(marker)) is :root(group) { group.newest } else { none }
+}
+
 // The heights that the markers have if each root is at 0.
 pub spec fn Shape.heights(self) -> Heights {
   opaque
@@ -88,53 +96,39 @@ pub spec fn Shape.means_the_same_as(self, was: Shape) -> Bool {
   }
 }
 
+pub spec fn Shape.is_touched_by(self, reading: Difference, marker: MarkerId) -> Bool {
+  @relates(marker, reading.marker) or @relates(marker, reading.base)
+}
+
+// The groups of the reading's two markers are now one, under one of their roots, and give the
+// reading. Each old group has moved as a whole, if at all, and only those two roots have changed.
+pub spec fn Shape.extends(self, was: Shape, number: ReadingNumber, reading: Difference) -> Bool {
+  (first, second, top) = (was.root(reading.marker), was.root(reading.base), @root(reading.marker))
+  @is_balanced()
+    and @gives(reading)
+    and (top == first or top == second)
+    and @newest(top) == number
+    and every marker: MarkerId {
+      @root(marker) == (if was.is_touched_by(reading, marker) { top } else { was.root(marker) })
+        and @height(marker) == was.height(marker) + @height(was.root(marker))
+        and (marker == first or marker == second or @node(marker) == was.node(marker))
+    }
+}
+
+// `link` is now the link of what was a root, and nothing else that leads anywhere has changed.
+pub spec fn Shape.has_linked(self, was: Shape, link: Difference) -> Bool {
+  @node(link.marker) is :child(child)
+    and child.parent == link.base
+    and child.offset == link.mm
+    and @node(link.base) is :root(_)
+    and every marker: MarkerId {
+      marker == link.marker or marker == link.base or @node(marker) == was.node(marker)
+    }
+}
+
 // The link goes from a marker that has a parent, straight to its root.
 pub spec fn Shape.has_shortcut(self, link: Difference) -> Bool {
   @node(link.marker) is :child(_)
     and link.base == @root(link.marker)
     and link.mm == @height(link.marker)
-}
-
-pub proof fn root_is_a_root(shape: Shape, marker: MarkerId) {
-  require shape.is_balanced()
-  decreases (1 << 56) - shape.weight(marker)
-  claim shape.node(shape.root(marker)) is :root(_)
-  claim shape.root(shape.root(marker)) == shape.root(marker)
-    and shape.height(shape.root(marker)) == 0
-  claim shape.root(marker) == marker or 2 * shape.weight(marker) <= shape.weight(shape.root(marker))
-
-  if shape.node(marker) is :child(child) { root_is_a_root(shape, child.parent) }
-}
-
-pub proof fn shortcut_changes_nothing(was: Shape, marker: MarkerId, node: Node) {
-  require was.is_balanced() and was.node(marker) is :child(_)
-  require node is :child(child)
-    and child.parent == was.root(marker)
-    and child.offset == was.height(marker)
-  claim was.with_node(marker, node).means_the_same_as(was)
-
-  now = was.with_node(marker, node)
-  root_is_a_root(was, marker)
-  prove every other: MarkerId {
-    now.root(other) == was.root(other) and now.height(other) == was.height(other)
-  } by {
-    stays_put(was, now, other)
-  }
-}
-
-// If each link of `now` is true of `was`, and they have the same roots, then no marker has moved.
-proof fn stays_put(was: Shape, now: Shape, marker: MarkerId) {
-  require was.is_balanced() and now.is_balanced()
-  require every other: MarkerId {
-    match now.node(other) {
-      :root(_) => was.node(other) is :root(_)
-      :child(child) => was.root(other) == was.root(child.parent)
-        and was.height(other) == child.offset + was.height(child.parent)
-    }
-  }
-
-  decreases (1 << 56) - now.weight(marker)
-  claim now.root(marker) == was.root(marker) and now.height(marker) == was.height(marker)
-
-  if now.node(marker) is :child(child) { stays_put(was, now, child.parent) }
 }

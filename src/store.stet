@@ -35,6 +35,11 @@ pub spec fn Store.is_unchanged_since(self, was: Store) -> Bool {
   @has_same_readings_as(was) and identical(@shape, was.shape)
 }
 
+// A record couldn't be read or written, as when the disk fails or a page is damaged.
+pub spec fn tables_failed() -> Bool {
+  nodes.read failed _ or nodes.write failed _ or readings.read failed _ or readings.write failed _
+}
+
 pub fn Store.node(edit self, marker: MarkerId) -> Node {
   node = nodes.read(edit @tables, marker)
   @is_faithful = proof_only(@is_faithful and node == @shape.node(marker))
