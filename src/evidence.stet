@@ -15,9 +15,23 @@ import ./store { Store }
 // A reading, turned to face the way that its chain runs.
 pub data Step { number: ReadingNumber, difference: Difference }
 
+// The step is a standing reading, as it was recorded or else turned around.
+spec fn Step.stands_in(self, store: Store) -> Bool {
+  store.standing.get(@number) is some(reading)
+    and (@difference == reading.difference
+      or (@difference.marker == reading.difference.base
+        and @difference.base == reading.difference.marker
+        and @difference.mm == -reading.difference.mm))
+}
+
 // Returns a chain of standing readings that adds up to a difference that the forest gave.
 pub fn support(edit store: Store, answer: Difference) -> List<Step> {
   claim if succeeds { chains.supports(result.map(step => step.difference), answer) }
+  claim if succeeds and store.is_faithful {
+    every step in result { step.stands_in(store) }
+  }
+
+  claim store.is_unchanged_since(old store)
 
   steps = connect(edit store, answer.marker, answer.base)
   if not chains.supports(steps.map(step => step.difference), answer) {
@@ -31,6 +45,12 @@ fn connect(edit store: Store, start: MarkerId, end: MarkerId) -> List<Step> {
   // `ahead` has the steps that are known but not yet reached, with the nearest last.
   var steps = List<Step>(), ahead = List<Step>(), reached = start
   while steps.size + ahead.size < nodes.count(store.tables) {
+    invariant store.is_unchanged_since(old store)
+    invariant if store.is_faithful {
+      (every step in steps { step.stands_in(old store) })
+        and every step in ahead { step.stands_in(old store) }
+    }
+
     target = ahead.last()?.difference.marker else end
     if reached != target {
       ahead.push(bridge(edit store, reached, target))
@@ -46,6 +66,9 @@ fn connect(edit store: Store, start: MarkerId, end: MarkerId) -> List<Step> {
 
 // Returns the reading that first put two different markers in one group.
 fn bridge(edit store: Store, start: MarkerId, end: MarkerId) -> Step {
+  claim if succeeds and store.is_faithful { result.stands_in(store) }
+  claim store.is_unchanged_since(old store)
+
   var near = joins_above(edit store, start), far = joins_above(edit store, end)
   while not near.is_empty() and near.last() == far.last() {
     _ = near.pop()
@@ -62,6 +85,8 @@ fn bridge(edit store: Store, start: MarkerId, end: MarkerId) -> Step {
 
 // Returns the joins from a marker up to its root, which is from the oldest to the newest.
 fn joins_above(edit store: Store, marker: MarkerId) -> List<Join> {
+  claim store.is_unchanged_since(old store)
+
   var joins = List<Join>(), reached = marker
   for _ in 0..forest.max_depth {
     :child(child) = store.node(reached) else return joins

@@ -149,7 +149,7 @@ fn climb_and_shorten(edit store: Store, marker: MarkerId) -> Difference {
       every shortcut in shortcuts { was.has_shortcut(shortcut) }
     } by {
       shapes.root_is_a_root(was, marker)
-      prove all_hold(found.links, was.heights())
+      prove all_hold(found.links, was.heights(raised: none))
     }
 
     spec climbed = store

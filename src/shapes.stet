@@ -74,16 +74,27 @@ pub spec fn Shape.newest(self, marker: MarkerId) -> ReadingNumber? {
   if @node(@root(marker)) is :root(group) { group.newest } else { none }
 }
 
-// The heights that the markers have if each root is at 0.
-pub spec fn Shape.heights(self) -> Heights {
+// In these heights, each marker is as far above its root as the links say.
+pub spec fn Shape.fits(self, heights: Heights) -> Bool {
+  every marker: MarkerId {
+    heights.at(marker) - heights.at(@root(marker)) == @height(marker)
+  }
+}
+
+// The heights that the markers have if each root is at 0, except that `raised` is at 1.
+pub spec fn Shape.heights(self, raised: MarkerId?) -> Heights {
   opaque
 
-  claim every marker: MarkerId { result.at(marker) == @height(marker) }
+  claim every marker: MarkerId { result.at(marker) == @height_raising(raised, marker) }
 
   Heights {
     by_marker: range_list(0, (1 << 56) + 1)
-      .map(id => if 0 <= id <= 1 << 56 { @height(MarkerId(id)) } else { 0 }),
+      .map(id => if 0 <= id <= 1 << 56 { @height_raising(raised, MarkerId(id)) } else { 0 }),
   }
+}
+
+spec fn Shape.height_raising(self, raised: MarkerId?, marker: MarkerId) -> Int {
+  @height(marker) + if @root(marker) == raised { 1 } else { 0 }
 }
 
 // Every marker is as far above the same root as it was, and the roots are untouched.

@@ -8,6 +8,7 @@ import ./differences { MarkerId }
 import ./nodes { Node }
 import ./readings { Reading, ReadingNumber }
 import ./shapes { Shape }
+import ./soundness
 import ./storage/tables { Tables }
 
 // The readings that haven't been withdrawn.
@@ -22,7 +23,13 @@ pub type Store {
   pub readonly is_faithful: ProofOnly<Bool> = proof_only(true),
 }
 
-pub fn Store.new(take tables: Tables) -> Store { Store { tables } }
+pub fn Store.new(take tables: Tables) -> Store {
+  claim result.is_sound() and result.is_faithful
+
+  Store { tables }
+}
+
+pub spec fn Store.is_sound(self) -> Bool { soundness.is_sound(@shape, @standing) }
 
 // Once a read has been unfaithful, no later one makes up for it.
 pub spec fn Store.continues(self, was: Store) -> Bool { was.is_faithful or not @is_faithful }

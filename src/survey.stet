@@ -6,13 +6,17 @@ import ./forest
 import ./names { Name }
 import ./nodes
 import ./readings { ReadingNumber }
+import ./soundness
 import ./storage/pager { Access }
 import ./storage/tables { Tables }
-import ./store { Store }
+import ./store { Standing, Store }
 import ./withdrawal { Rebuilt }
 
 // An open store. Nothing that's done to it reaches the disk until `commit`.
 pub type Survey { store: Store }
+  claim every pub method except [withdraw] {
+    if succeeds and (old @store).is_sound() and @store.is_faithful { @store.is_sound() }
+  }
 
 // `marker` lies `mm` millimeters above `base`.
 pub data Measurement { marker: Name, base: Name, mm: Int }
@@ -43,19 +47,56 @@ pub fn Survey.open(folder: Path, access: Access) -> Survey {
 
 pub fn Survey.commit(edit self) { @store.tables.commit() }
 
+spec fn has_markers_of(measurement: Measurement, difference: Difference) -> Bool {
+  is_named(difference.marker, measurement.marker) and is_named(difference.base, measurement.base)
+}
+
+spec fn is_named(marker: MarkerId, name: Name) -> Bool {
+  any Survey.find_or_add(_, asked) returned found { asked == name and found == marker }
+}
+
 // Adds a reading, and any marker that it's the first to name. A refusal changes nothing.
 pub fn Survey.record(edit self, measurement: Measurement) -> ReadingNumber {
+  spec was = old @store
+
+  // The reading is kept as it was given, under a number that no standing one has.
+  claim if succeeds and was.is_sound() and @store.is_faithful {
+    @store.standing.get(result) is some(kept)
+      and has_markers_of(measurement, kept.difference)
+      and kept.difference.mm == measurement.mm
+      and not was.standing.has(result)
+      and identical(@store.standing, was.standing.with_entry(result, kept))
+  }
+
+  // It's only a conflict if the standing readings imply another difference.
+  claim if fails Conflict(conflict) {
+    @store.is_unchanged_since(was)
+      and if was.is_sound() and @store.is_faithful {
+        conflict.known.relation.mm != measurement.mm and any known: Difference {
+          soundness.implies(was.standing, known)
+            and known.mm == conflict.known.relation.mm
+            and has_markers_of(measurement, known)
+        }
+      }
+  }
+
   if measurement.marker == measurement.base { fail Mistake.same_marker }
 
   marker = @find_or_add(measurement.marker)
   base = @find_or_add(measurement.base)
   number = @store.next_number()
-  forest.admit(edit @store, number, Difference {
-    marker,
-    base,
-    mm: measurement.mm,
-  }) catch forest.Contradiction(found) {
+  reading = Difference { marker, base, mm: measurement.mm }
+  forest.admit(edit @store, number, reading) catch forest.Contradiction(found) {
+    proof if was.is_sound() and @store.is_faithful {
+      soundness.gives_just_what_the_readings_imply(was.shape, was.standing, found.known)
+      prove has_markers_of(measurement, found.known)
+    }
+
     fail Conflict { refused: measurement, known: @finding(found.known) }
+  }
+
+  proof if was.is_sound() and @store.is_faithful {
+    soundness.admitting_keeps_it_sound(was.shape, @store.shape, was.standing, number, reading)
   }
 
   number
@@ -76,13 +117,33 @@ pub fn Survey.withdraw(edit self, number: ReadingNumber) -> Rebuilt {
   withdrawal.withdraw(edit @store, number)
 }
 
+// It's what the standing readings imply for the markers that the index gave for these names.
+spec fn is_answer(standing: Standing, marker_name: Name, base_name: Name, mm: i128?) -> Bool {
+  any Survey.find(_, first) returned marker {
+    first == marker_name
+      and any Survey.find(_, second) returned base {
+        second == base_name and soundness.is_answer(standing, marker, base, mm)
+      }
+  }
+}
+
 // Returns how far one marker lies above another, or none if they're unrelated.
 pub fn Survey.compare(edit self, marker_name: Name, base_name: Name) -> i128? {
+  claim @store.has_same_readings_as(old @store)
+  claim if succeeds and (old @store).is_sound() and @store.is_faithful {
+    is_answer(@store.standing, marker_name, base_name, result)
+  }
+
   @difference(marker_name, base_name)?.mm
 }
 
 // Like `compare`, with the readings that support the answer.
 pub fn Survey.explain(edit self, marker_name: Name, base_name: Name) -> Finding? {
+  claim @store.has_same_readings_as(old @store)
+  claim if succeeds and (old @store).is_sound() and @store.is_faithful {
+    is_answer(@store.standing, marker_name, base_name, result?.relation.mm)
+  }
+
   answer = try @difference(marker_name, base_name)
   @finding(answer)
 }
@@ -97,12 +158,27 @@ pub fn Survey.parents(edit self, name: Name) -> List<Relation> {
 pub fn Survey.audit(edit self) -> Census { audit.audit(edit @store) }
 
 fn Survey.difference(edit self, marker_name: Name, base_name: Name) -> Difference? {
+  spec was = old @store
+  claim @store.has_same_readings_as(was)
+  claim if succeeds and was.is_sound() and @store.is_faithful {
+    @store.is_sound() and is_answer(was.standing, marker_name, base_name, result?.mm)
+  }
+
   marker = @find(marker_name)
   base = @find(base_name)
-  forest.difference(edit @store, marker, base)
+  answer = forest.difference(edit @store, marker, base)
+  proof if was.is_sound() and @store.is_faithful {
+    soundness.shortening_keeps_it_sound(was.shape, @store.shape, was.standing)
+    soundness.answers_by_the_readings(was.shape, was.standing, marker, base, answer?.mm)
+  }
+
+  answer
 }
 
 fn Survey.finding(edit self, answer: Difference) -> Finding {
+  claim @store.is_unchanged_since(old @store)
+  claim if succeeds { result.relation.mm == answer.mm }
+
   var steps = List<Step>()
   for step in evidence.support(edit @store, answer) {
     steps.push(Step { number: step.number, relation: @named(step.difference) })
@@ -124,6 +200,8 @@ fn Survey.find(edit self, name: Name) -> MarkerId {
 }
 
 fn Survey.find_or_add(edit self, name: Name) -> MarkerId {
+  claim @store.is_unchanged_since(old @store)
+
   marker = names.find_or_add(edit @store.tables, name)
   if marker.value == nodes.count(@store.tables) { nodes.add(edit @store.tables) }
   marker

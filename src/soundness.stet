@@ -1,0 +1,91 @@
+// What ties the forest to the readings. A new store is sound, and each change keeps it so.
+part proofs/soundness
+
+import ./chains
+import ./differences { Difference, Heights, MarkerId }
+import ./forest { as_stored }
+import ./readings { Reading, ReadingNumber }
+import ./shapes { Shape }
+import ./store { Standing }
+
+pub spec fn readings_hold(standing: Standing, heights: Heights) -> Bool {
+  every _, reading in standing { reading.difference.holds(heights) }
+}
+
+// Whatever the true heights are, if the readings are right then so is this difference. This is the
+// meaning of the readings, and it doesn't mention the forest.
+pub spec fn implies(standing: Standing, difference: Difference) -> Bool {
+  opaque
+
+  every heights: Heights {
+    if readings_hold(standing, heights) { difference.holds(heights) }
+  }
+}
+
+// `mm` is the one difference that the readings imply for two markers, or none if they imply none.
+pub spec fn is_answer(standing: Standing, marker: MarkerId, base: MarkerId, mm: i128?) -> Bool {
+  every guess: i128 {
+    implies(standing, Difference { marker, base, mm: guess }) == (mm == guess)
+  }
+}
+
+pub spec fn is_sound(shape: Shape, standing: Standing) -> Bool {
+  opaque
+
+  claim if result { shape.is_balanced() }
+
+  shape.is_balanced() and omits_nothing(shape, standing) and invents_nothing(shape, standing)
+}
+
+spec fn omits_nothing(shape: Shape, standing: Standing) -> Bool {
+  every _, reading in standing { shape.gives(reading.difference) }
+}
+
+spec fn invents_nothing(shape: Shape, standing: Standing) -> Bool {
+  every heights: Heights {
+    if readings_hold(standing, heights) { shape.fits(heights) }
+  }
+}
+
+// So two sound stores with the same standing readings give the same answers, whatever was withdrawn
+// or shortened in either.
+pub proof fn gives_just_what_the_readings_imply(
+  shape: Shape,
+  standing: Standing,
+  difference: Difference,
+) {
+  require is_sound(shape, standing)
+  claim shape.gives(difference) == implies(standing, difference)
+
+  // If the markers have different roots, the readings can't tell whether one group has been raised.
+  level = shape.heights(raised: none)
+  raised = shape.heights(raised: shape.root(difference.marker))
+  prove readings_hold(standing, level) and readings_hold(standing, raised)
+}
+
+// The standing readings never contradict each other, so they don't imply just anything.
+pub proof fn readings_could_all_be_true(shape: Shape, standing: Standing) {
+  require is_sound(shape, standing)
+  claim any heights: Heights { readings_hold(standing, heights) }
+
+  prove readings_hold(standing, shape.heights(raised: none))
+}
+
+// Markers that a chain of standing readings connects are never unrelated.
+pub proof fn a_chain_relates_its_ends(shape: Shape, standing: Standing, chain: [Difference]) {
+  require is_sound(shape, standing) and chains.is_chain(chain) and chain.size > 0
+  require every link in chain {
+    any _, reading in standing {
+      ends = reading.difference
+      (ends.marker == link.marker and ends.base == link.base)
+        or (ends.marker == link.base and ends.base == link.marker)
+    }
+  }
+
+  decreases chain.size
+  claim shape.relates(chain[0].marker, chain[chain.size - 1].base)
+
+  if chain.size > 1 {
+    a_chain_relates_its_ends(shape, standing, chain[..chain.size - 1])
+  }
+}
