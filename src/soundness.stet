@@ -34,7 +34,10 @@ pub spec fn is_sound(shape: Shape, standing: Standing) -> Bool {
 
   claim if result { shape.is_balanced() }
 
-  shape.is_balanced() and omits_nothing(shape, standing) and invents_nothing(shape, standing)
+  shape.is_balanced()
+    and omits_nothing(shape, standing)
+    and invents_nothing(shape, standing)
+    and lists_each_group(shape, standing)
 }
 
 spec fn omits_nothing(shape: Shape, standing: Standing) -> Bool {
@@ -44,6 +47,37 @@ spec fn omits_nothing(shape: Shape, standing: Standing) -> Bool {
 spec fn invents_nothing(shape: Shape, standing: Standing) -> Bool {
   every heights: Heights {
     if readings_hold(standing, heights) { shape.fits(heights) }
+  }
+}
+
+// From a group's newest reading, `earlier` leads to all of its readings and to no others.
+spec fn lists_each_group(shape: Shape, standing: Standing) -> Bool {
+  (every marker: MarkerId {
+    stays_in_group(shape, standing, shape.newest(marker), marker)
+  })
+    and every number, reading in standing {
+      marker = reading.difference.marker
+      stays_in_group(shape, standing, reading.earlier[0], marker)
+        and stays_in_group(shape, standing, reading.earlier[1], marker)
+        and (shape.newest(marker) == number or has_a_later(standing, number))
+    }
+}
+
+// If there's a number, it's that of a standing reading in the marker's group.
+pub spec fn stays_in_group(
+  shape: Shape,
+  standing: Standing,
+  link: ReadingNumber?,
+  marker: MarkerId,
+) -> Bool {
+  if link is some(number) {
+    standing.get(number) is some(reading) and shape.relates(reading.difference.marker, marker)
+  }
+}
+
+spec fn has_a_later(standing: Standing, number: ReadingNumber) -> Bool {
+  any later, reading in standing {
+    later > number and (reading.earlier[0] == number or reading.earlier[1] == number)
   }
 }
 

@@ -249,6 +249,13 @@ test "a group that lists another's reading is reported as damage" {
   expect survey.audit() fails Damaged { what: "the group of b is miscounted" }
 }
 
+test "a reading that's listed twice is reported as damage, and not replayed twice" {
+  var survey = triangle()
+  survey.note("x", "y", 1)
+  survey.damage_reading(3, (edit reading) => reading.earlier[1] = 1)
+  expect survey.withdraw(2) fails Damaged { what: "reading 1 is wrongly listed in a group" }
+}
+
 test "readings that contradict each other are reported as damage" {
   var survey = triangle()
   survey.note("c", "a", -15)

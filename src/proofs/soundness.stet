@@ -3,6 +3,10 @@ part of soundness
 pub proof fn shortening_keeps_it_sound(was: Shape, now: Shape, standing: Standing) {
   require is_sound(was, standing) and now.means_the_same_as(was)
   claim is_sound(now, standing)
+
+  shapes.roots_are_roots(was)
+  prove every marker: MarkerId { now.newest(marker) == was.newest(marker) }
+  prove lists_each_group(now, standing)
 }
 
 pub proof fn admitting_keeps_it_sound(
@@ -13,12 +17,17 @@ pub proof fn admitting_keeps_it_sound(
   reading: Difference,
 ) {
   require is_sound(was, standing) and now.extends(was, number, reading) and not standing.has(number)
+  require every other, kept in standing {
+    other < number or not was.is_touched_by(reading, kept.difference.marker)
+  }
+
   claim is_sound(now, standing.with_entry(number, as_stored(reading, was)))
 
   after = standing.with_entry(number, as_stored(reading, was))
   shapes.roots_are_roots(was)
   shapes.roots_are_roots(now)
   prove omits_nothing(now, after)
+  admitting_keeps_the_lists(was, now, standing, number, reading)
   prove every heights: Heights {
     if readings_hold(after, heights) { now.fits(heights) }
   } by {
@@ -28,6 +37,97 @@ pub proof fn admitting_keeps_it_sound(
     prove readings_hold(standing, heights)
     prove was.fits(heights)
   }
+}
+
+proof fn admitting_keeps_the_lists(
+  was: Shape,
+  now: Shape,
+  standing: Standing,
+  number: ReadingNumber,
+  reading: Difference,
+) {
+  require was.is_balanced() and lists_each_group(was, standing)
+  require now.extends(was, number, reading) and not standing.has(number)
+  require every other, kept in standing {
+    other < number or not was.is_touched_by(reading, kept.difference.marker)
+  }
+
+  claim lists_each_group(now, standing.with_entry(number, as_stored(reading, was)))
+
+  after = standing.with_entry(number, as_stored(reading, was))
+  shapes.roots_are_roots(was)
+  prove after.get(number) == as_stored(reading, was)
+  prove every other, kept in standing { after.get(other) == kept }
+  prove every marker: MarkerId {
+    if was.is_touched_by(reading, marker) {
+      now.newest(marker) == number
+    } else {
+      now.newest(marker) == was.newest(marker)
+    }
+  }
+
+  prove every marker: MarkerId { stays_in_group(now, after, now.newest(marker), marker) }
+  prove every link: ReadingNumber? {
+    every marker: MarkerId {
+      if stays_in_group(was, standing, link, marker) { stays_in_group(now, after, link, marker) }
+    }
+  }
+
+  prove every other, _ in standing {
+    if has_a_later(standing, other) { has_a_later(after, other) }
+  }
+
+  prove every other, kept in standing {
+    now.newest(kept.difference.marker) == other or has_a_later(after, other)
+  }
+
+  prove stays_in_group(now, after, as_stored(reading, was).earlier[0], reading.marker)
+  prove stays_in_group(now, after, as_stored(reading, was).earlier[1], reading.marker)
+}
+
+pub proof fn lists_stay_in_their_groups(shape: Shape, standing: Standing) {
+  require is_sound(shape, standing)
+  claim every marker: MarkerId {
+    stays_in_group(shape, standing, shape.newest(marker), marker)
+  }
+
+  claim every _, reading in standing {
+    stays_in_group(shape, standing, reading.earlier[0], reading.difference.marker)
+      and stays_in_group(shape, standing, reading.earlier[1], reading.difference.marker)
+  }
+}
+
+// Numbers that include a group's newest reading, and the earlier ones of each, include all of them.
+pub proof fn lists_reach(
+  shape: Shape,
+  standing: Standing,
+  found: SpecSet<ReadingNumber>,
+  number: ReadingNumber,
+) {
+  require is_sound(shape, standing)
+  require standing.get(number) is some(reading)
+    and is_among(shape.newest(reading.difference.marker), found)
+  require every other, reading in standing {
+    if found.has(other) {
+      is_among(reading.earlier[0], found) and is_among(reading.earlier[1], found)
+    }
+  }
+
+  decreases (1 << 56) - number
+  claim found.has(number)
+
+  prove lists_each_group(shape, standing)
+  prove every later, reading in standing {
+    if later > number and (reading.earlier[0] == number or reading.earlier[1] == number) {
+      found.has(later)
+    }
+  } by {
+    lists_reach(shape, standing, found, later)
+  }
+}
+
+pub spec fn is_among(link: ReadingNumber?, found: SpecSet<ReadingNumber>) -> Bool {
+  if link is some(number) { found.has(number) }
 }
 
 pub proof fn answers_by_the_readings(
