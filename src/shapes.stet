@@ -69,6 +69,8 @@ pub spec fn Shape.gives(self, difference: Difference) -> Bool {
     and @height(difference.marker) - @height(difference.base) == difference.mm
 }
 
+pub spec fn Shape.is_alone(self, marker: MarkerId) -> Bool { @node(marker) == :root(Group {}) }
+
 // The newest reading of the marker's group.
 pub spec fn Shape.newest(self, marker: MarkerId) -> ReadingNumber? {
   if @node(@root(marker)) is :root(group) { group.newest } else { none }
@@ -91,6 +93,22 @@ pub spec fn Shape.heights(self, raised: MarkerId?) -> Heights {
     by_marker: range_list(0, (1 << 56) + 1)
       .map(id => if 0 <= id <= 1 << 56 { @height_raising(raised, MarkerId(id)) } else { 0 }),
   }
+}
+
+// These heights for the markers outside a group, and the links' own for those in it.
+pub spec fn Shape.heights_within(self, group: MarkerId, others: Heights) -> Heights {
+  opaque
+
+  claim every marker: MarkerId { result.at(marker) == @height_within(group, others, marker) }
+
+  Heights {
+    by_marker: range_list(0, (1 << 56) + 1)
+      .map(id => if 0 <= id <= 1 << 56 { @height_within(group, others, MarkerId(id)) } else { 0 }),
+  }
+}
+
+spec fn Shape.height_within(self, group: MarkerId, others: Heights, marker: MarkerId) -> Int {
+  if @relates(marker, group) { @height(marker) } else { others.at(marker) }
 }
 
 spec fn Shape.height_raising(self, raised: MarkerId?, marker: MarkerId) -> Int {
@@ -124,6 +142,25 @@ pub spec fn Shape.extends(self, was: Shape, number: ReadingNumber, reading: Diff
         and @height(marker) == was.height(marker) + @height(was.root(marker))
         and (marker == first or marker == second or @node(marker) == was.node(marker))
     }
+}
+
+// The marker's node is as it was.
+pub spec fn Shape.keeps(self, was: Shape, marker: MarkerId) -> Bool {
+  @node(marker) == was.node(marker) and @weight(marker) == was.weight(marker)
+}
+
+// Each marker is as it was, or else was in this group and is now alone.
+pub spec fn Shape.is_clearing(self, was: Shape, group: MarkerId) -> Bool {
+  every marker: MarkerId {
+    @keeps(was, marker)
+      or (was.relates(marker, group) and @is_alone(marker) and @weight(marker) == 1)
+  }
+}
+
+pub spec fn Shape.has_cleared(self, was: Shape, group: MarkerId) -> Bool {
+  @is_clearing(was, group) and every marker: MarkerId {
+    if was.relates(marker, group) { @is_alone(marker) }
+  }
 }
 
 // `link` is now the link of what was a root, and nothing else that leads anywhere has changed.

@@ -38,6 +38,7 @@ pub spec fn is_sound(shape: Shape, standing: Standing) -> Bool {
     and omits_nothing(shape, standing)
     and invents_nothing(shape, standing)
     and lists_each_group(shape, standing)
+    and names_each_member(shape, standing)
 }
 
 spec fn omits_nothing(shape: Shape, standing: Standing) -> Bool {
@@ -78,6 +79,17 @@ pub spec fn stays_in_group(
 spec fn has_a_later(standing: Standing, number: ReadingNumber) -> Bool {
   any later, reading in standing {
     later > number and (reading.earlier[0] == number or reading.earlier[1] == number)
+  }
+}
+
+// So a group's readings lead to all of its markers.
+spec fn names_each_member(shape: Shape, standing: Standing) -> Bool {
+  every marker: MarkerId { shape.is_alone(marker) or is_named(standing, marker) }
+}
+
+pub spec fn is_named(standing: Standing, marker: MarkerId) -> Bool {
+  any _, reading in standing {
+    reading.difference.marker == marker or reading.difference.base == marker
   }
 }
 

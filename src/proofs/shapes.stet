@@ -125,3 +125,25 @@ proof fn stays_put(was: Shape, now: Shape, marker: MarkerId) {
 
   if now.node(marker) is :child(child) { stays_put(was, now, child.parent) }
 }
+
+pub proof fn clearing_leaves_other_groups(was: Shape, now: Shape, group: MarkerId) {
+  require was.is_balanced() and now.has_cleared(was, group)
+  claim now.is_balanced()
+  claim every marker: MarkerId {
+    if was.relates(marker, group) {
+      now.root(marker) == marker and now.height(marker) == 0
+    } else {
+      now.root(marker) == was.root(marker) and now.height(marker) == was.height(marker)
+    }
+  } by {
+    if not was.relates(marker, group) { is_left_alone(was, now, group, marker) }
+  }
+}
+
+proof fn is_left_alone(was: Shape, now: Shape, group: MarkerId, marker: MarkerId) {
+  require was.is_balanced() and now.is_clearing(was, group) and not was.relates(marker, group)
+  decreases (1 << 56) - was.weight(marker)
+  claim now.root(marker) == was.root(marker) and now.height(marker) == was.height(marker)
+
+  if was.node(marker) is :child(child) { is_left_alone(was, now, group, child.parent) }
+}

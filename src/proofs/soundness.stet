@@ -28,6 +28,7 @@ pub proof fn admitting_keeps_it_sound(
   shapes.roots_are_roots(now)
   prove omits_nothing(now, after)
   admitting_keeps_the_lists(was, now, standing, number, reading)
+  admitting_keeps_the_names(was, now, standing, number, reading)
   prove every heights: Heights {
     if readings_hold(after, heights) { now.fits(heights) }
   } by {
@@ -83,6 +84,126 @@ proof fn admitting_keeps_the_lists(
 
   prove stays_in_group(now, after, as_stored(reading, was).earlier[0], reading.marker)
   prove stays_in_group(now, after, as_stored(reading, was).earlier[1], reading.marker)
+}
+
+proof fn admitting_keeps_the_names(
+  was: Shape,
+  now: Shape,
+  standing: Standing,
+  number: ReadingNumber,
+  reading: Difference,
+) {
+  require was.is_balanced() and names_each_member(was, standing)
+  require now.extends(was, number, reading) and not standing.has(number)
+  claim names_each_member(now, standing.with_entry(number, as_stored(reading, was)))
+
+  after = standing.with_entry(number, as_stored(reading, was))
+  prove after.get(number) == as_stored(reading, was)
+  prove every other, kept in standing { after.get(other) == kept }
+  prove is_named(after, reading.marker) and is_named(after, reading.base)
+  prove every marker: MarkerId {
+    if is_named(standing, marker) { is_named(after, marker) }
+  }
+
+  // A root that has a child isn't alone.
+  shapes.root_is_a_root(was, reading.marker)
+  shapes.root_is_a_root(was, reading.base)
+  prove is_named(after, was.root(reading.marker)) and is_named(after, was.root(reading.base))
+}
+
+pub proof fn readings_cover_their_groups(shape: Shape, standing: Standing) {
+  require is_sound(shape, standing)
+  claim every marker: MarkerId { shape.is_alone(marker) or is_named(standing, marker) }
+  claim every _, reading in standing { shape.gives(reading.difference) }
+}
+
+// `others` is `standing` without the readings of the group.
+pub proof fn clearing_keeps_the_rest_sound(
+  was: Shape,
+  now: Shape,
+  group: MarkerId,
+  standing: Standing,
+  others: Standing,
+) {
+  require is_sound(was, standing) and now.has_cleared(was, group)
+  require every number: ReadingNumber {
+    others.get(number)
+      == if standing.get(number) is some(reading)
+          and was.relates(reading.difference.marker, group) {
+            none
+          } else {
+            standing.get(number)
+          }
+  }
+
+  claim is_sound(now, others)
+
+  shapes.clearing_leaves_other_groups(was, now, group)
+  shapes.roots_are_roots(was)
+  prove omits_nothing(was, standing)
+  prove omits_nothing(now, others)
+  prove every heights: Heights {
+    if readings_hold(others, heights) { now.fits(heights) }
+  } by {
+    mixed = was.heights_within(group, heights)
+    prove every number, reading in standing {
+      was.relates(reading.difference.marker, group) or others.get(number) == reading
+    }
+
+    prove readings_hold(standing, mixed)
+    prove was.fits(mixed)
+  }
+
+  prove names_each_member(now, others) by {
+    prove names_each_member(was, standing)
+    prove every number, reading in standing {
+      was.relates(reading.difference.marker, group) or others.get(number) == reading
+    }
+
+    prove every marker: MarkerId {
+      if is_named(standing, marker) and not was.relates(marker, group) { is_named(others, marker) }
+    }
+  }
+
+  prove lists_each_group(now, others) by {
+    prove lists_each_group(was, standing)
+    prove every number, reading in standing {
+      was.relates(reading.difference.marker, group) or others.get(number) == reading
+    }
+
+    prove every marker: MarkerId {
+      now.newest(marker) == if was.relates(marker, group) { none } else { was.newest(marker) }
+    }
+
+    prove every number, _ in others {
+      if has_a_later(standing, number) { has_a_later(others, number) }
+    }
+  }
+}
+
+pub proof fn equal_readings_are_as_sound(shape: Shape, standing: Standing, same: Standing) {
+  require is_sound(shape, standing)
+    and every number: ReadingNumber { same.get(number) == standing.get(number) }
+  claim is_sound(shape, same)
+
+  prove every number, reading in standing { same.get(number) == reading }
+  prove every number, reading in same { standing.get(number) == reading }
+  prove omits_nothing(shape, same)
+  prove every heights: Heights {
+    if readings_hold(same, heights) { readings_hold(standing, heights) }
+  }
+
+  prove invents_nothing(shape, same)
+  prove every number, _ in same {
+    if has_a_later(standing, number) { has_a_later(same, number) }
+  }
+
+  prove lists_each_group(shape, same)
+  prove every marker: MarkerId {
+    if is_named(standing, marker) { is_named(same, marker) }
+  }
+
+  prove names_each_member(shape, same)
 }
 
 pub proof fn lists_stay_in_their_groups(shape: Shape, standing: Standing) {
