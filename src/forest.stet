@@ -187,6 +187,16 @@ pub spec fn as_stored(reading: Difference, shape: Shape) -> Reading {
   Reading { difference: reading, earlier: [shape.newest(reading.marker), second] }
 }
 
+pub spec fn has_admitted(
+  now: Store,
+  was: Store,
+  number: ReadingNumber,
+  reading: Difference,
+) -> Bool {
+  now.shape.extends(was.shape, number, reading)
+    and identical(now.standing, was.standing.with_entry(number, as_stored(reading, was.shape)))
+}
+
 // Stores a reading as its group's newest, unless it contradicts the forest. That takes one write
 // for the reading, and one for each root. To keep it so, it shortens nothing.
 pub fn admit(edit store: Store, number: ReadingNumber, reading: Difference) {
@@ -195,22 +205,22 @@ pub fn admit(edit store: Store, number: ReadingNumber, reading: Difference) {
 
   // An accepted reading is stored, the forest gives it, and no other difference changes.
   claim if succeeds and was.is_balanced() and store.is_faithful {
-    store.shape.extends(was, number, reading)
-      and identical(
-        store.standing,
-        (old store.standing).with_entry(number, as_stored(reading, was)),
-      )
+    has_admitted(store, old store, number, reading)
   }
 
   // Unless the tables fail, it's only refused for another difference that the forest gives.
-  claim if fails Contradiction(_) { store.is_unchanged_since(old store) }
   claim if fails and was.is_balanced() and store.is_faithful {
-    tables_failed()
-      or (fails Contradiction(found)
-        and was.gives(found.known)
-        and found.known.marker == reading.marker
-        and found.known.base == reading.base
-        and found.known.mm != reading.mm)
+    tables_failed() or fails Contradiction(_)
+  }
+
+  claim if fails Contradiction(found) {
+    store.is_unchanged_since(old store)
+      and if was.is_balanced() and store.is_faithful {
+        was.gives(found.known)
+          and found.known.marker == reading.marker
+          and found.known.base == reading.base
+          and found.known.mm != reading.mm
+      }
   }
 
   // A reading that could be true isn't refused.

@@ -6,7 +6,7 @@ import ./differences { Difference, Heights, MarkerId }
 import ./forest { as_stored }
 import ./readings { Reading, ReadingNumber }
 import ./shapes { Shape }
-import ./store { Standing }
+import ./store { Standing, Store }
 
 pub spec fn readings_hold(standing: Standing, heights: Heights) -> Bool {
   every _, reading in standing { reading.difference.holds(heights) }
@@ -93,8 +93,6 @@ pub spec fn is_named(standing: Standing, marker: MarkerId) -> Bool {
   }
 }
 
-// So two sound stores with the same standing readings give the same answers, whatever was withdrawn
-// or shortened in either.
 pub proof fn gives_just_what_the_readings_imply(
   shape: Shape,
   standing: Standing,
@@ -107,6 +105,26 @@ pub proof fn gives_just_what_the_readings_imply(
   level = shape.heights(raised: none)
   raised = shape.heights(raised: shape.root(difference.marker))
   prove readings_hold(standing, level) and readings_hold(standing, raised)
+}
+
+// The answers depend only on what the standing readings say, and not on their order or on what was
+// withdrawn or shortened. So withdrawing a reading is as good as never having taken it.
+pub proof fn history_is_forgotten(first: Store, second: Store, difference: Difference) {
+  require first.is_sound() and second.is_sound()
+  require is_within(first.standing, second.standing) and is_within(second.standing, first.standing)
+  claim first.shape.gives(difference) == second.shape.gives(difference)
+
+  gives_just_what_the_readings_imply(first.shape, first.standing, difference)
+  gives_just_what_the_readings_imply(second.shape, second.standing, difference)
+  prove every heights: Heights {
+    readings_hold(first.standing, heights) == readings_hold(second.standing, heights)
+  }
+}
+
+spec fn is_within(some_readings: Standing, others: Standing) -> Bool {
+  every _, reading in some_readings {
+    any _, other in others { other.difference == reading.difference }
+  }
 }
 
 // The standing readings never contradict each other, so they don't imply just anything.

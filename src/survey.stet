@@ -14,7 +14,7 @@ import ./withdrawal { Rebuilt }
 
 // An open store. Nothing that's done to it reaches the disk until `commit`.
 pub type Survey { store: Store }
-  claim every pub method except [withdraw] {
+  claim every pub method {
     if succeeds and (old @store).is_sound() and @store.is_faithful { @store.is_sound() }
   }
 
@@ -113,6 +113,10 @@ pub fn Survey.original(edit self, number: ReadingNumber) -> Original {
 }
 
 pub fn Survey.withdraw(edit self, number: ReadingNumber) -> Rebuilt {
+  claim if succeeds and (old @store).is_sound() and @store.is_faithful {
+    withdrawal.has_withdrawn(@store, old @store, number)
+  }
+
   if @original(number).is_withdrawn { fail Mistake.already_withdrawn(number) }
   withdrawal.withdraw(edit @store, number)
 }

@@ -1,15 +1,57 @@
 // Withdrawing a reading takes its group apart, and builds it again from the readings that are left.
+part proofs/withdrawal
+
+import ./differences { Difference, MarkerId }
 import ./forest
-import ./group_readings
+import ./group_readings { Member, are_members }
 import ./nodes { Group }
 import ./readings { Reading, ReadingNumber }
+import ./shapes
+import ./soundness
 import ./storage/pages { Damaged }
-import ./store { Store }
+import ./store { Standing, Store, tables_failed }
 
 // The group had `marker_count` markers. If `is_split`, they're now in two groups.
 pub data Rebuilt { marker_count: Size, is_split: Bool }
 
+pub spec fn has_withdrawn(now: Store, was: Store, withdrawn: ReadingNumber) -> Bool {
+  was.standing.get(withdrawn) is some(gone)
+    and has_lost_just(now, was, withdrawn)
+    and keeps_other_groups(now, was, gone.difference.marker)
+}
+
+// The standing readings say what they did, except that one is gone.
+spec fn has_lost_just(now: Store, was: Store, withdrawn: ReadingNumber) -> Bool {
+  not now.standing.has(withdrawn) and every number: ReadingNumber {
+    number == withdrawn
+      or now.standing.get(number)?.difference == was.standing.get(number)?.difference
+  }
+}
+
+// Every node and reading outside the marker's group is as it was.
+spec fn keeps_other_groups(now: Store, was: Store, group: MarkerId) -> Bool {
+  (every marker: MarkerId {
+    was.shape.relates(marker, group) or now.shape.node(marker) == was.shape.node(marker)
+  })
+    and every number, reading in was.standing {
+      was.shape.relates(reading.difference.marker, group) or now.standing.get(number) == reading
+    }
+}
+
 pub fn withdraw(edit store: Store, withdrawn: ReadingNumber) -> Rebuilt {
+  spec was = old store
+  claim store.continues(was)
+
+  // The forest then gives just what the other readings imply.
+  claim if succeeds and was.is_sound() and store.is_faithful {
+    store.is_sound() and has_withdrawn(store, was, withdrawn)
+  }
+
+  // Once a standing reading's group has been listed, only the tables can make it fail.
+  claim if fails and was.is_sound() and store.is_faithful and was.standing.has(withdrawn) {
+    tables_failed() or group_readings.of_group failed _
+  }
+
   difference = store.reading(withdrawn).difference
   group = forest.climb(edit store, difference.marker).group
   members = group_readings.of_group(edit store, group.newest)
@@ -17,23 +59,69 @@ pub fn withdraw(edit store: Store, withdrawn: ReadingNumber) -> Rebuilt {
     fail Damaged { what: "reading {withdrawn} isn't in its group" }
   }
 
-  for (_, member) in members {
-    store.write_node(member.marker, :root(Group {}))
-    store.write_node(member.base, :root(Group {}))
-  }
-
+  spec plan = Plan { was: store, group: difference.marker, members, withdrawn }
+  prove if was.is_sound() and store.is_faithful { plan.is_valid() }
+  take_apart(edit store, members)
+  spec apart = store
   store.write_reading(withdrawn, Reading { difference, earlier: [none, none], is_withdrawn: true })
+  proof if was.is_sound() and store.is_faithful { replay_starts(plan, store) }
 
-  for (number, member) in members {
-    if number == withdrawn { continue }
-    forest.admit(edit store, number, member) catch forest.Contradiction(_) {
+  for at, (number, member) in members {
+    invariant store.continues(apart)
+    invariant if was.is_sound() and store.is_faithful { plan.is_replayed(store, at) }
+
+    spec before = store
+    if number == withdrawn {
+      proof if was.is_sound() and store.is_faithful { replay_skips(plan, store, at) }
+      continue
+    }
+
+    forest.admit(edit store, number, member) catch forest.Contradiction(_found) {
+      proof if was.is_sound() and store.is_faithful {
+        replay_agrees(plan, before, at, _found.known)
+      }
+
       fail Damaged { what: "reading {number} contradicts the ones before it" }
     }
+
+    proof if was.is_sound() and store.is_faithful { replay_advances(plan, before, store, at) }
   }
 
+  proof if was.is_sound() and store.is_faithful { replay_ends(plan, store) }
   remaining = forest.climb(edit store, difference.marker).group
   Rebuilt {
     marker_count: group.marker_count,
     is_split: remaining.marker_count < group.marker_count,
+  }
+}
+
+// Leaves each marker of a group alone.
+fn take_apart(edit store: Store, members: [Member]) {
+  spec was = old store
+  claim store.has_same_readings_as(was)
+  claim every group: MarkerId {
+    if succeeds and was.is_sound() and are_members(members, was, group) {
+      store.shape.has_cleared(was.shape, group)
+    }
+  }
+
+  proof if was.is_sound() {
+    soundness.readings_cover_their_groups(was.shape, was.standing)
+  }
+
+  for at, (_, member) in members {
+    invariant store.has_same_readings_as(was)
+    invariant every done in members[..at] {
+      store.shape.is_alone(done.1.marker) and store.shape.is_alone(done.1.base)
+    }
+
+    invariant every group: MarkerId {
+      if was.is_sound() and are_members(members, was, group) {
+        store.shape.is_clearing(was.shape, group)
+      }
+    }
+
+    store.write_node(member.marker, :root(Group {}))
+    store.write_node(member.base, :root(Group {}))
   }
 }
