@@ -45,7 +45,6 @@ fn connect(edit store: Store, start: MarkerId, end: MarkerId) -> List<Step> {
   // `ahead` has the steps that are known but not yet reached, with the nearest last.
   var steps = List<Step>(), ahead = List<Step>(), reached = start
   while steps.size + ahead.size < nodes.count(store.tables) {
-    invariant store.is_unchanged_since(old store)
     invariant if store.is_faithful {
       (every step in steps { step.stands_in(old store) })
         and every step in ahead { step.stands_in(old store) }

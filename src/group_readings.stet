@@ -52,7 +52,6 @@ pub fn of_group(edit store: Store, newest: ReadingNumber?) -> List<Member> {
   var found = List<Member>(), waiting: List<ReadingNumber?> = [newest]
   spec var seen = SpecSet<ReadingNumber>()
   while waiting.pop() is some(next) {
-    invariant store.is_unchanged_since(was)
     invariant every number: ReadingNumber {
       if seen.has(number) {
         any member in found { member.0 == number }
@@ -87,11 +86,7 @@ pub fn of_group(edit store: Store, newest: ReadingNumber?) -> List<Member> {
     spec seen = seen.with_key(number)
   }
 
-  prove if was.is_sound() and store.is_faithful {
-    every number, reading in was.standing {
-      if newest == was.shape.newest(reading.difference.marker) { seen.has(number) }
-    }
-  } by {
+  proof if was.is_sound() and store.is_faithful {
     prove every number, reading in was.standing {
       if newest == was.shape.newest(reading.difference.marker) { seen.has(number) }
     } by {

@@ -116,9 +116,6 @@ pub proof fn history_is_forgotten(first: Store, second: Store, difference: Diffe
 
   gives_just_what_the_readings_imply(first.shape, first.standing, difference)
   gives_just_what_the_readings_imply(second.shape, second.standing, difference)
-  prove every heights: Heights {
-    readings_hold(first.standing, heights) == readings_hold(second.standing, heights)
-  }
 }
 
 spec fn is_within(some_readings: Standing, others: Standing) -> Bool {

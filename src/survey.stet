@@ -87,11 +87,6 @@ pub fn Survey.record(edit self, measurement: Measurement) -> ReadingNumber {
   number = @store.next_number()
   reading = Difference { marker, base, mm: measurement.mm }
   forest.admit(edit @store, number, reading) catch forest.Contradiction(found) {
-    proof if was.is_sound() and @store.is_faithful {
-      soundness.gives_just_what_the_readings_imply(was.shape, was.standing, found.known)
-      prove has_markers_of(measurement, found.known)
-    }
-
     fail Conflict { refused: measurement, known: @finding(found.known) }
   }
 

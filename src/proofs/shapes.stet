@@ -46,7 +46,6 @@ pub proof fn agreeing_extends(was: Shape, now: Shape, number: ReadingNumber, rea
     )
   claim now.extends(was, number, reading)
 
-  prove now.is_balanced()
   prove every marker: MarkerId {
     now.root(marker) == was.root(marker) and now.height(marker) == was.height(marker)
   } by {

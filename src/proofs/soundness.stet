@@ -3,10 +3,6 @@ part of soundness
 pub proof fn shortening_keeps_it_sound(was: Shape, now: Shape, standing: Standing) {
   require is_sound(was, standing) and now.means_the_same_as(was)
   claim is_sound(now, standing)
-
-  shapes.roots_are_roots(was)
-  prove every marker: MarkerId { now.newest(marker) == was.newest(marker) }
-  prove lists_each_group(now, standing)
 }
 
 pub proof fn admitting_keeps_it_sound(
@@ -24,19 +20,12 @@ pub proof fn admitting_keeps_it_sound(
   claim is_sound(now, standing.with_entry(number, as_stored(reading, was)))
 
   after = standing.with_entry(number, as_stored(reading, was))
-  shapes.roots_are_roots(was)
   shapes.roots_are_roots(now)
   prove omits_nothing(now, after)
   admitting_keeps_the_lists(was, now, standing, number, reading)
   admitting_keeps_the_names(was, now, standing, number, reading)
   prove every heights: Heights {
     if readings_hold(after, heights) { now.fits(heights) }
-  } by {
-    prove after.get(number) is some(stored) and stored.difference == reading
-    prove reading.holds(heights)
-    prove every other, kept in standing { after.get(other) == kept }
-    prove readings_hold(standing, heights)
-    prove was.fits(heights)
   }
 }
 
@@ -57,8 +46,6 @@ proof fn admitting_keeps_the_lists(
 
   after = standing.with_entry(number, as_stored(reading, was))
   shapes.roots_are_roots(was)
-  prove after.get(number) == as_stored(reading, was)
-  prove every other, kept in standing { after.get(other) == kept }
   prove every marker: MarkerId {
     if was.is_touched_by(reading, marker) {
       now.newest(marker) == number
@@ -67,7 +54,6 @@ proof fn admitting_keeps_the_lists(
     }
   }
 
-  prove every marker: MarkerId { stays_in_group(now, after, now.newest(marker), marker) }
   prove every link: ReadingNumber? {
     every marker: MarkerId {
       if stays_in_group(was, standing, link, marker) { stays_in_group(now, after, link, marker) }
@@ -77,13 +63,6 @@ proof fn admitting_keeps_the_lists(
   prove every other, _ in standing {
     if has_a_later(standing, other) { has_a_later(after, other) }
   }
-
-  prove every other, kept in standing {
-    now.newest(kept.difference.marker) == other or has_a_later(after, other)
-  }
-
-  prove stays_in_group(now, after, as_stored(reading, was).earlier[0], reading.marker)
-  prove stays_in_group(now, after, as_stored(reading, was).earlier[1], reading.marker)
 }
 
 proof fn admitting_keeps_the_names(
@@ -98,9 +77,6 @@ proof fn admitting_keeps_the_names(
   claim names_each_member(now, standing.with_entry(number, as_stored(reading, was)))
 
   after = standing.with_entry(number, as_stored(reading, was))
-  prove after.get(number) == as_stored(reading, was)
-  prove every other, kept in standing { after.get(other) == kept }
-  prove is_named(after, reading.marker) and is_named(after, reading.base)
   prove every marker: MarkerId {
     if is_named(standing, marker) { is_named(after, marker) }
   }
@@ -108,7 +84,6 @@ proof fn admitting_keeps_the_names(
   // A root that has a child isn't alone.
   shapes.root_is_a_root(was, reading.marker)
   shapes.root_is_a_root(was, reading.base)
-  prove is_named(after, was.root(reading.marker)) and is_named(after, was.root(reading.base))
 }
 
 pub proof fn readings_cover_their_groups(shape: Shape, standing: Standing) {
@@ -145,31 +120,19 @@ pub proof fn clearing_keeps_the_rest_sound(
   prove every heights: Heights {
     if readings_hold(others, heights) { now.fits(heights) }
   } by {
+    // These heights say nothing of the cleared group, so its old links supply that part.
     mixed = was.heights_within(group, heights)
-    prove every number, reading in standing {
-      was.relates(reading.difference.marker, group) or others.get(number) == reading
-    }
-
     prove readings_hold(standing, mixed)
-    prove was.fits(mixed)
   }
 
   prove names_each_member(now, others) by {
-    prove names_each_member(was, standing)
     prove every number, reading in standing {
       was.relates(reading.difference.marker, group) or others.get(number) == reading
-    }
-
-    prove every marker: MarkerId {
-      if is_named(standing, marker) and not was.relates(marker, group) { is_named(others, marker) }
     }
   }
 
   prove lists_each_group(now, others) by {
     prove lists_each_group(was, standing)
-    prove every number, reading in standing {
-      was.relates(reading.difference.marker, group) or others.get(number) == reading
-    }
 
     prove every marker: MarkerId {
       now.newest(marker) == if was.relates(marker, group) { none } else { was.newest(marker) }
@@ -188,22 +151,12 @@ pub proof fn equal_readings_are_as_sound(shape: Shape, standing: Standing, same:
 
   prove every number, reading in standing { same.get(number) == reading }
   prove every number, reading in same { standing.get(number) == reading }
-  prove omits_nothing(shape, same)
-  prove every heights: Heights {
-    if readings_hold(same, heights) { readings_hold(standing, heights) }
-  }
 
-  prove invents_nothing(shape, same)
   prove every number, _ in same {
     if has_a_later(standing, number) { has_a_later(same, number) }
   }
 
   prove lists_each_group(shape, same)
-  prove every marker: MarkerId {
-    if is_named(standing, marker) { is_named(same, marker) }
-  }
-
-  prove names_each_member(shape, same)
 }
 
 pub proof fn lists_stay_in_their_groups(shape: Shape, standing: Standing) {
@@ -237,7 +190,6 @@ pub proof fn lists_reach(
   decreases (1 << 56) - number
   claim found.has(number)
 
-  prove lists_each_group(shape, standing)
   prove every later, reading in standing {
     if later > number and (reading.earlier[0] == number or reading.earlier[1] == number) {
       found.has(later)

@@ -78,11 +78,6 @@ proof fn one_member_settles(plan: Plan, now: Store, at: Int) {
     } else {
       plan.is_settled(number, reading, at + 1) == plan.is_settled(number, reading, at)
     }
-  } by {
-    prove plan.was.standing.get(number)?.difference == reading.difference
-    prove if plan.has(reading.difference.marker) {
-      any member in plan.members { member.0 == number }
-    }
   }
 }
 
@@ -91,14 +86,11 @@ proof fn replay_skips(plan: Plan, now: Store, at: Int) {
   require 0 <= at < plan.members.size and plan.members[at].0 == plan.withdrawn
   claim plan.is_replayed(now, at + 1)
 
-  unfold plan.is_replayed(now, at)
-  one_member_settles(plan, now, at)
   soundness.equal_readings_are_as_sound(
     now.shape,
     plan.settled(now.standing, at),
     plan.settled(now.standing, at + 1),
   )
-  unfold plan.is_replayed(now, at + 1)
 }
 
 proof fn replay_advances(plan: Plan, before: Store, now: Store, at: Int) {
@@ -141,15 +133,15 @@ proof fn replay_agrees(plan: Plan, now: Store, at: Int, known: Difference) {
 
   settled = plan.settled(now.standing, at)
   heights = plan.was.shape.heights(raised: none)
-  unfold plan.is_replayed(now, at)
   soundness.readings_cover_their_groups(plan.was.shape, plan.was.standing)
   prove every number, reading in settled {
     plan.was.standing.get(number)?.difference == reading.difference
   }
 
   prove soundness.readings_hold(settled, heights)
+
+  // The forest gives only what the replayed readings imply.
   soundness.gives_just_what_the_readings_imply(now.shape, settled, known)
-  unfold soundness.implies(settled, known)
   prove known.holds(heights)
 }
 
@@ -159,7 +151,6 @@ proof fn replay_ends(plan: Plan, now: Store) {
     and has_lost_just(now, plan.was, plan.withdrawn)
     and keeps_other_groups(now, plan.was, plan.group)
 
-  unfold plan.is_replayed(now, plan.members.size)
   soundness.equal_readings_are_as_sound(
     now.shape,
     plan.settled(now.standing, plan.members.size),
