@@ -1,7 +1,8 @@
 // The forest has a tree for each group of markers that readings connect.
 //
-// The claims hold for any heights that fit the nodes which a call reads. That the tables give back
-// what was written to them is left to the tests.
+// The claims about `shape` are for a balanced forest, whose tables give back what was written to
+// them (store.stet). The ones about heights hold for whatever nodes a call reads, even damaged
+// ones.
 import ./chains
 import ./differences { Difference, Heights, MarkerId, all_hold }
 import ./nodes { Child, Group, Join, Node }
@@ -187,6 +188,7 @@ pub spec fn as_stored(reading: Difference, shape: Shape) -> Reading {
   Reading { difference: reading, earlier: [shape.newest(reading.marker), second] }
 }
 
+// The forest and the readings have gained this reading, and nothing else.
 pub spec fn has_admitted(
   now: Store,
   was: Store,

@@ -5,6 +5,7 @@ import cli
 import io
 import system
 import ./field_book { BadLine, RefusedLine }
+import ./forest
 import ./names { Name }
 import ./nodes
 import ./readings { ReadingNumber }
@@ -17,6 +18,11 @@ import ./wording
 // Nodes and readings only change where the proofs take note of it.
 claim never uses nodes.write except [Store.write_node]
 claim never uses readings.write except [Store.write_reading]
+
+// A call that fails may leave the store half changed, so nothing is saved after one.
+claim before Survey.commit(_) {
+  Survey.record never failed and Survey.withdraw never failed and forest.difference never failed
+}
 
 // Keeps readings of how far one marker lies above another, in the folder STORE.
 data Options { store: cli.File, command: Command }
@@ -74,6 +80,8 @@ fn run(store: Path, command: Command) -> Reply {
 
 // Saves all that `work` does, or none of it if it fails.
 fn change<T: Owned, E>(store: Path, work: fn(edit Survey) -> T fails E) -> T {
+  claim if succeeds { Survey.commit returned _ }
+
   var site = Survey.open(store, :writing)
   outcome = work(edit site)
   site.commit() catch cause { fail NotSaved { cause } }
