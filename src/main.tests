@@ -67,6 +67,16 @@ test "trenches are related only while a reading ties them" with scenarios {
   })
 }
 
+test "a repeated reading still ties its markers once the first is withdrawn" with scenarios {
+  with_trenches(() => {
+    expect run_command("dig load", input: "hearth nail -420\n") == printed("recorded reading 4")
+    expect run_command("dig withdraw 1")
+      == printed("withdrew reading 1; its group of 3 markers still holds together")
+    expect run_command("dig diff nail hearth")
+      == printed("nail is 420 mm above hearth\n  reading 4: nail is 420 mm above hearth")
+  })
+}
+
 test "a field book is loaded, and every reading is listed" with scenarios {
   with_trenches(() => {
     write_file("book", "\u{feff}peg wall 0\r\n\r\nwall floor -8")

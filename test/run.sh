@@ -14,3 +14,10 @@ test "$(cat out.* | grep -c '^refused')" = 19
 
 winner=$(grep -l '^recorded' out.*)
 test "$("$PROGRAM" dig diff nail floor --brief)" = "nail is ${winner#out.} mm above floor"
+
+# If a reply is lost, the exit code says so, and the change has still been made.
+code=0
+"$PROGRAM" dig record peg floor 5 > /dev/full 2> complaint || code=$?
+test "$code" = 3
+grep -q 'the command ran, but its output was lost' complaint
+test "$("$PROGRAM" dig diff peg floor --brief)" = "peg is 5 mm above floor"
