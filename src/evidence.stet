@@ -97,6 +97,9 @@ fn joins_above(edit store: Store, marker: MarkerId) -> List<Join> {
 }
 
 fn read_step(edit store: Store, number: ReadingNumber, is_forward: Bool) -> Step {
+  claim if succeeds and store.is_faithful { result.stands_in(store) }
+  claim store.is_unchanged_since(old store)
+
   reading = store.reading(number)
   if reading.is_withdrawn {
     fail Damaged { what: "withdrawn reading {number} is still in use" }

@@ -93,6 +93,19 @@ pub fn climb(edit store: Store, marker: MarkerId) -> Climb {
   fail Damaged { what: "a marker's parents lead to no root" }
 }
 
+// The answer is what the links add up to, and there's one whenever the markers have the same root.
+pub spec fn is_answer_in(
+  shape: Shape,
+  marker: MarkerId,
+  base: MarkerId,
+  answer: Difference?,
+) -> Bool {
+  match answer {
+    some(found) => found.marker == marker and found.base == base and shape.gives(found)
+    none => not shape.relates(marker, base)
+  }
+}
+
 // Returns none if the markers are in separate groups. It shortens any long chain that it reads.
 pub fn difference(edit store: Store, marker: MarkerId, base: MarkerId) -> Difference? {
   spec was = old store.shape
@@ -102,17 +115,11 @@ pub fn difference(edit store: Store, marker: MarkerId, base: MarkerId) -> Differ
   // can do at any write.
   claim if was.is_balanced() and store.is_faithful { store.shape.means_the_same_as(was) }
 
-  // The answer is what the links add up to, and there's one whenever the markers have the same
-  // root.
-  claim if was.is_balanced() and store.is_faithful {
-    if fails {
-      tables_failed()
-    } else if result is some(answer) {
-      was.gives(answer)
-    } else {
-      not was.relates(marker, base)
-    }
+  claim if succeeds and was.is_balanced() and store.is_faithful {
+    is_answer_in(was, marker, base, result)
   }
+
+  claim if fails and was.is_balanced() and store.is_faithful { tables_failed() }
 
   // Even in a damaged forest, the answer follows from the stored links.
   claim if succeeds and result is some(answer) {

@@ -24,6 +24,8 @@ pub spec fn implies(standing: Standing, difference: Difference) -> Bool {
 
 // `mm` is the one difference that the readings imply for two markers, or none if they imply none.
 pub spec fn is_answer(standing: Standing, marker: MarkerId, base: MarkerId, mm: i128?) -> Bool {
+  opaque
+
   every guess: i128 {
     implies(standing, Difference { marker, base, mm: guess }) == (mm == guess)
   }

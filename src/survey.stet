@@ -87,6 +87,12 @@ pub fn Survey.record(edit self, measurement: Measurement) -> ReadingNumber {
   number = @store.next_number()
   reading = Difference { marker, base, mm: measurement.mm }
   forest.admit(edit @store, number, reading) catch forest.Contradiction(found) {
+    // What the forest gives for these markers is what the readings imply.
+    proof if was.is_sound() and @store.is_faithful {
+      soundness.gives_just_what_the_readings_imply(was.shape, was.standing, found.known)
+      prove has_markers_of(measurement, found.known)
+    }
+
     fail Conflict { refused: measurement, known: @finding(found.known) }
   }
 
@@ -168,7 +174,7 @@ fn Survey.difference(edit self, marker_name: Name, base_name: Name) -> Differenc
   answer = forest.difference(edit @store, marker, base)
   proof if was.is_sound() and @store.is_faithful {
     soundness.shortening_keeps_it_sound(was.shape, @store.shape, was.standing)
-    soundness.answers_by_the_readings(was.shape, was.standing, marker, base, answer?.mm)
+    soundness.answers_by_the_readings(was.shape, was.standing, marker, base, answer)
   }
 
   answer

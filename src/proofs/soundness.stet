@@ -208,18 +208,13 @@ pub proof fn answers_by_the_readings(
   standing: Standing,
   marker: MarkerId,
   base: MarkerId,
-  mm: i128?,
+  answer: Difference?,
 ) {
-  require is_sound(shape, standing)
-  require match mm {
-    some(found) => shape.gives(Difference { marker, base, mm: found })
-    none => not shape.relates(marker, base)
-  }
-
-  claim is_answer(standing, marker, base, mm)
+  require is_sound(shape, standing) and forest.is_answer_in(shape, marker, base, answer)
+  claim is_answer(standing, marker, base, answer?.mm)
 
   prove every guess: i128 {
-    implies(standing, Difference { marker, base, mm: guess }) == (mm == guess)
+    implies(standing, Difference { marker, base, mm: guess }) == (answer?.mm == guess)
   } by {
     gives_just_what_the_readings_imply(shape, standing, Difference { marker, base, mm: guess })
   }
