@@ -16,6 +16,8 @@
 6. A change that I was told is saved survives a crash, and one that was cut short is all there or
    not there at all.
 7. Joining two groups takes a few writes, however large they are.
+8. A store that an earlier build wrote means the same to this one. One in a format that this build
+   doesn't know is refused.
 
 ## Other rules
 - A marker's name is one word of any length, with no control characters. Names are compared byte for

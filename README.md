@@ -47,6 +47,8 @@ is running.
   readings behind an answer are found without searching the group.
 - **Withdrawal** (src/withdrawal.stet). A root leads to all of its group's readings, which are
   replayed without the withdrawn one.
+- **Proofs** (src/shapes.stet, src/soundness.stet and src/proofs/). These describe the whole forest
+  and its readings, and none of that is in the built program.
 
 A million readings took up to 150 MB on disk and 5 s to load. After that a record or a query took a
 few milliseconds (0.4 s with half a million readings to print), and a withdrawal from a group of that
@@ -55,26 +57,48 @@ size up to 2 s. A command keeps its input, its output and its changed pages in m
 
 ## What's proved, checked and tested
 
-**Proved,** given the parents and offsets that a call reads from the tables:
-- A difference that the forest gives follows from them.
-- So does each link that a query writes as it shortens. Replacing any or all of a chain's links with
-  their shortcuts allows exactly the same heights as before.
-- A reading that could be true is never refused as a conflict, and a refused one writes no link and
-  no reading.
-- An accepted reading follows from those links and the one that it writes, and that one follows from
-  them and the reading. Accepting it rewrites at most two markers.
+**Proved,** as long as the tables give back the nodes and readings that were written to them
+(src/store.stet). A new store is *sound*, which means that its forest matches its standing readings
+(src/soundness.stet), and each record, query and withdrawal that succeeds keeps it so. In a sound
+store:
+- The difference that a query gives is the one that the standing readings imply. It says
+  "unrelated" just when they imply none, so never of markers that a chain of readings connects.
+- Shortening leaves every marker as far above the same root as it was, even if it stops at any one
+  of its writes.
+- An accepted reading is kept as it was given, and changes no difference that was known. The
+  standing readings never contradict each other.
+- A reading is only refused as a conflict if the standing readings imply another difference, which
+  is the one in the refusal. That writes no link and no reading.
+- A withdrawal takes away just that reading, and the differences are then as if it had never been
+  taken. The nodes and readings of other groups stay as they were.
+- A chain has at most n links if its root counts 2^n markers, so the search for a root never gives
+  up. The forest only fails to answer or to judge a reading if a record can't be read or written. The
+  same goes for a withdrawal, once its group's readings have been listed.
+
+**Proved of any store:**
+- Accepting a reading writes one reading at most, and rewrites at most two markers' nodes.
+- A difference that the forest gives, and each link that a query writes, follow from the nodes that
+  were read.
+- No command commits after a record, a withdrawal or a shortening has failed. `record`, `load` and
+  `withdraw` only report success once their commit has returned.
 - No page is written in place until the journal is saved, and the journal isn't removed until the
   pages are synced.
+
+The proofs are about markers' numbers, within one open store, and about calls that don't panic. They
+stop at the index of names, at the pages and at the answer that's handed over to be printed.
 
 **Checked on every call:** a chain that's shown with an answer or a refusal is made of standing
 readings, connects the two markers and adds up to the difference. `--brief` skips that. Each page's
 checksum is verified as it's read from the disk.
 
 **Only tested:**
-- That the tables give back what was written, the index of names, and the printed words.
-- That markers are unrelated just when no readings connect them (so no join or shortening loses a
-  link), that a chain is always found, and withdrawal. These are compared with a plain model on
-  generated histories.
-- That a join of large groups changes four pages, and that a withdrawal leaves other groups alone.
+- That the tables give back what was written, even once the store has been closed and opened. The
+  index of names, reading a field book, `list`, and the printed words.
+- That a chain is always found, that listing a sound group's readings never reports damage, and that
+  a group's count of its markers is right, which decides whether a withdrawal says "split in two". The
+  whole engine is compared with a plain model, on generated histories and on a store of many pages.
+- That a store which an earlier build wrote means the same, with its journal (src/old_stores/).
+- That `check` and the other commands report a wrong record or page as damage.
+- That a join of large groups changes four pages, and that a query does shorten a long chain.
 - Surviving kills, power cuts, disk faults and other commands, on a simulated machine. Scripts also
   kill the real program as it shortens, race it against itself, and give it a million readings.

@@ -55,6 +55,12 @@ data NotRead { cause: io.Error }
 data NotSaved { cause: io.Error }
 
 fn run(store: Path, command: Command) -> Reply {
+  claim if succeeds
+      and result.exit == :done
+      and command is :record(_, _, _) | :load(_) | :withdraw(_) {
+    Survey.commit returned _
+  }
+
   match command {
     :init => {
       survey.create(store)
