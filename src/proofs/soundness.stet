@@ -59,10 +59,6 @@ proof fn admitting_keeps_the_lists(
       if stays_in_group(was, standing, link, marker) { stays_in_group(now, after, link, marker) }
     }
   }
-
-  prove every other, _ in standing {
-    if has_a_later(standing, other) { has_a_later(after, other) }
-  }
 }
 
 proof fn admitting_keeps_the_names(
@@ -75,11 +71,6 @@ proof fn admitting_keeps_the_names(
   require was.is_balanced() and names_each_member(was, standing)
   require now.extends(was, number, reading) and not standing.has(number)
   claim names_each_member(now, standing.with_entry(number, as_stored(reading, was)))
-
-  after = standing.with_entry(number, as_stored(reading, was))
-  prove every marker: MarkerId {
-    if is_named(standing, marker) { is_named(after, marker) }
-  }
 
   // A root that has a child isn't alone.
   shapes.root_is_a_root(was, reading.marker)
