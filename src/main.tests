@@ -116,6 +116,19 @@ test "one bad line keeps a whole book out" with scenarios {
   })
 }
 
+test "books that were joined end to end are read as each would be alone" with scenarios {
+  with_trenches(() => {
+    books = "\u{feff}peg wall 0\r\n" + "\u{feff}nail hearth 999\r\n"
+    refusal = """
+      line 2 refused: nail is 999 mm above hearth
+      that is 579 mm out, because nail is 420 mm above hearth
+        reading 1: nail is 420 mm above hearth
+      nothing was recorded
+      """
+    expect run_command("dig load", input: books) == printed(refusal, exit_code: 1)
+  })
+}
+
 test "mistakes exit with 2" with scenarios {
   with_trenches(() => {
     expect run_command("dig init") == complained("there's already a store in that folder")
