@@ -1,5 +1,6 @@
 import random
 import system { FakeDisk, FakeLog }
+import unicode
 import ./model { Note, Notebook }
 import ./nodes { Child, Group }
 import ./readings { Reading }
@@ -57,6 +58,23 @@ test "a mistake adds no marker" {
   expect survey.note("a", "a", each(0, 5)) fails Mistake.same_marker
   expect survey.compare("a", "a") fails Mistake.unknown_marker("a")
   expect survey.pages_written() == 0
+}
+
+test "no invisible character makes a second marker that looks like the first" {
+  var survey = empty_survey()
+  survey.note("nail", "hearth", 420)
+  for code in u32(0)..0x11_0000 {
+    char = Char.of(code) else continue
+    if not unicode.is_default_ignorable(char) { continue }
+
+    for spelling in ["{char}nail", "na{char}il", "nail{char}"] {
+      twin = Name.of(spelling) else continue
+      expect survey.note(twin, "hearth", 999) fails Mistake(_)
+      expect survey.note("floor", twin, 999) fails Mistake(_)
+    }
+  }
+
+  expect survey.audit() == Census { markers: 2, groups: 1, standing: 1, withdrawn: 0 }
 }
 
 test "a sum may be larger than any one reading can be" {
