@@ -5,6 +5,8 @@
   millimeters and must agree exactly. A loop that misses by 1 mm is refused.
 - Which readings "support" a difference when there are several routes? One chain is shown, made of
   the oldest readings that connect the two markers. It need not be the shortest.
+- Are two spellings that look alike one marker? They aren't today, so `Süd` with a ü and `Süd` with a
+  u and a combining accent are different markers, and readings of one never conflict with the other's.
 
 ## Rules that must always hold
 1. The difference that I'm told is what my standing readings add up to, and I'm shown those readings.
@@ -22,6 +24,8 @@
 ## Other rules
 - A marker's name is one word of any length, with no control characters. Names are compared byte for
   byte, so `Peg` and `peg` are different markers.
+- A new marker's name can't have an invisible character, other than a joiner or a variation selector
+  that follows a character beyond ASCII.
 - A marker exists from the first accepted reading that names it. It stays, in a group of its own,
   once all its readings are withdrawn. A query about any other name is a mistake, and not "unrelated".
 - A reading is a signed 64-bit number, and needs two different markers. Sums may be larger.
@@ -31,7 +35,8 @@
   can't be withdrawn again. A refused one isn't kept.
 - A chain's readings are worded in the direction that it runs, and `list` words them as recorded.
 - `load` records all of its lines or none, and reports the first that's wrong. Blank lines are
-  skipped. There are no comments, since a name may begin with `#`.
+  skipped, and so is a byte-order mark at the start of any line. There are no comments, since a name
+  may begin with `#`.
 - A chain is long at three links. Only `diff` shortens, and it still answers, with a warning, if it
   can't save that.
 - A change is saved once its journal is. If it can't then be written in place, the command succeeds

@@ -17,8 +17,11 @@ pub fn Added.line_of(self, number: ReadingNumber) -> Size? { @lines.get(number -
 // If this fails, the survey has part of the book, and shouldn't be committed.
 pub fn record_all(edit site: Survey, book: [u8]) -> Added {
   var added = Added { first: site.reading_count() + 1 }, line = 0
-  for text in (book.strip_prefix("\u{feff}") else book).split('\n') {
+  for bytes in book.split('\n') {
     line += 1
+
+    // A file may begin with a byte-order mark, and a book may be several files end to end.
+    text = bytes.strip_prefix("\u{feff}") else bytes
     if text.trim().is_empty() { continue }
 
     measurement = parse_line(text) else fail BadLine { line, problem: :unreadable }

@@ -137,6 +137,8 @@ test "mistakes exit with 2" with scenarios {
     expect run_command("dig diff nail Peg") == complained("there's no marker named Peg")
     expect run_command("dig record peg peg 0")
       == complained("a reading needs two different markers")
+    expect run_command("dig record peg\u{200b} ditch 0")
+      == complained("peg\u{200b} has an invisible character, U+200B")
     expect run_command("dig withdraw 4") == complained("there's no reading 4")
     for command in [
       "record a b 1.5",

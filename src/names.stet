@@ -3,6 +3,7 @@
 // The index is a hash trie. Entry n belongs to marker n, and a search starts at entry 0 and takes
 // the branch that the next two bits of the name's hash choose. It's never rebalanced, so a new name
 // changes only one older entry.
+import unicode
 import xxh
 import ./differences { MarkerId }
 import ./storage/pages { Damaged, load_size }
@@ -16,6 +17,22 @@ fn is_name(text: Str) -> Bool {
   }
 
   not text.is_empty()
+}
+
+// Returns a character that would make the name differ from one that looks the same. Joiners and
+// variation selectors are allowed after a character beyond ASCII, where they can change its shape.
+pub fn invisible_char(name: Name) -> Char? {
+  if name.is_ascii() { return none }
+
+  var can_be_shaped = false
+  for char in name.chars {
+    is_invisible = unicode.is_default_ignorable(char)
+    is_shaper = char is '\u{200c}' | '\u{200d}' or unicode.category(char) is :nonspacing_mark
+    if is_invisible and not (is_shaper and can_be_shaped) { return char }
+    can_be_shaped = char.utf8_size() > 1
+  }
+
+  none
 }
 
 // The name fills the records of name_text from `text_at` on. A branch of 0 leads nowhere.

@@ -13,6 +13,16 @@ test is_name {
   "\u{1b}[2J" => false
 }
 
+test invisible_char {
+  "Süd"              => none
+  "می\u{200c}خ"      => none
+  "葛\u{e0100}"      => none
+  "\u{feff}nail"     => '\u{feff}'
+  "nail\u{200d}"     => '\u{200d}'
+  "Sü\u{ad}d"        => '\u{ad}'
+  "\u{200c}\u{200c}" => '\u{200c}'
+}
+
 test "each name keeps the marker that it was first given" {
   var tables = empty_tables()
   var names: List<Name> = ["a", "A", "é".repeat(8), "x".repeat(17), "€".repeat(5000)]

@@ -36,6 +36,7 @@ pub data Conflict { refused: Measurement, known: Finding }
 pub type Mistake =
   | unknown_marker(Name)
   | same_marker
+  | invisible_char(Name, Char)
   | unknown_reading(ReadingNumber)
   | already_withdrawn(ReadingNumber)
 
@@ -81,6 +82,8 @@ pub fn Survey.record(edit self, measurement: Measurement) -> ReadingNumber {
   }
 
   if measurement.marker == measurement.base { fail Mistake.same_marker }
+  @refuse_invisible(measurement.marker)
+  @refuse_invisible(measurement.base)
 
   marker = @find_or_add(measurement.marker)
   base = @find_or_add(measurement.base)
@@ -202,6 +205,15 @@ fn Survey.named(edit self, difference: Difference) -> Relation {
 
 fn Survey.find(edit self, name: Name) -> MarkerId {
   names.find(edit @store.tables, name) else fail Mistake.unknown_marker(name)
+}
+
+// This isn't a rule of Name, since a store from an earlier build may have such a marker.
+fn Survey.refuse_invisible(edit self, name: Name) {
+  claim @store.is_unchanged_since(old @store)
+
+  if names.invisible_char(name) is some(char) and names.find(edit @store.tables, name) is none {
+    fail Mistake.invisible_char(name, char)
+  }
 }
 
 fn Survey.find_or_add(edit self, name: Name) -> MarkerId {

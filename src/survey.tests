@@ -77,6 +77,14 @@ test "no invisible character makes a second marker that looks like the first" {
   expect survey.audit() == Census { markers: 2, groups: 1, standing: 1, withdrawn: 0 }
 }
 
+test "a marker that an earlier build let have an invisible character can still be used" {
+  var survey = empty_survey()
+  _ = survey.find_or_add("\u{feff}nail")
+  survey.note("\u{feff}nail", "hearth", 420)
+  expect survey.explain("hearth", "\u{feff}nail")?.relation.mm == -420
+  expect survey.audit() == Census { markers: 2, groups: 1, standing: 1, withdrawn: 0 }
+}
+
 test "a sum may be larger than any one reading can be" {
   var survey = empty_survey()
   survey.note("a", "b", Int.max_value())

@@ -78,6 +78,8 @@ pub fn mistake(made: Mistake) -> Text {
   match made {
     :unknown_marker(name) => "there's no marker named {name}"
     :same_marker => "a reading needs two different markers"
+    :invisible_char(name, char) =>
+      "{name} has an invisible character, U+{Int(char).hex(4).upper_ascii()}"
     :unknown_reading(number) => "there's no reading {number}"
     :already_withdrawn(number) => "reading {number} is already withdrawn"
   }
