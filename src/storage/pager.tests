@@ -10,8 +10,8 @@ fn mark_pages(count: Size, mark: u8) {
   pager.commit()
 }
 
-fn marks() -> List<u8> {
-  var pager = Pager.open("dig", :reading)
+fn marks(folder: Path = "dig") -> List<u8> {
+  var pager = Pager.open(folder, :reading)
   List.filled_by(pager.page_count, number => pager.read(number, page => page[0]))
 }
 
@@ -79,4 +79,17 @@ test "a page that's damaged, cut short or in the wrong place is reported" {
 
   Fs.files["dig/pages"] = bytes
   expect marks() fails Damaged { .. }
+}
+
+test "a store that's moved while it's open gets its change, and one put in its place doesn't" {
+  mark_pages(3, 5)
+  io.rename("dig", "other")
+  mark_pages(2, 7)
+  var pager = Pager.open("dig", :writing)
+  pager.write(1, 0, [8])
+  io.rename("dig", "moved")
+  io.rename("other", "dig")
+  pager.commit()
+  _ = take pager
+  expect marks() == [5, 5, 5] and marks("moved") == [7, 8]
 }
