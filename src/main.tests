@@ -1,4 +1,5 @@
 // These tests run the real main on a simulated machine.
+import sim
 import server/scenarios {
   CommandResult, check_all_or_nothing, check_concurrent, power_loss, read_file_bytes, run_command,
   set_disk_fault, write_file,
@@ -267,4 +268,41 @@ test "two commands at once act as if one ran after the other" (
   second: Concurrent,
 ) with scenarios {
   with_long_chain(() => check_concurrent(first.arguments, second.arguments, reads: state))
+}
+
+fn contents(store: Str) -> List<CommandResult> {
+  ["check", "list", "parents a"].map(command => run_command("{store} {command}"))
+}
+
+test "a command acts on just one store, whenever another takes its store's name" with scenarios {
+  command = each("record a x 7", "withdraw 1")
+  operation = each(1..=60)
+  scenarios.run(main, autostart: false, () => {
+    for store in ["dig", "changed_dig", "other", "changed_other"] {
+      book = if store.ends_with("dig") { "a b 1\nb c 2\n" } else { "d e 3\ne a 4\nf a 5\n" }
+      expect run_command("{store} init") == CommandResult {}
+      expect run_command("{store} load", input: book).exit_code == 0
+      if store.starts_with("changed") { expect run_command("{store} {command}").exit_code == 0 }
+    }
+
+    (first, second) = (contents("dig"), contents("other"))
+    (reply, swap) = sim.pause_at_file_operation(
+      operation,
+      1m,
+      () => run_command("dig {command}"),
+      _ => swap_stores(),
+    )
+
+    if operation == 60 { expect swap is none }  // So no operation was left out.
+    if swap is none { swap_stores() }
+
+    expect reply.exit_code == 0 and reply.stderr == ""
+    now = (contents("moved"), contents("dig"))
+    expect now == (contents("changed_dig"), second) or now == (first, contents("changed_other"))
+  })
+}
+
+fn swap_stores() {
+  io.rename("dig", "moved")
+  io.rename("other", "dig")
 }
