@@ -43,3 +43,5 @@
   with a warning, and a later change or `diff` finishes the job.
 - A change that exits with 3 or is killed may have been saved, so look at `list` before repeating it.
 - Commands on one store wait for each other, but `list`, `parents` and `check` can run together.
+- A command stays with the folder that it opened, even if that's renamed. The folder may be a symbolic
+  link, but the files in it may not.

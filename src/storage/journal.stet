@@ -3,6 +3,8 @@
 import io
 import ./pages { Damaged, Page, page_size }
 
+pub const file_name = "journal"
+
 const title = "heights journal 1"
 const settled_at = 24
 const changed_at = 32
@@ -10,7 +12,7 @@ const changed_at = 32
 // `settled_count` is how many pages the page file is known to have on the disk.
 pub data Journal { settled_count: Size, changed: Map<Size, Page> = Map() }
 
-pub fn Journal.save(edit self, path: Path) {
+pub fn Journal.save(edit self, folder: io.Folder) {
   var first: Page = pages.blank()
   first[..title.size].copy_from(title)
   pages.store_size(edit first, settled_at, @settled_count)
@@ -18,14 +20,14 @@ pub fn Journal.save(edit self, path: Path) {
   pages.seal(edit first, 0)
   for number, edit page in @changed { pages.seal(edit page, number) }
 
-  io.save_with(path, add => {
+  folder.save_with(file_name, add => {
     add(first)
     for _, page in @changed { add(page) }
   })
 }
 
-pub fn load(path: Path) -> Journal? {
-  file = io.open(path) catch io.Error { reason: :missing, .. } { return none }
+pub fn load(folder: io.Folder) -> Journal? {
+  file = folder.open(file_name) catch io.Error { reason: :missing, .. } { return none }
   (_, first) = read_page(file, 0)
   if not first.starts_with(title) { fail Damaged { what: "the journal is in an unknown format" } }
 

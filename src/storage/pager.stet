@@ -10,7 +10,7 @@ import ./pages { Damaged, Page, page_size }
 const default_cache_size = 65_536  // in pages, so 256 MiB
 
 pub type Pager {
-  folder: Path,
+  folder: io.Folder,  // Not its path, which may lead to another store by the time of a commit.
   lock: io.Lock,
   file: io.File,
   pub readonly page_count: Size,
@@ -22,12 +22,16 @@ pub type Pager {
 // Runs that only read may share the store. Any other waits to have it alone.
 pub type Access = reading | writing
 
-pub fn Pager.open(folder: Path, access: Access, cache_size: Size = default_cache_size) -> Pager {
-  lock = io.lock("{folder}/", shared: access is :reading)
-  file = io.open("{folder}/pages")
+pub fn Pager.open(path: Path, access: Access, cache_size: Size = default_cache_size) -> Pager {
+  folder = match access {
+    :reading => io.Folder.open_to_read(path)
+    :writing => io.Folder.open_to_edit(path)
+  }
+
+  lock = folder.lock(shared: access is :reading)
+  file = folder.open("pages")
   file_size = file.size()
-  pending = journal.load("{folder}/journal")
-    else Journal { settled_count: file_size.ceil_div(page_size) }
+  pending = journal.load(folder) else Journal { settled_count: file_size.ceil_div(page_size) }
   if pending.settled_count > file_size / page_size {
     fail Damaged { what: "the page file is cut short" }
   }
@@ -37,10 +41,9 @@ pub fn Pager.open(folder: Path, access: Access, cache_size: Size = default_cache
 }
 
 // Like `open`, but first makes the folder and an empty page file if they're missing.
-pub fn Pager.create(folder: Path) -> Pager {
-  io.make_folders(folder)
-  _ = io.open_to_write("{folder}/pages")
-  Pager.open(folder, :writing)
+pub fn Pager.create(path: Path) -> Pager {
+  _ = io.Folder.open_or_create(path).open_to_write("pages")
+  Pager.open(path, :writing)
 }
 
 // Returns what `decode` makes of the page.
@@ -74,21 +77,21 @@ pub fn Pager.add(edit self) -> Size {
 // Once this returns, the changes survive a power cut.
 pub fn Pager.commit(edit self) {
   // Nothing is written in place until the journal is safely on the disk.
-  claim before Pager.settle(_) { io.save_with returned _ }
+  claim before Pager.settle(_) { io.Folder.save_with returned _ }
   claim never uses files except [Journal.save, Pager.settle]
 
   if @pending.changed.is_empty() { return }
-  @pending.save("{@folder}/journal")
+  @pending.save(@folder)
   @settle() catch e {
     Log.line("heights: the change is saved, but is still in the journal: {e}")
   }
 }
 
 fn Pager.settle(edit self) {
-  claim before io.remove(_, _) { io.File.sync returned _ }
+  claim before io.Folder.remove(_, _, _) { io.File.sync returned _ }
   claim before io.File.write_at(_, _, _) { io.File.sync never called }
 
-  file = io.open_to_write("{@folder}/pages", create: false)
+  file = @folder.open_to_write("pages", create: false)
 
   // If an earlier sync failed, the blocks that it added may never be saved unless they're cut off.
   settled_size = @pending.settled_count * page_size
@@ -102,7 +105,7 @@ fn Pager.settle(edit self) {
   @pending = Journal { settled_count: @page_count }
 
   // If a power cut brings the journal back, it only repeats what the page file says.
-  io.remove("{@folder}/journal", durable: false)
+  @folder.remove(journal.file_name, durable: false)
 }
 
 fn read_from(file: io.File, number: Size) -> Page {
