@@ -1,3 +1,4 @@
+import file_details
 import random
 import system { FakeDisk, FakeLog }
 import unicode
@@ -208,6 +209,26 @@ test "a withdrawal leaves another group's pages alone" {
   survey.commit()
   expect survey.withdraw(1026) == Rebuilt { marker_count: 4, is_split: true }
   expect survey.pages_written() == 2 and survey.parents("large0").size == 1
+}
+
+test "a backup that's copied in beside a later journal gives no answer" {
+  var survey = empty_survey()
+  survey.note("a", "b", 10)
+  survey.note_deep_group("m", 7)
+  survey.commit()
+  backup = copy Fs.files["dig/pages"]
+  _ = survey.withdraw(1)
+  survey.note("a", "b", 20)
+  survey.commit()
+
+  // This change stays in the journal, as it would after a crash.
+  file_details.chmod("dig/pages", 0o444)
+  survey.note("m0", "m1", -1)
+  survey.commit()
+  _ = take survey
+
+  Fs.files["dig/pages"] = backup
+  expect Survey.open("dig", :reading) fails Damaged { .. }
 }
 
 // Each test of damage makes one record wrong, as a bug could, so every checksum still passes.
