@@ -93,3 +93,71 @@ test "a store that's moved while it's open gets its change, and one put in its p
   _ = take pager
   expect marks() == [5, 5, 5] and marks("moved") == [7, 8]
 }
+
+type PageNumber = Int where 0 <= it < 4
+type FaultAt = Int where 0 <= it < 12
+
+type Event =
+  | change(PageNumber, FaultAt)  // One of its file operations may fail, and leave the journal.
+  | back_up
+  | restore(choice: u8)
+  | restore_during_change(choice: u8, PageNumber)
+
+data Backup { pages: List<u8>, journal: List<u8>?, marks: List<u8> }
+
+fn back_up() -> Backup {
+  Backup { pages: Fs.files["dig/pages"], journal: Fs.files.get("dig/journal"), marks: marks() }
+}
+
+// The store is then as it was or as the backup was, or else it's refused until the journal goes.
+fn expect_unmixed(was: [u8], backup: Backup) {
+  now = marks() catch Damaged(_) {
+    expect backup.journal is none
+    io.remove("dig/journal")
+    expect marks() == backup.marks
+    return
+  }
+
+  expect now == backup.marks or now == was
+}
+
+test "whenever a backup is copied in, the store is never a mixture" (events: List<Event>) {
+  mark_pages(4, 0)
+  var backups: List<Backup> = [back_up()]
+  for index, event in events {
+    was = marks()
+    mark = u8.wrap(index + 1)
+    var changed = copy was
+    match event {
+      :change(page, fault_at) => {
+        changed[page] = mark
+        var pager = Pager.open("dig", :writing), is_saved = true
+        pager.write(page, 0, [mark])
+        Fs.failing_changes = [fault_at]
+        pager.commit() catch _ { is_saved = false }
+        Fs.failing_changes = []
+        _ = take pager
+        expect marks() == changed or (marks() == was and not is_saved)
+      }
+      :back_up => backups.push(back_up())
+      :restore(choice) => {
+        backup = backups[Int(choice) % backups.size]
+        Fs.files["dig/pages"] = backup.pages
+        if backup.journal is some(bytes) { Fs.files["dig/journal"] = bytes }
+        expect_unmixed(was, backup)
+      }
+      :restore_during_change(choice, page) => {
+        backup = backups[Int(choice) % backups.size]
+        if backup.journal is not none { continue }  // The change would replace that journal.
+
+        changed[page] = mark
+        var pager = Pager.open("dig", :writing)
+        pager.write(page, 0, [mark])
+        io.save("dig/pages", backup.pages)
+        pager.commit()
+        _ = take pager
+        expect_unmixed(changed, backup)
+      }
+    }
+  }
+}
