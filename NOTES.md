@@ -20,6 +20,7 @@
 7. Joining two groups takes a few writes, however large they are.
 8. A store that an earlier build wrote means the same to this one. One in a format that this build
    doesn't know is refused.
+9. A journal is never mixed with pages that it wasn't written for, such as a backup's.
 
 ## Other rules
 - A marker's name is one word of any length, with no control characters. Names are compared byte for
@@ -41,6 +42,9 @@
   can't save that.
 - A change is saved once its journal is. If it can't then be written in place, the command succeeds
   with a warning, and a later change or `diff` finishes the job.
+- If a backup is copied in beside a journal that doesn't belong to it, every command exits with 3
+  until I remove the journal. That can be missed if an earlier build wrote the journal, or made the
+  changes between the backup and the journal.
 - A change that exits with 3 or is killed may have been saved, so look at `list` before repeating it.
 - Commands on one store wait for each other, but `list`, `parents` and `check` can run together.
 - A command stays with the folder that it opened, even if that's renamed. The folder may be a symbolic

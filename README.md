@@ -34,13 +34,13 @@ Build it with `stet build -o tmp/heights`, and put that on your PATH. A store is
 
 It exits with 1 for a refused reading or unrelated markers, 2 for a mistake in the request, and 3 if
 the disk fails or the store is damaged. To back up a store, copy its whole folder while no command
-is running.
+is running. To restore it, replace the whole folder.
 
 ## How it works
 
 - **Pages** (src/storage/). One file of checksummed 4 KiB pages holds tables of markers, readings
   and names. A command reads only the pages that it needs. A change is saved in a journal, and then
-  written in place.
+  written in place. Each change stamps the file, so a journal can tell its own file from a backup.
 - **The forest** (src/forest.stet). Each marker has a parent and an offset. A join puts the smaller
   group's root under the larger's. A query points the markers of a long chain straight at their root.
 - **Evidence** (src/evidence.stet). Each marker also remembers the reading that joined it, so the

@@ -90,7 +90,7 @@ fn change<T: Owned, E>(store: Path, work: fn(edit Survey) -> T fails E) -> T {
 
   var site = Survey.open(store, :writing)
   outcome = work(edit site)
-  site.commit() catch cause { fail NotSaved { cause } }
+  site.commit() catch io.Error(cause) { fail NotSaved { cause } }
   outcome
 }
 
@@ -134,7 +134,7 @@ fn diff(store: Path, marker: Name, base: Name, is_brief: Bool) -> Reply {
   }
 
   // The answer stands even if the disk is full or read-only.
-  site.commit() catch e { Log.line("heights: couldn't save the shortened chains: {e}") }
+  site.commit() catch io.Error(e) { Log.line("heights: couldn't save the shortened chains: {e}") }
   text = answer else return Reply { text: "{marker} and {base} are unrelated\n", exit: :no }
   Reply { text }
 }

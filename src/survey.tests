@@ -165,7 +165,8 @@ test "reading a long chain shortens it once, and changes no answer" {
   survey.commit()
   expect survey.parents("m0").map(link => link.base) == ["m1", "m3", "m7", "m15"]
 
-  expect survey.compare("m0", "m15") == -225 and survey.pages_written() == 1
+  expect survey.compare("m0", "m15") == -225
+  expect survey.pages_written() == 2  // the markers' page and the header
   for n in [0, 1, 3, 7] {
     expect survey.parents("m{n}") == [Relation { marker: "m{n}", base: "m15", mm: n * n - 225 }]
   }
@@ -208,7 +209,8 @@ test "a withdrawal leaves another group's pages alone" {
   _ = survey.compare("large0", "large500")  // A rebuild would undo this shortening.
   survey.commit()
   expect survey.withdraw(1026) == Rebuilt { marker_count: 4, is_split: true }
-  expect survey.pages_written() == 2 and survey.parents("large0").size == 1
+  expect survey.pages_written() == 3  // the small group's markers, its readings and the header
+  expect survey.parents("large0").size == 1
 }
 
 test "a backup that's copied in beside a later journal gives no answer" {

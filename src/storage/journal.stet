@@ -1,6 +1,7 @@
 // The journal holds the new pages of one change. It appears whole or not at all, and from then on
 // the change counts as made. It's a title page, followed by those pages as they were sealed.
 import io
+import xxh
 import ./pages { Damaged, Page, page_size }
 
 pub const file_name = "journal"
@@ -8,15 +9,38 @@ pub const file_name = "journal"
 const title = "heights journal 1"
 const settled_at = 24
 const changed_at = 32
+const stamp_count_at = 40
+const stamps_at = 48
+const max_stamps = (pages.content_size - stamps_at) / 8
 
-// `settled_count` is how many pages the page file is known to have on the disk.
-pub data Journal { settled_count: Size, changed: Map<Size, Page> = Map() }
+pub data Journal {
+  settled_count: Size,  // how many pages the page file is known to have on the disk
+  stamps: List<u64>,    // the page file's stamp when the journal began, and one for each change
+  changed: Map<Size, Page> = Map(),
+}
+
+// Returns whether the journal was written for a page file that has this stamp. An earlier build's
+// journal has no stamps, and has to be trusted.
+pub fn Journal.belongs_to(self, stamp: u64) -> Bool { @stamps.is_empty() or @stamps.has(stamp) }
+
+// Returns a stamp for the changes so far, which is a hash of them and of all the ones before.
+// Returns none if the journal can't list another, and they then share the last change's.
+pub fn Journal.add_stamp(edit self) -> u64? {
+  if @stamps.size == max_stamps { return none }
+
+  var stamp = try @stamps.last()
+  for number, page in @changed { stamp = xxh.xxh64(page, seed: stamp ^ u64(number)) }
+  @stamps.push(stamp)
+  stamp
+}
 
 pub fn Journal.save(edit self, folder: io.Folder) {
   var first: Page = pages.blank()
   first[..title.size].copy_from(title)
   pages.store_size(edit first, settled_at, @settled_count)
   pages.store_size(edit first, changed_at, @changed.size)
+  pages.store_size(edit first, stamp_count_at, @stamps.size)
+  for index, stamp in @stamps { first.store_le64(stamps_at + 8 * index, stamp) }
   pages.seal(edit first, 0)
   for number, edit page in @changed { pages.seal(edit page, number) }
 
@@ -31,7 +55,14 @@ pub fn load(folder: io.Folder) -> Journal? {
   (_, first) = read_page(file, 0)
   if not first.starts_with(title) { fail Damaged { what: "the journal is in an unknown format" } }
 
-  var journal = Journal { settled_count: pages.load_size(first, settled_at) }
+  stamp_count = pages.load_size(first, stamp_count_at)
+  if stamp_count > max_stamps { fail Damaged { what: "the journal has too many stamps" } }
+
+  var journal = Journal {
+    settled_count: pages.load_size(first, settled_at),
+    stamps: List.filled_by(stamp_count, index => first.load_le64(stamps_at + 8 * index)),
+  }
+
   for position in 1..=pages.load_size(first, changed_at) {
     (number, page) = read_page(file, position)
     journal.changed[number] = page

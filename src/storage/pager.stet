@@ -3,11 +3,15 @@
 // Changes stay in memory until `commit` saves them in the journal, and `settle` then writes them in
 // place. Recovery has no code of its own: the pages of a journal that was left behind become the
 // next run's first changes. So a run that only reads never has to write.
+//
+// Each commit puts a new stamp at the end of page 0, so that a journal can tell its own page file
+// from a backup that was copied over it.
 import io
 import ./journal { Journal }
 import ./pages { Damaged, Page, page_size }
 
 const default_cache_size = 65_536  // in pages, so 256 MiB
+const stamp_at = pages.content_size - 8
 
 pub type Pager {
   folder: io.Folder,  // Not its path, which may lead to another store by the time of a commit.
@@ -30,9 +34,14 @@ pub fn Pager.open(path: Path, access: Access, cache_size: Size = default_cache_s
 
   lock = folder.lock(shared: access is :reading)
   file = folder.open("pages")
-  file_size = file.size()
-  pending = journal.load(folder) else Journal { settled_count: file_size.ceil_div(page_size) }
-  if pending.settled_count > file_size / page_size {
+  pending = journal.load(folder) else empty_journal(file)
+  if not is_journal_of(pending, file) {
+    fail Damaged {
+      what: "the journal belongs to other pages; if you've restored a backup, remove the journal",
+    }
+  }
+
+  if pending.settled_count > file.size() / page_size {
     fail Damaged { what: "the page file is cut short" }
   }
 
@@ -78,9 +87,10 @@ pub fn Pager.add(edit self) -> Size {
 pub fn Pager.commit(edit self) {
   // Nothing is written in place until the journal is safely on the disk.
   claim before Pager.settle(_) { io.Folder.save_with returned _ }
-  claim never uses files except [Journal.save, Pager.settle]
+  claim never uses files except [files.read, Journal.save, Pager.settle]
 
   if @pending.changed.is_empty() { return }
+  if @pending.add_stamp() is some(stamp) { @write(0, stamp_at, stamp.le_bytes()) }
   @pending.save(@folder)
   @settle() catch e {
     Log.line("heights: the change is saved, but is still in the journal: {e}")
@@ -92,6 +102,7 @@ fn Pager.settle(edit self) {
   claim before io.File.write_at(_, _, _) { io.File.sync never called }
 
   file = @folder.open_to_write("pages", create: false)
+  if not is_journal_of(@pending, file) { fail file.error(:changed) }
 
   // If an earlier sync failed, the blocks that it added may never be saved unless they're cut off.
   settled_size = @pending.settled_count * page_size
@@ -102,10 +113,25 @@ fn Pager.settle(edit self) {
   }
 
   file.sync()
-  @pending = Journal { settled_count: @page_count }
+  @pending = empty_journal(file)
 
   // If a power cut brings the journal back, it only repeats what the page file says.
   @folder.remove(journal.file_name, durable: false)
+}
+
+fn empty_journal(file: io.File) -> Journal {
+  Journal { settled_count: file.size().ceil_div(page_size), stamps: [stamp_of(file) else 0] }
+}
+
+// A crash may have torn page 0, which the journal then replaces.
+fn is_journal_of(pending: Journal, file: io.File) -> Bool {
+  stamp = stamp_of(file) else return true
+  pending.belongs_to(stamp)
+}
+
+fn stamp_of(file: io.File) -> u64? {
+  page = read_from(file, 0) catch Damaged(_) { return none }
+  page.load_le64(stamp_at)
 }
 
 fn read_from(file: io.File, number: Size) -> Page {

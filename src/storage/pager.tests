@@ -1,3 +1,4 @@
+import file_details
 import system { FakeDisk, FakeLog }
 
 with Fs, Disk, FileInfo, FileControl = FakeDisk.new(), Log = FakeLog {}
@@ -52,6 +53,22 @@ test "a change that only fits in the journal can be read, and the next one finis
   Fs.free_bytes = 100 * page_size
   mark_pages(1, 9)
   expect not Fs.files.has("dig/journal") and marks() == [9, 8, 8]
+}
+
+test "more changes can wait in the journal than it has stamps for" {
+  mark_pages(2, 0)
+  file_details.chmod("dig/pages", 0o444)
+  for count in 1..=600 {
+    var pager = Pager.open("dig", :writing)
+    pager.write(0, 0, [u8.wrap(count)])
+    pager.commit()
+  }
+
+  expect marks() == [u8.wrap(600), 0]
+
+  file_details.chmod("dig/pages", 0o644)
+  mark_pages(1, 9)
+  expect not Fs.files.has("dig/journal") and marks() == [9, 0]
 }
 
 test "a damaged journal is reported and not skipped" {

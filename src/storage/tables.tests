@@ -18,8 +18,14 @@ test "tables that grow side by side keep their records, through two levels of di
   _ = take tables
 
   // A store this large is too big to keep beside old_stores.tests, so this stands in for one. It's
-  // the hash of what the first build wrote, which the rest of this test reads.
-  expect xxh.xxh64(Fs.files["dig/pages"]) == 7_113_559_934_137_300_928
+  // the hash of what the first build wrote, which the rest of this test reads. That build left
+  // zeros in place of the stamp.
+  var unstamped = copy Fs.files["dig/pages"]
+  var header: pages.Page = copy unstamped[..pages.page_size]
+  store_size(edit header, content_size - 8, 0)
+  pages.seal(edit header, 0)
+  unstamped[..pages.page_size].copy_from(header)
+  expect xxh.xxh64(unstamped) == 7_113_559_934_137_300_928
 
   var reopened = Tables.open("dig", :reading)
   expect Table.all.map(table => reopened.count(table)) == [1000, 0, count, 0]
