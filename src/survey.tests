@@ -327,6 +327,7 @@ test "a join that faces the wrong way is reported as damage" {
   var survey = triangle()
   survey.damage_link(0, (edit child) => child.join.starts_here = false)
   expect survey.explain("a", "b") fails Damaged { what: "a chain of readings has a loop" }
+  expect survey.audit() fails Damaged { what: "a is joined by the wrong reading" }
 }
 
 test "a name that the index has lost is reported as damage" {
