@@ -336,6 +336,86 @@ test "a name that the index has lost is reported as damage" {
   expect survey.audit() fails Damaged { what: "x isn't in the index" }
 }
 
+// Two groups of four markers and four readings each. Reading 9 named a ninth, and is withdrawn.
+fn two_squares() -> Survey {
+  var survey = empty_survey()
+  survey.note_deep_group("east", 2)
+  survey.note_deep_group("west", 2)
+  survey.note("east3", "east0", 9)
+  survey.note("west1", "west2", -3)
+  survey.note("stray", "west0", 1)
+  _ = survey.withdraw(9)
+  survey
+}
+
+type Field =
+  | parent
+  | offset
+  | join_under
+  | join_reading
+  | join_direction
+  | marker_count
+  | newest
+  | reading_marker
+  | reading_base
+  | first_earlier
+  | second_earlier
+  | is_withdrawn
+
+// Sets a field of the nth node or reading, if it has that field.
+fn Survey.damage(edit self, field: Field, nth: Size, value: Size) {
+  (marker, number) = (MarkerId(value), ReadingNumber.of(value))
+  var node = @store.node(MarkerId(nth)), reading = @store.reading(nth + 1)
+  if edit node is :child(child) {
+    if field is :parent { child.parent = marker }
+    if field is :offset { child.offset = value }
+    if field is :join_under { child.join.under = marker }
+    if field is :join_reading { child.join.reading = value + 1 }
+    if field is :join_direction { child.join.starts_here = value % 2 == 0 }
+  }
+
+  if edit node is :root(group) {
+    if field is :marker_count { group.marker_count = value }
+    if field is :newest { group.newest = number }
+  }
+
+  if field is :reading_marker { reading.difference.marker = marker }
+  if field is :reading_base { reading.difference.base = marker }
+  if field is :first_earlier { reading.earlier[0] = number }
+  if field is :second_earlier { reading.earlier[1] = number }
+  if field is :is_withdrawn { reading.is_withdrawn = value % 2 == 0 }
+  @store.write_node(MarkerId(nth), node)
+  @store.write_reading(nth + 1, reading)
+}
+
+test "if the audit passes a store with a wrong field, it still answers by its readings" {
+  var survey = two_squares()
+  survey.damage(each(Field.all), each(0..9), each(0..=9))
+  census = survey.audit() catch Damaged(_) { return }
+
+  var model = Notebook {}
+  for number in 1..=survey.reading_count() {
+    Original { relation, is_withdrawn } = survey.original(number)
+    if not is_withdrawn {
+      Relation { marker, base, mm } = relation
+      model.standing.push(Note { number, marker, base, mm })
+    }
+  }
+
+  all_names =
+    List.filled_by(census.markers, id => names.name_of(edit survey.store.tables, MarkerId(id)))
+  loop {
+    for marker in all_names {
+      for base in all_names {
+        expect survey.explain(marker, base)?.relation.mm == model.height(marker, base)
+      }
+    }
+
+    note = model.standing.pop() else return
+    _ = survey.withdraw(note.number)
+  }
+}
+
 // The engine and the model, side by side. `saved` is the model as it was at the last commit.
 data Pair { survey: Survey, model: Notebook = Notebook {}, saved: Notebook = Notebook {} }
 
