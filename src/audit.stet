@@ -1,5 +1,6 @@
 // Reads every record, and so every page, and compares the forest with the readings.
 import ./differences { MarkerId }
+import ./evidence
 import ./forest
 import ./group_readings
 import ./names
@@ -23,10 +24,12 @@ pub fn audit(edit store: Store) -> Census {
   var standing = 0
   for number in 1..=readings.count(store.tables) {
     reading = store.reading(number)
-    if reading.is_withdrawn { continue }
 
+    // Even a withdrawn reading's markers have to exist, since it's still listed.
     first = forest.climb(edit store, reading.difference.marker).total
     second = forest.climb(edit store, reading.difference.base).total
+    if reading.is_withdrawn { continue }
+
     if differences.between(first, second) != reading.difference {
       fail Damaged { what: "the forest disagrees with reading {number}" }
     }
@@ -40,6 +43,12 @@ pub fn audit(edit store: Store) -> Census {
     listed = group_readings.of_group(edit store, group.newest)
     if tally.markers != group.marker_count or tally.readings != listed.size {
       fail Damaged { what: "the group of {names.name_of(edit store.tables, root)} is miscounted" }
+    }
+
+    for (number, member) in listed {
+      if forest.climb(edit store, member.marker).total.base != root {
+        fail group_readings.wrongly_listed(number)
+      }
     }
   }
 
@@ -58,8 +67,14 @@ fn audit_marker(edit store: Store, marker: MarkerId) -> MarkerId {
     fail Damaged { what: "{name} isn't in the index" }
   }
 
-  if store.node(marker) is :child(child) and store.reading(child.join.reading).is_withdrawn {
-    fail Damaged { what: "{name} is joined by a withdrawn reading" }
+  if store.node(marker) is :child(child) {
+    if store.reading(child.join.reading).is_withdrawn {
+      fail Damaged { what: "{name} is joined by a withdrawn reading" }
+    }
+
+    if not evidence.is_true_join(edit store, marker, child.join) {
+      fail Damaged { what: "{name} is joined by the wrong reading" }
+    }
   }
 
   forest.climb(edit store, marker).total.base

@@ -82,6 +82,28 @@ fn bridge(edit store: Store, start: MarkerId, end: MarkerId) -> Step {
   read_step(edit store, join.reading, is_forward: not join.starts_here)
 }
 
+// Returns whether the join's reading really put this marker's group under the root that it names.
+pub fn is_true_join(edit store: Store, marker: MarkerId, join: Join) -> Bool {
+  claim store.is_unchanged_since(old store)
+
+  ends = read_step(edit store, join.reading, is_forward: join.starts_here).difference
+  root_before(edit store, ends.marker, join.reading) == marker
+    and root_before(edit store, ends.base, join.reading) == join.under
+}
+
+// Returns the root that a marker had just before a reading came.
+fn root_before(edit store: Store, marker: MarkerId, number: ReadingNumber) -> MarkerId {
+  claim store.is_unchanged_since(old store)
+
+  var root = marker
+  for join in joins_above(edit store, marker) {
+    if join.reading >= number { break }
+    root = join.under
+  }
+
+  root
+}
+
 // Returns the joins from a marker up to its root, which is from the oldest to the newest.
 fn joins_above(edit store: Store, marker: MarkerId) -> List<Join> {
   claim store.is_unchanged_since(old store)

@@ -103,6 +103,6 @@ pub fn of_group(edit store: Store, newest: ReadingNumber?) -> List<Member> {
   found
 }
 
-fn wrongly_listed(number: ReadingNumber) -> Damaged {
+pub fn wrongly_listed(number: ReadingNumber) -> Damaged {
   Damaged { what: "reading {number} is wrongly listed in a group" }
 }
