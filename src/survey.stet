@@ -46,7 +46,11 @@ pub fn Survey.open(folder: Path, access: Access) -> Survey {
   Survey { store: Store(Tables.open(folder, access)) }
 }
 
-pub fn Survey.commit(edit self) { @store.tables.commit() }
+pub fn Survey.commit(edit self) {
+  claim if succeeds { Tables.commit returned _ }
+
+  @store.tables.commit()
+}
 
 spec fn has_markers_of(measurement: Measurement, difference: Difference) -> Bool {
   is_named(difference.marker, measurement.marker) and is_named(difference.base, measurement.base)

@@ -85,8 +85,12 @@ pub fn Pager.add(edit self) -> Size {
 
 // Once this returns, the changes survive a power cut.
 pub fn Pager.commit(edit self) {
+  claim if succeeds and not (old @pending.changed.is_empty()) {
+    io.Folder.save_with(durable: true) returned _
+  }
+
   // Nothing is written in place until the journal is safely on the disk.
-  claim before Pager.settle(_) { io.Folder.save_with returned _ }
+  claim before Pager.settle(_) { io.Folder.save_with(durable: true) returned _ }
   claim never uses files except [files.read, Journal.save, Pager.settle]
 
   if @pending.changed.is_empty() { return }

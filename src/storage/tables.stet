@@ -58,7 +58,11 @@ fn read_header(header: [u8], page_count: Size) -> List<Extent> {
   })
 }
 
-pub fn Tables.commit(edit self) { @pager.commit() }
+pub fn Tables.commit(edit self) {
+  claim if succeeds { Pager.commit returned _ }
+
+  @pager.commit()
+}
 
 pub fn Tables.count(self, table: Table) -> Size { @extents[Int(table)].count }
 
