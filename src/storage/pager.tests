@@ -55,6 +55,15 @@ test "a change that only fits in the journal can be read, and the next one finis
   expect not Fs.files.has("dig/journal") and marks() == [9, 8, 8]
 }
 
+test "a change that failed, but was then seen, survives a power cut" {
+  mark_pages(2, 7)
+  Fs.failing_changes = [6]  // the sync of the journal's name
+  expect mark_pages(2, 8) fails io.Error { .. }
+  expect marks() == [8, 8]
+  Disk.restart(each(0..10))
+  expect marks() == [8, 8]
+}
+
 test "more changes can wait in the journal than it has stamps for" {
   mark_pages(2, 0)
   file_details.chmod("dig/pages", 0o444)
