@@ -263,6 +263,16 @@ table Concurrent | arguments: Str {
   look           | "dig parents a"
 }
 
+test "whatever stops a change, what's seen next survives a power cut" with scenarios {
+  command = each("record a peg1 7", "load book", "withdraw 102")
+  with_long_chain(() => {
+    simulate(() => { _ = run_command("dig {command}") })
+    seen = contents("dig")
+    power_loss()
+    expect contents("dig") == seen
+  })
+}
+
 test "two commands at once act as if one ran after the other" (
   first: Concurrent,
   second: Concurrent,
