@@ -46,6 +46,7 @@
   until I remove the journal. That can be missed if an earlier build wrote the journal, or made the
   changes between the backup and the journal.
 - A change that exits with 3 or is killed may have been saved, so look at `list` before repeating it.
+  What that shows survives a power cut, unless it warns otherwise.
 - Commands on one store wait for each other, but `list`, `parents` and `check` can run together.
 - A command stays with the folder that it opened, even if that's renamed. The folder may be a symbolic
   link, but the files in it may not.

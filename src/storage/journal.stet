@@ -52,6 +52,12 @@ pub fn Journal.save(edit self, folder: io.Folder) {
 
 pub fn load(folder: io.Folder) -> Journal? {
   file = folder.open(file_name) catch io.Error { reason: :missing, .. } { return none }
+
+  // Its writer may have stopped before syncing its name, and what we show from it has to last.
+  folder.sync() catch e {
+    Log.line("heights: a power cut could still undo the last change: {e}")
+  }
+
   (_, first) = read_page(file, 0)
   if not first.starts_with(title) { fail Damaged { what: "the journal is in an unknown format" } }
 

@@ -64,6 +64,15 @@ test "a change that failed, but was then seen, survives a power cut" {
   expect marks() == [8, 8]
 }
 
+test "a journal whose name can't be synced is still read" {
+  mark_pages(1, 7)
+  Fs.free_bytes = 4 * page_size
+  mark_pages(3, 8)
+  Fs.failing_syncs = 1
+  expect marks() == [8, 8, 8]
+  expect Log.lines.last()?.contains("a power cut could still undo the last change") == true
+}
+
 test "more changes can wait in the journal than it has stamps for" {
   mark_pages(2, 0)
   file_details.chmod("dig/pages", 0o444)
