@@ -80,7 +80,8 @@ store:
 - A difference that the forest gives, and each link that a query writes, follow from the nodes that
   were read.
 - No command commits after a record, a withdrawal or a shortening has failed. `record`, `load` and
-  `withdraw` only report success once their commit has returned.
+  `withdraw` only report success once their commit has returned, and a commit of any changed page
+  only returns once a journal has been saved and synced. What's in that journal is only tested.
 - No page is written in place until the journal is saved, and the journal isn't removed until the
   pages are synced.
 
@@ -93,12 +94,15 @@ checksum is verified as it's read from the disk.
 
 **Only tested:**
 - That the tables give back what was written, even once the store has been closed and opened. The
-  index of names, reading a field book, `list`, and the printed words.
+  index of names, which names are allowed, reading a field book, `list`, and the printed words.
 - That a chain is always found, that listing a sound group's readings never reports damage, and that
   a group's count of its markers is right, which decides whether a withdrawal says "split in two". The
   whole engine is compared with a plain model, on generated histories and on a store of many pages.
 - That a store which an earlier build wrote means the same, with its journal (src/old_stores/).
-- That `check` and the other commands report a wrong record or page as damage.
+- That `check` and the other commands report a wrong record or page as damage, and that a store
+  which `check` passes answers by its readings.
+- That a journal is never mixed with a restored backup, and that a command never writes to a store
+  that took its own store's name.
 - That a join of large groups changes four pages, and that a query does shorten a long chain.
 - Surviving kills, power cuts, disk faults and other commands, on a simulated machine. Scripts also
   kill the real program as it shortens, race it against itself, and give it a million readings.
