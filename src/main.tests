@@ -130,6 +130,34 @@ test "books that were joined end to end are read as each would be alone" with sc
   })
 }
 
+test "a contradiction is refused under another spelling of the same name" with scenarios {
+  with_trenches(() => {
+    expect run_command("dig record S\u{fc}d peg 100") == printed("recorded reading 4")
+    expect run_command("dig record Su\u{308}d peg 250").exit_code == 1
+  })
+}
+
+test "two spellings are one marker, which is printed in its composed form" with scenarios {
+  scenarios.run(main, autostart: false, () => {
+    expect run_command("dig init") == CommandResult {}
+    expect run_command("dig load", input: "Su\u{308}d peg 100\nnail S\u{fc}d 20\nP\u{b2} P2 7\n")
+      == printed("recorded readings 1 to 3")
+    refusal = """
+      refused: S\u{fc}d is 250 mm above peg
+      that is 150 mm out, because S\u{fc}d is 100 mm above peg
+        reading 1: S\u{fc}d is 100 mm above peg
+      """
+    expect run_command("dig record Su\u{308}d peg 250") == printed(refusal, exit_code: 1)
+    expect run_command("dig diff nail peg") == printed("""
+      nail is 120 mm above peg
+        reading 2: nail is 20 mm above S\u{fc}d
+        reading 1: S\u{fc}d is 100 mm above peg
+      """)
+    expect run_command("dig record S\u{fc}d Su\u{308}d 0")
+      == complained("a reading needs two different markers")
+  })
+}
+
 test "mistakes exit with 2" with scenarios {
   with_trenches(() => {
     expect run_command("dig init") == complained("there's already a store in that folder")
