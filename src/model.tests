@@ -6,6 +6,40 @@ pub data Note { number: Int, marker: Text, base: Text, mm: i128 }
 
 pub data Notebook { standing: List<Note> = [], markers: Set<Text> = Set(), count: Int = 0 }
 
+// The ways to spell one name, written out by hand.
+pub data Spellings { composed: Text, decomposed: Text, others: List<Text> = [] }
+
+pub fn Spellings.all(self) -> List<Text> { [@composed, @decomposed] + @others }
+
+// No two of these are one name, however alike they look.
+pub const spelled_names: List<Spellings> = [
+  Spellings {
+    composed: "Vi\u{1ec7}t",
+    decomposed: "Vie\u{323}\u{302}t",
+    others: ["Vie\u{302}\u{323}t", "Vi\u{ea}\u{323}t"],
+  },
+  Spellings { composed: "\u{c5}s", decomposed: "A\u{30a}s", others: ["\u{212b}s"] },
+  Spellings {
+    composed: "\u{d55c}",
+    decomposed: "\u{1112}\u{1161}\u{11ab}",
+    others: ["\u{d558}\u{11ab}"],
+  },
+  Spellings { composed: "K2", decomposed: "K2", others: ["\u{212a}2"] },  // the Kelvin sign
+  Spellings { composed: "k2", decomposed: "k2" },
+  Spellings { composed: "K\u{b2}", decomposed: "K\u{b2}" },
+  Spellings { composed: "\u{41a}2", decomposed: "\u{41a}2" },  // Cyrillic
+]
+
+// Returns the marker that a name means, or else the one that it would make.
+pub fn Notebook.meaning(self, typed: Text) -> Text {
+  name = spelled_names.first_where(listed => listed.all().has(typed)) else return typed
+  for spelling in [typed, name.composed, name.decomposed] {
+    if @markers.has(spelling) { return spelling }
+  }
+
+  name.composed
+}
+
 // Returns the chain of the oldest readings that connect two markers.
 pub fn Notebook.chain(self, start: Str, end: Str) -> List<Note>? {
   for count in 0..=@standing.size {

@@ -2,7 +2,7 @@ import file_details
 import random
 import system { FakeDisk, FakeLog }
 import unicode
-import ./model { Note, Notebook }
+import ./model { Note, Notebook, spelled_names }
 import ./nodes { Child, Group }
 import ./readings { Reading }
 import ./storage/pages { Damaged, page_size }
@@ -76,6 +76,12 @@ test "no invisible character makes a second marker that looks like the first" {
   }
 
   expect survey.audit() == Census { markers: 2, groups: 1, standing: 1, withdrawn: 0 }
+}
+
+test "an invisible character is judged by the name's composed form" {
+  var survey = empty_survey()
+  typed: Name = each("K\u{200d}", "\u{212a}\u{200d}")
+  expect survey.note(typed, "hearth", 1) fails Mistake.invisible_char("K\u{200d}", '\u{200d}')
 }
 
 test "a marker that an earlier build let have an invisible character can still be used" {
@@ -431,34 +437,42 @@ type Action =
 
 fn peg(number: Int) -> Name { "peg{number}" }
 
-fn Pair.record(edit self, marker: Name, base: Name, mm: Int) {
-  if marker == base { return }
+fn Pair.record(edit self, typed_marker: Name, typed_base: Name, mm: Int) {
+  typed = Measurement { marker: typed_marker, base: typed_base, mm }
+  (marker, base) = (@model.meaning(typed_marker), @model.meaning(typed_base))
+  if marker == base {
+    expect @survey.record(typed) fails Mistake.same_marker
+    return
+  }
 
   expected = @model.record(marker, base, mm)
-  number = @survey.record(Measurement { marker, base, mm }) catch Conflict(conflict) {
+  number = @survey.record(typed) catch Conflict(conflict) {
     expect expected is none and conflict.known.relation.mm == @model.height(marker, base)
     expect conflict.known.notes() == @model.chain(marker, base)
+    expect conflict.refused == Measurement { marker, base, mm }
     return
   }
 
   expect number == expected
 }
 
-fn Pair.explain(edit self, marker: Name, base: Name) {
-  if not (@model.markers.has(marker) and @model.markers.has(base)) {
-    expect @survey.explain(marker, base) fails Mistake.unknown_marker(_)
-    return
+fn Pair.explain(edit self, typed_marker: Name, typed_base: Name) {
+  (marker, base) = (@model.meaning(typed_marker), @model.meaning(typed_base))
+  for name in [marker, base] {
+    if not @model.markers.has(name) {
+      expect @survey.explain(typed_marker, typed_base) fails Mistake.unknown_marker(name)
+      return
+    }
   }
 
-  finding = @survey.explain(marker, base)
+  finding = @survey.explain(typed_marker, typed_base)
   expect finding?.relation == @model.height(marker, base).map(mm => Relation { marker, base, mm })
   expect finding?.notes() == @model.chain(marker, base)
 }
 
 fn Pair.confirm(edit self, marker: Name, base: Name) {
-  if @model.height(marker, base) is some(known) and Int.of(known) is some(mm) {
-    @record(marker, base, mm)
-  }
+  known = @model.height(@model.meaning(marker), @model.meaning(base)) else return
+  if Int.of(known) is some(mm) { @record(marker, base, mm) }
 }
 
 fn Pair.withdraw(edit self, choice: Int) {
@@ -515,19 +529,14 @@ fn Pair.expect_same_groups(edit self) {
   }
 }
 
-test "the engine agrees with a plain list of readings" (starts_deep: Bool, actions: List<Action>) {
-  var pair = Pair { survey: empty_survey() }
-  if starts_deep {
-    for index, (marker, base) in [(0, 1), (2, 3), (4, 5), (6, 7), (0, 2), (7, 4), (1, 6)] {
-      pair.record(peg(marker), peg(base), 1 << index)
-    }
-  }
-
+// Takes each action on both sides, and then compares all that they know.
+fn play(take start: Pair, pegs: [Name], actions: [Action]) {
+  var pair = start
   for action in actions {
     match action {
-      :record(marker, base, mm) => pair.record(peg(marker), peg(base), mm)
-      :confirm(marker, base) => pair.confirm(peg(marker), peg(base))
-      :explain(marker, base) => pair.explain(peg(marker), peg(base))
+      :record(marker, base, mm) => pair.record(pegs[marker], pegs[base], mm)
+      :confirm(marker, base) => pair.confirm(pegs[marker], pegs[base])
+      :explain(marker, base) => pair.explain(pegs[marker], pegs[base])
       :withdraw(choice) => pair.withdraw(choice)
       :commit => pair.commit()
       :reopen(commits_first) => {
@@ -539,8 +548,40 @@ test "the engine agrees with a plain list of readings" (starts_deep: Bool, actio
 
   pair.expect_same_groups()
   for marker in 0..12 {
-    for base in 0..=marker { pair.explain(peg(marker), peg(base)) }
+    for base in 0..=marker { pair.explain(pegs[marker], pegs[base]) }
   }
+}
+
+test "the engine agrees with a plain list of readings" (starts_deep: Bool, actions: List<Action>) {
+  var pair = Pair { survey: empty_survey() }
+  if starts_deep {
+    for index, (marker, base) in [(0, 1), (2, 3), (4, 5), (6, 7), (0, 2), (7, 4), (1, 6)] {
+      pair.record(peg(marker), peg(base), 1 << index)
+    }
+  }
+
+  play(pair, List.filled_by(12, number => peg(number)), actions)
+}
+
+// Each bit of `earlier` says whether an earlier build made a marker with one of the spellings.
+test "the engine agrees with the list on names that are spelled in several ways" (
+  earlier: u16,
+  actions: List<Action>,
+) {
+  var pair = Pair { survey: empty_survey() }, spellings = List<Name>()
+  for name in spelled_names[..4] {
+    for spelling in name.all() { spellings.push_unique(spelling) }
+  }
+
+  for index, spelling in spellings {
+    if (earlier >> index) % 2 == 0 { continue }
+
+    _ = pair.survey.find_or_add(spelling)
+    pair.model.markers.add(spelling)
+  }
+
+  pair.commit()
+  play(pair, spellings, actions)
 }
 
 // Each table takes several pages here. A trench's pegs are numbered in steps of `trench_count`, so
