@@ -5,8 +5,6 @@
   millimeters and must agree exactly. A loop that misses by 1 mm is refused.
 - Which readings "support" a difference when there are several routes? One chain is shown, made of
   the oldest readings that connect the two markers. It need not be the shortest.
-- Are two spellings that look alike one marker? They aren't today, so `Süd` with a ü and `Süd` with a
-  u and a combining accent are different markers, and readings of one never conflict with the other's.
 
 ## Rules that must always hold
 1. The difference that I'm told is what my standing readings add up to, and I'm shown those readings.
@@ -21,12 +19,16 @@
 8. A store that an earlier build wrote means the same to this one. One in a format that this build
    doesn't know is refused.
 9. A journal is never mixed with pages that it wasn't written for, such as a backup's.
+10. However I compose the accents in a name, I get the same answers and the same refusals, apart from
+    README.md's limits for an earlier build's markers.
+11. Every marker in an earlier build's store is still found by its own spelling, with the same
+    readings and differences.
 
 ## Other rules
-- A marker's name is one word of any length, with no control characters. Names are compared byte for
-  byte, so `Peg` and `peg` are different markers.
+- A marker's name is one word of any length, with no control characters.
 - A new marker's name can't have an invisible character, other than a joiner or a variation selector
-  that follows a character beyond ASCII.
+  that follows a character beyond ASCII. That's judged in the composed form.
+- An error prints a name that has no marker in its composed form.
 - A marker exists from the first accepted reading that names it. It stays, in a group of its own,
   once all its readings are withdrawn. A query about any other name is a mistake, and not "unrelated".
 - A reading is a signed 64-bit number, and needs two different markers. Sums may be larger.

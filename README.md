@@ -36,6 +36,20 @@ It exits with 1 for a refused reading or unrelated markers, 2 for a mistake in t
 the disk fails or the store is damaged. To back up a store, copy its whole folder while no command
 is running. To restore it, replace the whole folder.
 
+## Names
+
+Two spellings are one name just when they have the same composed form (Unicode NFC), as `Süd` has
+with a ü, or with a u and a combining accent. That goes for every command and for a field book, and a
+reading between two spellings of one marker is a mistake. A new marker is kept in the composed form,
+and a marker is always printed as it's kept. There are two limits:
+
+- Nothing else is merged. `Peg` and `peg` are two markers, as are `P²` and `P2`, or a Latin and a
+  Cyrillic letter that look alike.
+- A store from an earlier build keeps each marker as it's spelled, and two markers there stay two. So
+  a name means the marker that's spelled exactly as typed, or else the one in its composed form, or
+  else the one in its fully decomposed form (NFD). Only if there's none of those is it new or unknown.
+  An earlier marker that's in neither form is found only by its exact spelling.
+
 ## How it works
 
 - **Pages** (src/storage/). One file of checksummed 4 KiB pages holds tables of markers, readings
@@ -95,6 +109,7 @@ checksum is verified as it's read from the disk.
 **Only tested:**
 - That the tables give back what was written, even once the store has been closed and opened. The
   index of names, which names are allowed, reading a field book, `list`, and the printed words.
+- Which marker a spelling means, in a new store and in an earlier build's.
 - That a chain is always found, that listing a sound group's readings never reports damage, and that
   a group's count of its markers is right, which decides whether a withdrawal says "split in two". The
   whole engine is compared with a plain model, on generated histories and on a store of many pages.

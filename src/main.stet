@@ -75,7 +75,7 @@ fn run(store: Path, command: Command) -> Reply {
     :list => list(store)
     :parents(marker) => {
       var site = Survey.open(store, :reading)
-      Reply { text: wording.parents(marker, site.parents(marker)) }
+      Reply { text: wording.parents(site.kept_spelling(marker), site.parents(marker)) }
     }
     :check => {
       var site = Survey.open(store, :reading)
@@ -125,8 +125,10 @@ fn list(store: Path) -> Reply {
   Reply { text }
 }
 
-fn diff(store: Path, marker: Name, base: Name, is_brief: Bool) -> Reply {
+fn diff(store: Path, typed_marker: Name, typed_base: Name, is_brief: Bool) -> Reply {
   var site = Survey.open(store, :writing)
+  marker = site.kept_spelling(typed_marker)
+  base = site.kept_spelling(typed_base)
   answer = if is_brief {
     site.compare(marker, base).map(mm => "{wording.sentence(Relation { marker, base, mm })}\n")
   } else {

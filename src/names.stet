@@ -40,6 +40,25 @@ data Entry { hash: u64, text_at: Size, text_size: Size, branches: [Size; 4] = [0
 
 type Search = found(MarkerId) | vacant(index: Size, branch: Size) | empty_index
 
+// Returns the spelling that a name's marker is kept under, or would be if it were added. A new
+// marker is kept in the composed form, but an earlier build kept each spelling as it was typed.
+pub fn kept_spelling(edit tables: Tables, typed: Name) -> Name {
+  if typed.is_ascii() { return typed }
+
+  composed = unicode.nfc(typed)
+  if typed != composed and has(edit tables, typed) { return typed }
+
+  // The composed marker wins if there are both. Few stores have the other, so look for that first.
+  decomposed = unicode.nfd(typed)
+  is_decomposed =
+    decomposed != composed and has(edit tables, decomposed) and not has(edit tables, composed)
+  Name.of(if is_decomposed { decomposed } else { composed })
+    else panic("a name's normal forms are names too")
+}
+
+fn has(edit tables: Tables, name: Str) -> Bool { find(edit tables, name) is not none }
+
+// The index only knows exact spellings.
 pub fn find(edit tables: Tables, name: Str) -> MarkerId? {
   if search(edit tables, name) is :found(marker) { marker } else { none }
 }

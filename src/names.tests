@@ -23,6 +23,15 @@ test invisible_char {
   "\u{200c}\u{200c}" => '\u{200c}'
 }
 
+test "a name is still a name when it's composed or decomposed, and nothing else becomes one" {
+  for code in u32(0)..0x11_0000 {
+    char = Char.of(code) else continue
+    text = "{char}"
+    expect is_name(unicode.nfc(text)) == is_name(text)
+    expect is_name(unicode.nfd(text)) == is_name(text)
+  }
+}
+
 test "each name keeps the marker that it was first given" {
   var tables = empty_tables()
   var names: List<Name> = ["a", "A", "é".repeat(8), "x".repeat(17), "€".repeat(5000)]

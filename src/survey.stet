@@ -1,4 +1,5 @@
-// The engine's interface, in which markers go by their names.
+// The engine's interface, in which markers go by their names. It takes a name in any spelling, and
+// gives back the one that's kept.
 import ./audit { Census }
 import ./differences { Difference, MarkerId }
 import ./evidence
@@ -57,7 +58,10 @@ spec fn has_markers_of(measurement: Measurement, difference: Difference) -> Bool
 }
 
 spec fn is_named(marker: MarkerId, name: Name) -> Bool {
-  any Survey.find_or_add(_, asked) returned found { asked == name and found == marker }
+  any Survey.kept_spelling(_, typed) returned kept {
+    typed == name
+      and any Survey.find_or_add(_, asked) returned found { asked == kept and found == marker }
+  }
 }
 
 // Adds a reading, and any marker that it's the first to name. A refusal changes nothing.
@@ -85,12 +89,14 @@ pub fn Survey.record(edit self, measurement: Measurement) -> ReadingNumber {
       }
   }
 
-  if measurement.marker == measurement.base { fail Mistake.same_marker }
-  @refuse_invisible(measurement.marker)
-  @refuse_invisible(measurement.base)
+  marker_name = @kept_spelling(measurement.marker)
+  base_name = @kept_spelling(measurement.base)
+  if marker_name == base_name { fail Mistake.same_marker }
+  @refuse_invisible(marker_name)
+  @refuse_invisible(base_name)
 
-  marker = @find_or_add(measurement.marker)
-  base = @find_or_add(measurement.base)
+  marker = @find_or_add(marker_name)
+  base = @find_or_add(base_name)
   number = @store.next_number()
   reading = Difference { marker, base, mm: measurement.mm }
   forest.admit(edit @store, number, reading) catch forest.Contradiction(found) {
@@ -100,7 +106,8 @@ pub fn Survey.record(edit self, measurement: Measurement) -> ReadingNumber {
       prove has_markers_of(measurement, found.known)
     }
 
-    fail Conflict { refused: measurement, known: @finding(found.known) }
+    refused = Measurement { marker: marker_name, base: base_name, mm: measurement.mm }
+    fail Conflict { refused, known: @finding(found.known) }
   }
 
   proof if was.is_sound() and @store.is_faithful {
@@ -108,6 +115,12 @@ pub fn Survey.record(edit self, measurement: Measurement) -> ReadingNumber {
   }
 
   number
+}
+
+pub fn Survey.kept_spelling(edit self, name: Name) -> Name {
+  claim @store.is_unchanged_since(old @store)
+
+  names.kept_spelling(edit @store.tables, name)
 }
 
 pub fn Survey.reading_count(self) -> Size { readings.count(@store.tables) }
@@ -208,7 +221,8 @@ fn Survey.named(edit self, difference: Difference) -> Relation {
 }
 
 fn Survey.find(edit self, name: Name) -> MarkerId {
-  names.find(edit @store.tables, name) else fail Mistake.unknown_marker(name)
+  kept = @kept_spelling(name)
+  names.find(edit @store.tables, kept) else fail Mistake.unknown_marker(kept)
 }
 
 // This isn't a rule of Name, since a store from an earlier build may have such a marker.
