@@ -26,6 +26,9 @@ fn complained(text: Str, exit_code: Int = 2) -> CommandResult {
   CommandResult { exit_code, stderr: "heights: {text}\n" }
 }
 
+const in_the_way = "journal is in the way; move it, or choose another folder"
+const no_store = "there's no store in that folder; make one with init"
+
 test "a difference comes with its readings" with scenarios {
   with_trenches(() => {
     expect run_command("dig diff nail floor") == printed("""
@@ -251,8 +254,7 @@ test "an earlier build's markers are found and printed as it spelled them" with 
 test "mistakes exit with 2" with scenarios {
   with_trenches(() => {
     expect run_command("dig init") == complained("there's already a store in that folder")
-    expect run_command("dog record a b 1")
-      == complained("there's no store in that folder; make one with init")
+    expect run_command("dog record a b 1") == complained(no_store)
     expect run_command("dig diff nail Peg") == complained("there's no marker named Peg")
     expect run_command("dig record peg peg 0")
       == complained("a reading needs two different markers")
@@ -267,6 +269,15 @@ test "mistakes exit with 2" with scenarios {
     ] {
       expect run_command("dig {command}").exit_code == 2
     }
+  })
+}
+
+test "init doesn't take a diary for a damaged store" with scenarios {
+  diary = "Day 1: opened trench A\n"
+  scenarios.run(main, autostart: false, files: [("dig/journal", diary)], () => {
+    expect run_command("dig init") == complained(in_the_way)
+    expect read_file_bytes("dig/journal") == diary.bytes and read_file_bytes("dig/pages") is none
+    expect run_command("dig list") == complained(no_store)
   })
 }
 
