@@ -1,8 +1,9 @@
 // These tests run the real main on a simulated machine.
+import file_details
 import sim
 import server/scenarios {
-  CommandResult, check_all_or_nothing, check_concurrent, power_loss, read_file_bytes, run_command,
-  set_disk_fault, write_file,
+  CommandResult, check_all_or_nothing, check_concurrent, main_host, power_loss, read_file_bytes,
+  remove_file, run_command, set_disk_fault, write_file,
 }
 import ./model { spelled_names }
 
@@ -281,6 +282,92 @@ test "init doesn't take a diary for a damaged store" with scenarios {
   })
 }
 
+// Returns each entry's name, kind, size, time and identity, and what each file holds.
+fn folder_state() -> List<(Text, io.Stat, List<u8>)> {
+  main_host().run_function(() => io.list("dig").map(entry => {
+    bytes: List<u8> = if entry.stat.kind is :file { io.read("dig/{entry.name}") } else { [] }
+    (copy entry.name, entry.stat, bytes)
+  }))
+}
+
+// What somebody else might have named journal.
+type Stranger = text(Text, repeats: u8) | page_file | folder | pipe | link(is_broken: Bool)
+
+fn Stranger.put_in_dig(self) {
+  main_host().run_function(() => {
+    io.make_folders("dig")
+    match self {
+      :text(text, repeats) => io.save("dig/journal", text.repeat(32 * Int(repeats)))
+      :page_file => io.save("dig/journal", twins)
+      :folder => io.make_folders("dig/journal")
+      :pipe => file_details.make_pipe("dig/journal", 0o644)
+      :link(is_broken) => {
+        if not is_broken { io.save("dig/diary", "Day 1") }
+        file_details.make_symlink("diary", "dig/journal")
+      }
+    }
+  })
+}
+
+fn expect_in_the_way(stranger: Stranger) {
+  scenarios.run(main, autostart: false, () => {
+    stranger.put_in_dig()
+    before = folder_state()
+    expect run_command("dig init") == complained(in_the_way)
+    for command in [
+      "list", "check", "load", "record a b 1", "diff a b", "parents a", "withdraw 1",
+    ] {
+      expect run_command("dig {command}") == complained(no_store)
+    }
+
+    expect folder_state() == before
+  })
+}
+
+test "whatever else is named journal is in the way, and is left alone" (stranger: Stranger)
+    with scenarios {
+  expect_in_the_way(stranger)
+}
+
+test "an empty file is in the way, and so is a text that begins as a journal does" with scenarios {
+  expect_in_the_way(:text(each("", "heights journal 1\n"), each(1, 255)))
+}
+
+// The disk has room for the journal, but not for the page file.
+fn init_as_far_as_the_journal() {
+  main_host().edit_disk(disk => disk.free_bytes = 2 * 4096)
+  expect run_command("dig init").stderr.contains("still in the journal")
+  main_host().edit_disk(disk => disk.free_bytes = 1_000_000)
+}
+
+test "whatever is left of a store, init either makes it work or changes nothing" with scenarios {
+  scenarios.run(main, autostart: false, () => {
+    if each(true, false) { init_as_far_as_the_journal() } else { _ = run_command("dig init") }
+    for file in ["dig/pages", "dig/journal"] {
+      if each(false, true) and read_file_bytes(file) is not none { remove_file(file) }
+    }
+
+    before = folder_state()
+    reply = run_command("dig init")
+    if reply != CommandResult {} {
+      expect reply == complained("there's already a store in that folder")
+      expect folder_state() == before
+    }
+
+    expect run_command("dig record a b 1") == printed("recorded reading 1")
+  })
+}
+
+const old_journal: [u8] = embed "old_stores/1/journal"
+
+test "a store that has lost its page file is damaged, and its journal is kept" with scenarios {
+  scenarios.run(main, autostart: false, files: [("dig/journal", old_journal)], () => {
+    expect run_command("dig init")
+      == complained("the store is damaged: the page file is cut short", exit_code: 3)
+    expect read_file_bytes("dig/journal") == old_journal
+  })
+}
+
 test "the help describes each command beside its name" with scenarios {
   scenarios.run(main, autostart: false, () => {
     help = run_command("--help").stdout.words().list().join(" ")
@@ -366,6 +453,11 @@ const state: List<Text> = ["dig check", "dig list", "dig parents a", "dig parent
 
 test "making a store happens completely or not at all" with scenarios {
   scenarios.run(main, autostart: false, () => check_all_or_nothing("dig init", reads: state))
+}
+
+test "of two inits at once, just one makes the store" with scenarios {
+  init = "dig init"
+  scenarios.run(main, autostart: false, () => check_concurrent(init, init, reads: state))
 }
 
 test "a join happens completely or not at all" with scenarios {
