@@ -23,6 +23,7 @@
     README.md's limits for an earlier build's markers.
 11. Every marker in an earlier build's store is still found by its own spelling, with the same
     readings and differences.
+12. An `init` that's refused as a mistake changes nothing in my folder.
 
 ## Other rules
 - A marker's name is one word of any length, with no control characters.
@@ -49,6 +50,11 @@
   changes between the backup and the journal.
 - A change that exits with 3 or is killed may have been saved, so look at `list` before repeating it.
   What that shows survives a power cut, unless it warns otherwise.
+- If a folder has no `pages`, and has something named `journal` that heights didn't write, `init`
+  exits with 2 and says that it's in the way. Other commands say that there's no store. A journal is
+  known by the title and the checksum of its first page.
+- If `pages` is gone and the journal is heights' own, `init` makes an empty `pages`. It succeeds if the
+  whole store is in that journal, and otherwise reports damage.
 - Commands on one store wait for each other, but `list`, `parents` and `check` can run together.
 - A command stays with the folder that it opened, even if that's renamed. The folder may be a symbolic
   link, but the files in it may not.

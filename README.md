@@ -118,6 +118,7 @@ checksum is verified as it's read from the disk.
   which `check` passes answers by its readings.
 - That a journal is never mixed with a restored backup, and that a command never writes to a store
   that took its own store's name.
+- That an `init` which is refused as a mistake leaves the folder as it was.
 - That a join of large groups changes four pages, and that a query does shorten a long chain.
 - Surviving kills, power cuts, disk faults and other commands, on a simulated machine. Scripts also
   kill the real program as it shortens, race it against itself, and give it a million readings.

@@ -9,6 +9,7 @@ import ./forest
 import ./names { Name }
 import ./nodes
 import ./readings { ReadingNumber }
+import ./storage/pager { InTheWay }
 import ./storage/pages { Damaged }
 import ./storage/tables { OpenError }
 import ./store { Store }
@@ -155,6 +156,7 @@ fn main() -> u8 {
       OpenError(:no_store) =>
         report(:mistake, "there's no store in that folder; make one with init")
       OpenError(:already_exists) => report(:mistake, "there's already a store in that folder")
+      InTheWay(_) => report(:mistake, "journal is in the way; move it, or choose another folder")
       Damaged(damage) => report(:trouble, "the store is damaged: {damage.what}")
       NotSaved(unsaved) => report(:trouble, "the change may not have been saved: {unsaved.cause}")
       io.Error(e) => report(:trouble, "{e}")

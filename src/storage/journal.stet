@@ -77,6 +77,15 @@ pub fn load(folder: io.Folder) -> Journal? {
   journal
 }
 
+// Returns whether something that isn't a journal has the journal's name.
+pub fn is_name_taken(folder: io.Folder) -> Bool {
+  stat = folder.stat(file_name) else return false
+  if stat.kind is not :file { return true }
+
+  (_, first) = read_page(folder.open(file_name), 0) catch Damaged(_) { return true }
+  not first.starts_with(title)
+}
+
 fn read_page(file: io.File, position: Size) -> (Size, Page) {
   page = file.read_exact(position * page_size, page_size)
     else fail Damaged { what: "the journal is cut short" }

@@ -18,6 +18,7 @@ pub type Pager {
   lock: io.Lock,
   file: io.File,
   pub readonly page_count: Size,
+  pub readonly is_file_new: Bool = false,
   pending: Journal,
   cache: Map<Size, Page> = Map(),  // unchanged pages
   cache_size: Size,
@@ -26,6 +27,9 @@ pub type Pager {
 // Runs that only read may share the store. Any other waits to have it alone.
 pub type Access = reading | writing
 
+// The folder has no store, and something else in it has the journal's name.
+pub data InTheWay {}
+
 pub fn Pager.open(path: Path, access: Access, cache_size: Size = default_cache_size) -> Pager {
   folder = match access {
     :reading => io.Folder.open_to_read(path)
@@ -33,6 +37,21 @@ pub fn Pager.open(path: Path, access: Access, cache_size: Size = default_cache_s
   }
 
   lock = folder.lock(shared: access is :reading)
+  Pager.load(folder, lock, cache_size)
+}
+
+// Like `open`, but first makes the folder and an empty page file if they're missing.
+pub fn Pager.create(path: Path) -> Pager {
+  folder = io.Folder.open_or_create(path)
+  lock = folder.lock()
+  is_file_new = not folder.exists("pages")
+  if is_file_new and journal.is_name_taken(folder) { fail InTheWay {} }
+
+  _ = folder.open_to_write("pages")
+  Pager { ..Pager.load(folder, lock, default_cache_size), is_file_new }
+}
+
+fn Pager.load(take folder: io.Folder, take lock: io.Lock, cache_size: Size) -> Pager {
   file = folder.open("pages")
   pending = journal.load(folder) else empty_journal(file)
   if not is_journal_of(pending, file) {
@@ -47,12 +66,6 @@ pub fn Pager.open(path: Path, access: Access, cache_size: Size = default_cache_s
 
   added = pending.changed.count((number, _) => number >= pending.settled_count)
   Pager { folder, lock, file, page_count: pending.settled_count + added, pending, cache_size }
-}
-
-// Like `open`, but first makes the folder and an empty page file if they're missing.
-pub fn Pager.create(path: Path) -> Pager {
-  _ = io.Folder.open_or_create(path).open_to_write("pages")
-  Pager.open(path, :writing)
 }
 
 // Returns what `decode` makes of the page.

@@ -27,7 +27,11 @@ pub type OpenError = no_store | already_exists
 
 pub fn create(folder: Path) {
   var tables = Tables { pager: Pager.create(folder), extents: Table.all.map(_ => Extent {}) }
-  if tables.pager.page_count > 0 { fail OpenError.already_exists }
+  if tables.pager.page_count > 0 {
+    // A store that's all in its journal only lacked a page file, and has now been given one.
+    if tables.pager.is_file_new { return }
+    fail OpenError.already_exists
+  }
 
   header = tables.pager.add()
   tables.pager.write(header, 0, title)
