@@ -368,6 +368,15 @@ test "a store that has lost its page file is damaged, and its journal is kept" w
   })
 }
 
+const too_small = "READING: must be 1 or more (see --help)"
+
+test "withdrawing -1 or 0 says that the least number is 1" with scenarios {
+  with_trenches(() => {
+    expect run_command("dig withdraw -1") == complained(too_small)
+    expect run_command("dig withdraw 0") == complained(too_small)
+  })
+}
+
 test "the help describes each command beside its name" with scenarios {
   scenarios.run(main, autostart: false, () => {
     help = run_command("--help").stdout.words().list().join(" ")
