@@ -377,6 +377,29 @@ test "withdrawing -1 or 0 says that the least number is 1" with scenarios {
   })
 }
 
+fn expect_told_why(number: Int) {
+  with_trenches(() => {
+    reply = run_command("dig withdraw {number}")
+    if number < 1 {
+      expect reply == complained(too_small)
+    } else if number <= 3 {
+      expect reply.exit_code == 0 and reply.stdout.starts_with("withdrew reading {number};")
+    } else if number <= Size.largest() {
+      expect reply == complained("there's no reading {number}")
+    } else {
+      expect reply == complained("READING: is too large (see --help)")
+    }
+  })
+}
+
+test "any number is withdrawn, or else I'm told what's wrong with it" (number: Int) with scenarios {
+  expect_told_why(number)
+}
+
+test "the numbers at each end of the range are told apart" with scenarios {
+  expect_told_why(each(Int.min_value(), Size.largest(), Size.largest() + 1, Int.max_value()))
+}
+
 test "the help describes each command beside its name" with scenarios {
   scenarios.run(main, autostart: false, () => {
     help = run_command("--help").stdout.words().list().join(" ")
