@@ -1,10 +1,9 @@
 # Notes
 
 ## Open questions
-- How close must a reading be to agree? The spec gives no tolerance, so readings are whole
-  millimeters and must agree exactly. A loop that misses by 1 mm is refused.
-- Which readings "support" a difference when there are several routes? One chain is shown, made of
-  the oldest readings that connect the two markers. It need not be the shortest.
+- Should `init` clear up after an earlier build, which may have left an empty `pages` beside my own
+  `journal`? That looks the same as a damaged store, so every command there exits with 3 until I
+  remove `pages`.
 
 ## Rules that must always hold
 1. The difference that I'm told is what my standing readings add up to, and I'm shown those readings.
@@ -33,10 +32,13 @@
 - A marker exists from the first accepted reading that names it. It stays, in a group of its own,
   once all its readings are withdrawn. A query about any other name is a mistake, and not "unrelated".
 - A reading is a signed 64-bit number, and needs two different markers. Sums may be larger.
+- Readings are whole millimeters and must agree exactly. A loop that misses by 1 mm is refused.
 - A reading that agrees is kept, even if it repeats an earlier one, and still ties its markers if the
   earlier one is withdrawn.
 - Readings are numbered from 1, and no number is used twice. A withdrawn one stays in the list, and
   can't be withdrawn again. A refused one isn't kept.
+- The chain that's shown is that of the oldest readings which connect the two markers, even where a
+  shorter one exists.
 - A chain's readings are worded in the direction that it runs, and `list` words them as recorded.
 - `load` records all of its lines or none, and reports the first that's wrong. Blank lines are
   skipped, and so is a byte-order mark at the start of any line. There are no comments, since a name

@@ -66,8 +66,8 @@ and a marker is always printed as it's kept. There are two limits:
 
 A million readings took up to 150 MB on disk and 5 s to load. After that a record or a query took a
 few milliseconds (0.4 s with half a million readings to print), and a withdrawal from a group of that
-size up to 2 s. A command keeps its input, its output and its changed pages in memory, with up to
-256 MiB of other pages.
+size up to 2 s. Loading takes up to twice as long if every name has an accent. A command keeps its
+input, its output and its changed pages in memory, with up to 256 MiB of other pages.
 
 ## What's proved, checked and tested
 
