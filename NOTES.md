@@ -1,15 +1,15 @@
 # Notes
 
 ## Open questions
-- Should `init` clear up after an earlier build, which may have left an empty `pages` beside my own
-  `journal`? That looks the same as a damaged store, so every command there exits with 3 until I
-  remove `pages`.
+None.
 
 ## Rules that must always hold
-1. The difference that I'm told is what my standing readings add up to, and I'm shown those readings.
+1. The difference that I'm told is what my standing readings add up to, along the chain of the oldest
+   ones, and I'm shown those readings.
 2. Shortening a chain never changes any difference, even if it's killed partway.
 3. A reading that disagrees with the stored ones is refused, with a chain of readings that shows the
-   conflict. A reading that could be true is never refused as a conflict.
+   conflict. A reading that could be true is never refused as a conflict. To disagree is to be out by
+   more than the tolerance, from the difference that I'm told for the reading's two markers.
 4. Two markers are reported as unrelated exactly when no chain of standing readings connects them.
 5. Withdrawing a reading leaves the differences as if I had never taken it, and touches no other group.
 6. A change that I was told is saved survives a crash, and one that was cut short is all there or
@@ -23,6 +23,11 @@
 11. Every marker in an earlier build's store is still found by its own spelling, with the same
     readings and differences.
 12. An `init` that's refused as a mistake changes nothing in my folder.
+13. Every standing reading is within the tolerance of the difference that I'm told for its two markers,
+    whatever I record, withdraw or set, and even after a crash.
+14. Accepting a reading never changes a difference that was already known.
+15. While the tolerance is 0, the commands that came before it give every answer and refusal that they
+    did then.
 
 ## Other rules
 - A marker's name is one word of any length, with no control characters.
@@ -32,14 +37,28 @@
 - A marker exists from the first accepted reading that names it. It stays, in a group of its own,
   once all its readings are withdrawn. A query about any other name is a mistake, and not "unrelated".
 - A reading is a signed 64-bit number, and needs two different markers. Sums may be larger.
-- Readings are whole millimeters and must agree exactly. A loop that misses by 1 mm is refused.
-- A reading that agrees is kept, even if it repeats an earlier one, and still ties its markers if the
-  earlier one is withdrawn.
+- Readings are whole millimeters. So is the tolerance, which is from 0 to the largest possible reading.
+  It's 0 in a new store and in an earlier build's.
+- Printing or raising the tolerance is as quick on a large store as on a small one.
+- Once a store has had a tolerance other than 0, earlier builds refuse it as an unknown format, even if
+  I set it back. Until then they can still open it.
+- A reading that agrees is kept as given, even if it repeats an earlier one, and still ties its markers
+  if the earlier one is withdrawn.
+- `record` and `load` print a line for each new reading that's out, in order of number. `misses` prints
+  one for each standing reading that's out, the worst first, and the oldest first among equals.
+- When I withdraw a reading that chains use, the oldest standing reading that reconnects the group takes
+  its place. I'm only told so if it was out, since differences then shift by that much.
+- A withdrawal or a lower tolerance that would leave a standing reading beyond the tolerance exits with
+  1 and changes nothing. It shows the reading that `misses` would then list first, with the chain as it
+  would then be.
+- `check` only calls a miss damage if it's beyond the tolerance. A reading that chains use can't be
+  out, so the forest has to match that one exactly.
 - Readings are numbered from 1, and no number is used twice. A withdrawn one stays in the list, and
   can't be withdrawn again. A refused one isn't kept.
 - The chain that's shown is that of the oldest readings which connect the two markers, even where a
   shorter one exists.
-- A chain's readings are worded in the direction that it runs, and `list` words them as recorded.
+- A chain's readings are worded in the direction that it runs. `list` and the lines about misses word
+  them as recorded.
 - `load` records all of its lines or none, and reports the first that's wrong. Blank lines are
   skipped, and so is a byte-order mark at the start of any line. There are no comments, since a name
   may begin with `#`.
@@ -57,6 +76,9 @@
   known by the title and the checksum of its first page.
 - If `pages` is gone and the journal is heights' own, `init` makes an empty `pages`. It succeeds if the
   whole store is in that journal, and otherwise reports damage.
-- Commands on one store wait for each other, but `list`, `parents` and `check` can run together.
+- `init` doesn't clear up an empty `pages` that an earlier build left beside my own `journal`. That
+  looks the same as a damaged store, so every command there exits with 3 until I remove `pages`.
+- Commands on one store wait for each other, but `list`, `misses`, `parents`, `check` and printing the
+  tolerance can run together.
 - A command stays with the folder that it opened, even if that's renamed. The folder may be a symbolic
   link, but the files in it may not.
