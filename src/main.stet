@@ -11,18 +11,22 @@ import ./nodes
 import ./readings { ReadingNumber }
 import ./storage/pager { InTheWay }
 import ./storage/pages { Damaged }
-import ./storage/tables { OpenError }
+import ./storage/tables { OpenError, Tables, Tolerance }
 import ./store { Store }
 import ./survey { Conflict, Measurement, Mistake, Relation, Survey }
 import ./wording
 
-// Nodes and readings only change where the proofs take note of it.
+// Nodes, readings and the tolerance only change where the proofs take note of it.
 claim never uses nodes.write except [Store.write_node]
 claim never uses readings.write except [Store.write_reading]
+claim never uses Tables.set_tolerance except [Store.write_tolerance]
 
 // A call that fails may leave the store half changed, so nothing is saved after one.
 claim before Survey.commit(_) {
-  Survey.record never failed and Survey.withdraw never failed and forest.difference never failed
+  Survey.record never failed
+    and Survey.withdraw never failed
+    and Survey.set_tolerance never failed
+    and forest.difference never failed
 }
 
 // Keeps readings of how far one marker lies above another, in the folder STORE.
@@ -34,6 +38,7 @@ type Command =
   | load(file: cli.File?)                      // record each MARKER BASE MM line of FILE or stdin
   | diff(marker: Name, base: Name, Diff)       // print how far MARKER lies above BASE, and why
   | withdraw(reading: ReadingNumber)           // withdraw a reading, by its number
+  | tolerance(mm: Tolerance?)                  // print or set how far out a reading may be
   | list                                       // print every reading
   | parents(marker: Name)                      // print the stored chain from MARKER to its root
   | check                                      // compare the whole forest with the readings
@@ -58,7 +63,7 @@ data NotSaved { cause: io.Error }
 fn run(store: Path, command: Command) -> Reply {
   claim if succeeds
       and result.exit == :done
-      and command is :record(_, _, _) | :load(_) | :withdraw(_) {
+      and command is :record(_, _, _) | :load(_) | :withdraw(_) | :tolerance(some(_)) {
     Survey.commit returned _
   }
 
@@ -73,6 +78,8 @@ fn run(store: Path, command: Command) -> Reply {
     :withdraw(number) => Reply {
       text: wording.withdrawn(number, change(store, (edit site) => site.withdraw(number))),
     }
+    :tolerance(none) => Reply { text: wording.tolerance(Survey.open(store, :reading).tolerance()) }
+    :tolerance(some(mm)) => set_tolerance(store, mm)
     :list => list(store)
     :parents(marker) => {
       var site = Survey.open(store, :reading)
@@ -118,6 +125,11 @@ fn load(store: Path, book: [u8]) -> Reply {
   }
 
   Reply { text: wording.loaded(added) }
+}
+
+fn set_tolerance(store: Path, mm: Tolerance) -> Reply {
+  change(store, (edit site) => site.set_tolerance(mm))
+  Reply { text: wording.tolerance(mm) }
 }
 
 fn list(store: Path) -> Reply {

@@ -135,6 +135,28 @@ test "books that were joined end to end are read as each would be alone" with sc
   })
 }
 
+test "the tolerance is 0 until it's set" with scenarios {
+  with_trenches(() => {
+    expect run_command("dig tolerance") == printed("the tolerance is 0 mm")
+    for mm in [5, 5, 1200, Int.max_value(), 0] {
+      expect run_command("dig tolerance {mm}") == printed("the tolerance is {mm} mm")
+      expect run_command("dig tolerance") == printed("the tolerance is {mm} mm")
+    }
+  })
+}
+
+test "a tolerance is a whole number from 0 to the largest reading" with scenarios {
+  with_trenches(() => {
+    before = read_file_bytes("dig/pages")
+    expect run_command("dig tolerance -1") == complained("MM: must be 0 or more (see --help)")
+    for mm in ["1.5", "5mm", "''", "5 6", "9223372036854775808"] {
+      expect run_command("dig tolerance {mm}").exit_code == 2
+    }
+
+    expect read_file_bytes("dig/pages") == before
+  })
+}
+
 test "a contradiction is refused under another spelling of the same name" with scenarios {
   with_trenches(() => {
     expect run_command("dig record S\u{fc}d peg 100") == printed("recorded reading 4")
@@ -315,7 +337,8 @@ fn expect_in_the_way(stranger: Stranger) {
     before = folder_state()
     expect run_command("dig init") == complained(in_the_way)
     for command in [
-      "list", "check", "load", "record a b 1", "diff a b", "parents a", "withdraw 1",
+      "list", "check", "load", "record a b 1", "diff a b", "parents a", "withdraw 1", "tolerance",
+      "tolerance 5",
     ] {
       expect run_command("dig {command}") == complained(no_store)
     }

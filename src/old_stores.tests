@@ -25,6 +25,7 @@ fn chain(edit site: Survey, marker: Name, base: Name) -> List<Int>? {
 test "an earlier build's store has its markers, its differences and the readings behind them" {
   var site = old_survey()
   expect site.audit() == Census { markers: 135, groups: 3, standing: 133, withdrawn: 1 }
+  expect site.tolerance() == 0
   expect site.parents("peg2").map(link => link.base) == ["peg3", "peg127"]
   for n in 0..128 {
     expect site.explain("peg{n}", "peg5")?.relation.mm == n * n - 25

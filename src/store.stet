@@ -9,7 +9,7 @@ import ./nodes { Node }
 import ./readings { Reading, ReadingNumber }
 import ./shapes { Shape }
 import ./soundness
-import ./storage/tables { Tables }
+import ./storage/tables { Tables, Tolerance }
 
 // The readings that haven't been withdrawn.
 pub type Standing = SpecMap<ReadingNumber, Reading>
@@ -18,15 +18,17 @@ pub type Standing = SpecMap<ReadingNumber, Reading>
 // they also cover a store that's opened again, with the values that its last commit left.
 pub type Store {
   pub tables: Tables,
+  pub readonly tolerance: Tolerance,
   pub readonly shape: ProofOnly<Shape> = proof_only(Shape.empty()),
   pub readonly standing: ProofOnly<Standing> = proof_only(SpecMap<ReadingNumber, Reading>()),
   pub readonly is_faithful: ProofOnly<Bool> = proof_only(true),
 }
 
 pub fn Store.new(take tables: Tables) -> Store {
-  claim result.is_sound() and result.is_faithful
+  claim if succeeds { result.is_sound() and result.is_faithful }
 
-  Store { tables }
+  tolerance = tables.tolerance()
+  Store { tables, tolerance }
 }
 
 pub spec fn Store.is_sound(self) -> Bool { soundness.is_sound(@shape, @standing) }
@@ -84,6 +86,13 @@ pub fn Store.write_reading(edit self, number: ReadingNumber, reading: Reading) {
       @standing.with_entry(number, reading)
     },
   )
+}
+
+pub fn Store.write_tolerance(edit self, tolerance: Tolerance) {
+  claim if succeeds { Tables.set_tolerance(tolerance: tolerance) returned _ }
+
+  @tables.set_tolerance(tolerance)
+  @tolerance = tolerance
 }
 
 pub fn Store.next_number(edit self) -> ReadingNumber {

@@ -11,10 +11,14 @@ const places: List<Size> = [0, 1, 98, 99, 197, 198]
 
 type Place = Int where 0 <= it < 6
 
-type Write = node(Place, Node) | reading(Place, sample: Reading, mm: Int) | reopen
+type Write =
+  | node(Place, Node)
+  | reading(Place, sample: Reading, mm: Int)
+  | tolerance(Tolerance)
+  | reopen
 
 // This is what the proofs take as given, by `is_faithful`.
-test "each node and reading reads back as it was last written" (writes: List<Write>) {
+test "each node, reading and tolerance reads back as it was last written" (writes: List<Write>) {
   var store = Store(empty_tables()), last_nodes = List<Node>(), last_readings = List<Reading>()
   for index in 0..200 {
     nodes.add(edit store.tables)
@@ -25,6 +29,7 @@ test "each node and reading reads back as it was last written" (writes: List<Wri
     last_readings.push(reading)
   }
 
+  var last_tolerance = 0
   for write in writes {
     match write {
       :node(place, node) => {
@@ -36,6 +41,10 @@ test "each node and reading reads back as it was last written" (writes: List<Wri
         store.write_reading(places[place] + 1, reading)
         last_readings[places[place]] = reading
       }
+      :tolerance(mm) => {
+        store.write_tolerance(mm)
+        last_tolerance = mm
+      }
       :reopen => {
         store.tables.commit()
         _ = take store
@@ -46,5 +55,5 @@ test "each node and reading reads back as it was last written" (writes: List<Wri
 
   expect List.filled_by(200, index => store.node(MarkerId(index))) == last_nodes
   expect List.filled_by(200, index => store.reading(index + 1)) == last_readings
-  expect store.next_number() == 201
+  expect store.next_number() == 201 and store.tolerance == last_tolerance
 }

@@ -9,7 +9,7 @@ import ./nodes
 import ./readings { ReadingNumber }
 import ./soundness
 import ./storage/pager { Access }
-import ./storage/tables { Tables }
+import ./storage/tables { Tables, Tolerance }
 import ./store { Standing, Store }
 import ./withdrawal { Rebuilt }
 
@@ -122,6 +122,10 @@ pub fn Survey.kept_spelling(edit self, name: Name) -> Name {
 
   names.kept_spelling(edit @store.tables, name)
 }
+
+pub fn Survey.tolerance(self) -> Tolerance { @store.tolerance }
+
+pub fn Survey.set_tolerance(edit self, tolerance: Tolerance) { @store.write_tolerance(tolerance) }
 
 pub fn Survey.reading_count(self) -> Size { readings.count(@store.tables) }
 

@@ -2,6 +2,7 @@
 import ./audit { Census }
 import ./field_book { Added, BadLine }
 import ./readings { ReadingNumber }
+import ./storage/tables { Tolerance }
 import ./survey { Conflict, Finding, Mistake, Original, Relation }
 import ./withdrawal { Rebuilt }
 
@@ -48,6 +49,8 @@ pub fn loaded(added: Added) -> Text {
 }
 
 pub fn recorded(number: ReadingNumber) -> Text { "recorded reading {number}\n" }
+
+pub fn tolerance(mm: Tolerance) -> Text { "the tolerance is {mm} mm\n" }
 
 pub fn listed(number: ReadingNumber, reading: Original) -> Text {
   note = if reading.is_withdrawn { " (withdrawn)" } else { "" }

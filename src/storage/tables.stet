@@ -2,6 +2,7 @@
 //
 // Page 0 says how many records each table has, and which page is its top. That's the table's only
 // page of records, or else a directory of page numbers, with as many levels below it as it needs.
+// Page 0 also has the store's tolerance.
 import io
 import ./pager { Access, Pager }
 import ./pages { Damaged, content_size, load_size, store_size }
@@ -14,10 +15,19 @@ pub table Table | record_size: Size {
 }
 
 const title = "heights pages 1"
+
+// A store gets this title with its first tolerance other than 0. An earlier build, which would take
+// a miss for a contradiction, then refuses it.
+const tolerant_title = "heights pages 2"
+
 const page_count_at = 16
 const extents_at = 24
+const tolerance_at = 88
 const extent_size = 16
 const directory_size = content_size / 8
+
+// How many millimeters a reading may be out.
+pub type Tolerance = Int where it >= 0, "must be 0 or more"
 
 data Extent { count: Size = 0, top: Size = 0 }
 
@@ -51,7 +61,10 @@ pub fn Tables.open(folder: Path, access: Access) -> Tables {
 }
 
 fn read_header(header: [u8], page_count: Size) -> List<Extent> {
-  if not header.starts_with(title) { fail Damaged { what: "the pages are in an unknown format" } }
+  if not header.starts_with(title) and not header.starts_with(tolerant_title) {
+    fail Damaged { what: "the pages are in an unknown format" }
+  }
+
   if load_size(header, page_count_at) != page_count {
     fail Damaged { what: "the page file has the wrong size" }
   }
@@ -66,6 +79,17 @@ pub fn Tables.commit(edit self) {
   claim if succeeds { Pager.commit returned _ }
 
   @pager.commit()
+}
+
+// Earlier builds left zeros in its place.
+pub fn Tables.tolerance(edit self) -> Tolerance {
+  stored = @pager.read(0, header => header.load_le64(tolerance_at))
+  Tolerance.of(stored) else fail Damaged { what: "the tolerance is out of range" }
+}
+
+pub fn Tables.set_tolerance(edit self, tolerance: Tolerance) {
+  if tolerance > 0 { @pager.write(0, 0, tolerant_title) }
+  @pager.write(0, tolerance_at, u64(tolerance).le_bytes())
 }
 
 pub fn Tables.count(self, table: Table) -> Size { @extents[Int(table)].count }

@@ -58,7 +58,7 @@ test "a file that has lost whole pages is reported" {
 test "a page file or a journal in a later build's format is refused, and not misread" {
   create("dig")
   var header: pages.Page = copy Fs.files["dig/pages"]
-  header[title.size - 1] = '2'
+  header[title.size - 1] = '3'
   pages.seal(edit header, 0)
   Fs.files["dig/pages"] = header
   expect Tables.open("dig", :reading) fails Damaged { what: "the pages are in an unknown format" }
@@ -68,4 +68,21 @@ test "a page file or a journal in a later build's format is refused, and not mis
   pages.seal(edit first, 0)
   Fs.files["dig/journal"] = first
   expect Tables.open("dig", :reading) fails Damaged { what: "the journal is in an unknown format" }
+}
+
+test "a store keeps the title that earlier builds know until it has had a tolerance" {
+  create("dig")
+  var tables = Tables.open("dig", :writing)
+  for (tolerance, version) in [(0, 1), (5, 2), (0, 2)] {
+    tables.set_tolerance(tolerance)
+    tables.commit()
+    expect Fs.files["dig/pages"].starts_with("heights pages {version}")
+  }
+}
+
+test "a tolerance that no command could have set is reported as damage" {
+  create("dig")
+  var tables = Tables.open("dig", :writing)
+  tables.pager.write(0, tolerance_at, (u64(1) << 63).le_bytes())
+  expect tables.tolerance() fails Damaged { what: "the tolerance is out of range" }
 }
