@@ -1,11 +1,11 @@
 // Reads every record, and so every page, and compares the forest with the readings.
-import ./differences { MarkerId }
+import ./differences { Difference, MarkerId }
 import ./evidence
 import ./forest
 import ./group_readings
 import ./names
 import ./nodes
-import ./readings
+import ./readings { ReadingNumber }
 import ./storage/pages { Damaged }
 import ./store { Store }
 
@@ -30,7 +30,9 @@ pub fn audit(edit store: Store) -> Census {
     second = forest.climb(edit store, reading.difference.base).total
     if reading.is_withdrawn { continue }
 
-    if differences.between(first, second) != reading.difference {
+    known = differences.between(first, second)
+    if known != reading.difference
+        and not is_allowed_miss(edit store, number, reading.difference, known) {
       fail Damaged { what: "the forest disagrees with reading {number}" }
     }
 
@@ -58,6 +60,19 @@ pub fn audit(edit store: Store) -> Census {
     standing,
     withdrawn: readings.count(store.tables) - standing,
   }
+}
+
+// Only a reading whose markers were connected before it came can be out. The forest has to match
+// any other exactly, or a wrong offset could hide within the tolerance.
+fn is_allowed_miss(
+  edit store: Store,
+  number: ReadingNumber,
+  reading: Difference,
+  known: Difference?,
+) -> Bool {
+  known is some(given)
+    and reading.gap(given) <= store.tolerance
+    and evidence.bridge(edit store, reading.marker, reading.base).number < number
 }
 
 // Returns the marker's root.

@@ -48,6 +48,9 @@ pub fn Difference.followed_by(self, next: Difference) -> Difference {
   Difference { marker: @marker, base: next.base, mm: @mm + next.mm }
 }
 
+// Returns how far a reading is out, given the difference that's known for its two markers.
+pub fn Difference.gap(self, known: Difference) -> i128 { (@mm - known.mm).abs() }
+
 // Returns how far one marker lies above another, given how far each lies above its group's root.
 // Returns none if the roots differ.
 pub fn between(first: Difference, second: Difference) -> Difference? {
@@ -63,12 +66,17 @@ pub fn between(first: Difference, second: Difference) -> Difference? {
 }
 
 pub type Verdict =
-  | joins(roots: Difference)  // It connects two groups, whose roots then differ by this much.
-  | agrees
+  | joins(roots: Difference)   // It connects two groups, whose roots then differ by this much.
+  | agrees(known: Difference)  // It's out by the tolerance or less.
   | conflicts(known: Difference)
 
 // Judges a new reading, given how far each of its two markers lies above its group's root.
-pub fn judge(reading: Difference, first: Difference, second: Difference) -> Verdict {
+pub fn judge(
+  reading: Difference,
+  first: Difference,
+  second: Difference,
+  tolerance: i128,
+) -> Verdict {
   require first.marker == reading.marker and second.marker == reading.base
   claim (result is :joins(_)) == (first.base != second.base)
   claim if result is :joins(roots) { roots.marker == first.base and roots.base == second.base }
@@ -79,7 +87,7 @@ pub fn judge(reading: Difference, first: Difference, second: Difference) -> Verd
     if first.holds(heights) and second.holds(heights) {
       match result {
         :joins(roots) => roots.holds(heights) == reading.holds(heights)
-        :agrees => reading.holds(heights)
+        :agrees(_) => reading.holds(heights)
         :conflicts(known) => known.holds(heights) and not reading.holds(heights)
       }
     }
@@ -88,5 +96,5 @@ pub fn judge(reading: Difference, first: Difference, second: Difference) -> Verd
   known = between(first, second)
     else return :joins(first.reversed().followed_by(reading).followed_by(second))
 
-  if known.mm == reading.mm { :agrees } else { :conflicts(known) }
+  if reading.gap(known) <= tolerance { :agrees(known) } else { :conflicts(known) }
 }

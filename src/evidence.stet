@@ -64,7 +64,7 @@ fn connect(edit store: Store, start: MarkerId, end: MarkerId) -> List<Step> {
 }
 
 // Returns the reading that first put two different markers in one group.
-fn bridge(edit store: Store, start: MarkerId, end: MarkerId) -> Step {
+pub fn bridge(edit store: Store, start: MarkerId, end: MarkerId) -> Step {
   claim if succeeds and store.is_faithful { result.stands_in(store) }
   claim store.is_unchanged_since(old store)
 

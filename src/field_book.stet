@@ -1,13 +1,14 @@
 // A field book is a text with a reading on each line, as in `nail hearth 420`.
 import ./names { Name }
 import ./readings { ReadingNumber }
-import ./survey { Conflict, Measurement, Mistake, Survey }
+import ./survey { Conflict, Measurement, Miss, Mistake, Survey }
 
 pub type Problem = unreadable | mistake(Mistake)
 pub data BadLine { line: Size, problem: Problem }
 
-// The readings that a book has added so far: the first one's number, and each one's line.
-pub data Added { first: ReadingNumber, lines: List<Size> = [] }
+// The readings that a book has added so far: the first one's number, each one's line, and those
+// that are out.
+pub data Added { first: ReadingNumber, lines: List<Size> = [], misses: List<Miss> = [] }
 
 // The conflict's chain may have readings from earlier in the book.
 pub data RefusedLine { line: Size, conflict: Conflict, added: Added }
@@ -25,7 +26,7 @@ pub fn record_all(edit site: Survey, book: [u8]) -> Added {
     if text.trim().is_empty() { continue }
 
     measurement = parse_line(text) else fail BadLine { line, problem: :unreadable }
-    _ = site.record(measurement) catch failure {
+    recorded = site.record(measurement) catch failure {
       match failure {
         Conflict(conflict) => fail RefusedLine { line, conflict, added }
         Mistake(made) => fail BadLine { line, problem: :mistake(made) }
@@ -34,6 +35,7 @@ pub fn record_all(edit site: Survey, book: [u8]) -> Added {
     }
 
     added.lines.push(line)
+    if recorded.miss is some(miss) { added.misses.push(miss) }
   }
 
   added

@@ -21,7 +21,7 @@ const long_chain = 3
 // The way from a marker to its root. `total` is how far the marker lies above that root.
 pub data Climb { links: List<Difference>, total: Difference, group: Group }
 
-// The forest already has another difference for a reading's two markers.
+// A reading is too far from the difference that the forest already has for its two markers.
 pub data Contradiction { known: Difference }
 
 spec fn nodes_read_fit(heights: Heights) -> Bool {
@@ -206,9 +206,15 @@ pub spec fn has_admitted(
     and identical(now.standing, was.standing.with_entry(number, as_stored(reading, was.shape)))
 }
 
-// Stores a reading as its group's newest, unless it contradicts the forest. That takes one write
-// for the reading, and one for each root. To keep it so, it shortens nothing.
-pub fn admit(edit store: Store, number: ReadingNumber, reading: Difference) {
+// Stores a reading as its group's newest, unless it's out by more than the tolerance. That takes
+// one write for the reading, and one for each root. To keep it so, it shortens nothing. Returns the
+// difference that the forest then gives for the reading's markers.
+pub fn admit(
+  edit store: Store,
+  number: ReadingNumber,
+  reading: Difference,
+  tolerance: i128,
+) -> Difference {
   spec was = old store.shape
   claim store.continues(old store)
 
@@ -256,9 +262,10 @@ pub fn admit(edit store: Store, number: ReadingNumber, reading: Difference) {
 
   first = climb(edit store, reading.marker)
   second = climb(edit store, reading.base)
-  earlier: [ReadingNumber?; 2] = match differences.judge(reading, first.total, second.total) {
+  verdict = differences.judge(reading, first.total, second.total, tolerance)
+  earlier: [ReadingNumber?; 2] = match verdict {
     :conflicts(known) => fail Contradiction { known }
-    :agrees => {
+    :agrees(_) => {
       store.write_node(first.total.base, :root(Group { ..first.group, newest: number }))
       proof if was.is_balanced() and store.is_faithful {
         shapes.agreeing_extends(was, store.shape, number, reading)
@@ -277,6 +284,7 @@ pub fn admit(edit store: Store, number: ReadingNumber, reading: Difference) {
   }
 
   store.write_reading(number, Reading { difference: reading, earlier })
+  if verdict is :agrees(known) { known } else { reading }
 }
 
 // `roots` says how far the first group's root lies above the second's.

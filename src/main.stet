@@ -103,11 +103,11 @@ fn change<T: Owned, E>(store: Path, work: fn(edit Survey) -> T fails E) -> T {
 }
 
 fn record(store: Path, measurement: Measurement) -> Reply {
-  number = change(store, (edit site) => site.record(measurement)) catch Conflict(conflict) {
+  added = change(store, (edit site) => site.record(measurement)) catch Conflict(conflict) {
     return Reply { text: wording.conflict(conflict), exit: :no }
   }
 
-  Reply { text: wording.recorded(number) }
+  Reply { text: wording.recorded(added) }
 }
 
 // The book is read before the store is locked, since it may be piped from a command on that store.

@@ -157,6 +157,64 @@ test "a tolerance is a whole number from 0 to the largest reading" with scenario
   })
 }
 
+const loops = """
+  nail hearth 420
+  floor hearth -35
+  nail floor 452
+  hearth floor 38
+  floor nail -460
+  peg nail 10
+  peg hearth 427
+  hearth nail -420
+  """
+
+// Readings 1, 2 and 6 make the chains, and the others are checks on them.
+fn with_loops(scene: fn()) {
+  scenarios.run(main, autostart: false, () => {
+    expect run_command("dig init") == CommandResult {}
+    expect run_command("dig tolerance 5") == printed("the tolerance is 5 mm")
+    expect run_command("dig load", input: loops) == printed("""
+      recorded readings 1 to 8
+      reading 3: nail is 452 mm above floor (3 mm out)
+      reading 4: hearth is 38 mm above floor (3 mm out)
+      reading 5: floor is 460 mm below nail (5 mm out)
+      reading 7: peg is 427 mm above hearth (3 mm out)
+      """)
+
+    scene()
+  })
+}
+
+test "a reading that's within the tolerance is kept as given, and moves nothing" with scenarios {
+  with_loops(() => {
+    expect run_command("dig record floor nail -451")
+      == printed("recorded reading 9\nreading 9: floor is 451 mm below nail (4 mm out)")
+    expect run_command("dig load", input: "floor nail -456")
+      == printed("recorded reading 10\nreading 10: floor is 456 mm below nail (1 mm out)")
+    expect run_command("dig record floor nail -455") == printed("recorded reading 11")
+    expect run_command("dig list").stdout.contains("\nreading 9: floor is 451 mm below nail\n")
+    expect run_command("dig diff nail floor --brief") == printed("nail is 455 mm above floor")
+    expect run_command("dig check")
+      == printed("ok: 4 markers in 1 group, 11 standing readings, 0 withdrawn")
+  })
+}
+
+test "a blunder is refused, whatever smaller misses came before it" with scenarios {
+  with_loops(() => {
+    before = read_file_bytes("dig/pages")
+    refusal = """
+      refused: nail is 461 mm above floor
+      that is 6 mm out, because nail is 455 mm above floor
+        reading 1: nail is 420 mm above hearth
+        reading 2: hearth is 35 mm above floor
+      """
+    expect run_command("dig record nail floor 461") == printed(refusal, exit_code: 1)
+    expect run_command("dig load", input: "nail floor 459\nnail floor 461\n")
+      == printed("line 2 {refusal}\nnothing was recorded", exit_code: 1)
+    expect read_file_bytes("dig/pages") == before
+  })
+}
+
 test "a contradiction is refused under another spelling of the same name" with scenarios {
   with_trenches(() => {
     expect run_command("dig record S\u{fc}d peg 100") == printed("recorded reading 4")

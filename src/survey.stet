@@ -32,6 +32,11 @@ pub data Finding { relation: Relation, steps: List<Step> }
 
 pub data Original { relation: Relation, is_withdrawn: Bool }
 
+// A reading, as it was recorded, that's `gap` millimeters out.
+pub data Miss { number: ReadingNumber, relation: Relation, gap: i128 }
+
+pub data Recorded { number: ReadingNumber, miss: Miss? = none }
+
 pub data Conflict { refused: Measurement, known: Finding }
 
 pub type Mistake =
@@ -65,16 +70,16 @@ spec fn is_named(marker: MarkerId, name: Name) -> Bool {
 }
 
 // Adds a reading, and any marker that it's the first to name. A refusal changes nothing.
-pub fn Survey.record(edit self, measurement: Measurement) -> ReadingNumber {
+pub fn Survey.record(edit self, measurement: Measurement) -> Recorded {
   spec was = old @store
 
   // The reading is kept as it was given, under a number that no standing one has.
   claim if succeeds and was.is_sound() and @store.is_faithful {
-    @store.standing.get(result) is some(kept)
+    @store.standing.get(result.number) is some(kept)
       and has_markers_of(measurement, kept.difference)
       and kept.difference.mm == measurement.mm
-      and not was.standing.has(result)
-      and identical(@store.standing, was.standing.with_entry(result, kept))
+      and not was.standing.has(result.number)
+      and identical(@store.standing, was.standing.with_entry(result.number, kept))
   }
 
   // It's only a conflict if the standing readings imply another difference.
@@ -99,7 +104,12 @@ pub fn Survey.record(edit self, measurement: Measurement) -> ReadingNumber {
   base = @find_or_add(base_name)
   number = @store.next_number()
   reading = Difference { marker, base, mm: measurement.mm }
-  forest.admit(edit @store, number, reading) catch forest.Contradiction(found) {
+  given = forest.admit(
+    edit @store,
+    number,
+    reading,
+    @tolerance(),
+  ) catch forest.Contradiction(found) {
     // What the forest gives for these markers is what the readings imply.
     proof if was.is_sound() and @store.is_faithful {
       soundness.gives_just_what_the_readings_imply(was.shape, was.standing, found.known)
@@ -114,7 +124,11 @@ pub fn Survey.record(edit self, measurement: Measurement) -> ReadingNumber {
     soundness.admitting_keeps_it_sound(was.shape, @store.shape, was.standing, number, reading)
   }
 
-  number
+  gap = reading.gap(given)
+  if gap == 0 { return Recorded { number } }
+
+  relation = Relation { marker: marker_name, base: base_name, mm: measurement.mm }
+  Recorded { number, miss: Miss { number, relation, gap } }
 }
 
 pub fn Survey.kept_spelling(edit self, name: Name) -> Name {

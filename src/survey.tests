@@ -100,6 +100,31 @@ test "a sum may be larger than any one reading can be" {
   expect survey.note("a", "c", -1) fails Conflict { .. }
 }
 
+test "the largest tolerance still refuses a reading that's further out" {
+  var survey = empty_survey()
+  survey.set_tolerance(Int.max_value())
+  survey.note("a", "b", Int.max_value())
+  expect survey.record(Measurement { marker: "a", base: "b", mm: 0 }).miss?.gap == Int.max_value()
+  expect survey.note("a", "b", each(-1, Int.min_value())) fails Conflict { .. }
+}
+
+test "a reading is judged by the oldest chain, and not by other check readings" {
+  var survey = empty_survey()
+  survey.set_tolerance(5)
+  for mm in [100, 105, 95] { survey.note("a", "b", mm) }
+  expect survey.note("a", "b", each(106, 94)) fails Conflict { .. }
+  expect survey.compare("a", "b") == 100
+}
+
+test "a reading that's out writes its root, itself and the header" {
+  var survey = empty_survey()
+  survey.set_tolerance(5)
+  survey.note_deep_group("m", 10)
+  survey.commit()
+  survey.note("m1000", "m0", 1_000_003)
+  expect survey.pages_written() == 3
+}
+
 test "joining two large groups writes their roots, the reading and the header" {
   var survey = empty_survey()
   survey.note_deep_group("east", 10)
@@ -275,6 +300,22 @@ test "an offset that the readings don't bear out is reported as damage" {
   expect survey.note("a", "b", 10) fails Damaged { what: "the forest disagrees with the readings" }
 }
 
+test "a wrong offset can't hide within the tolerance" {
+  var survey = triangle()
+  survey.set_tolerance(5)
+  survey.damage_link(0, (edit child) => child.offset = 11)
+  expect survey.audit() fails Damaged { what: "the forest disagrees with reading 1" }
+}
+
+test "a miss is only damage if it's beyond the tolerance" {
+  var survey = triangle()
+  survey.set_tolerance(5)
+  survey.damage_reading(3, (edit reading) => reading.difference.mm = each(10, 20))
+  expect survey.audit() == Census { markers: 3, groups: 1, standing: 3, withdrawn: 0 }
+  survey.damage_reading(3, (edit reading) => reading.difference.mm = each(9, 21))
+  expect survey.audit() fails Damaged { what: "the forest disagrees with reading 3" }
+}
+
 test "a withdrawn reading is never shown in a chain, even one that adds up" {
   var survey = triangle()
   survey.damage_reading(1, (edit reading) => reading.is_withdrawn = true)
@@ -446,14 +487,14 @@ fn Pair.record(edit self, typed_marker: Name, typed_base: Name, mm: Int) {
   }
 
   expected = @model.record(marker, base, mm)
-  number = @survey.record(typed) catch Conflict(conflict) {
+  recorded = @survey.record(typed) catch Conflict(conflict) {
     expect expected is none and conflict.known.relation.mm == @model.height(marker, base)
     expect conflict.known.notes() == @model.chain(marker, base)
     expect conflict.refused == Measurement { marker, base, mm }
     return
   }
 
-  expect number == expected
+  expect recorded.number == expected
 }
 
 fn Pair.explain(edit self, typed_marker: Name, typed_base: Name) {

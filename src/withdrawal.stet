@@ -76,7 +76,12 @@ pub fn withdraw(edit store: Store, withdrawn: ReadingNumber) -> Rebuilt {
       continue
     }
 
-    forest.admit(edit store, number, member) catch forest.Contradiction(_found) {
+    _ = forest.admit(
+      edit store,
+      number,
+      member,
+      store.tolerance,
+    ) catch forest.Contradiction(_found) {
       proof if was.is_sound() and store.is_faithful {
         replay_agrees(plan, before, at, _found.known)
       }

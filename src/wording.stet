@@ -3,7 +3,7 @@ import ./audit { Census }
 import ./field_book { Added, BadLine }
 import ./readings { ReadingNumber }
 import ./storage/tables { Tolerance }
-import ./survey { Conflict, Finding, Mistake, Original, Relation }
+import ./survey { Conflict, Finding, Miss, Mistake, Original, Recorded, Relation }
 import ./withdrawal { Rebuilt }
 
 pub fn sentence(relation: Relation) -> Text {
@@ -41,14 +41,24 @@ pub fn conflict(found: Conflict, unsaved: Added? = none) -> Text {
 }
 
 pub fn loaded(added: Added) -> Text {
-  match added.lines.size {
+  summary: Text = match added.lines.size {
     0 => "recorded no readings\n"
-    1 => recorded(added.first)
+    1 => recorded(Recorded { number: added.first })
     else => "recorded readings {added.first} to {added.first + added.lines.size - 1}\n"
   }
+
+  summary + misses(added.misses)
 }
 
-pub fn recorded(number: ReadingNumber) -> Text { "recorded reading {number}\n" }
+pub fn recorded(added: Recorded) -> Text {
+  "recorded reading {added.number}\n" + (added.miss.map(miss) else "")
+}
+
+pub fn misses(found: [Miss]) -> Text { found.map(miss).join("") }
+
+fn miss(found: Miss) -> Text {
+  "reading {found.number}: {sentence(found.relation)} ({found.gap} mm out)\n"
+}
 
 pub fn tolerance(mm: Tolerance) -> Text { "the tolerance is {mm} mm\n" }
 
