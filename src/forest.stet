@@ -140,6 +140,13 @@ pub fn difference(edit store: Store, marker: MarkerId, base: MarkerId) -> Differ
   differences.between(first, second)
 }
 
+// Like `difference`, but it shortens nothing.
+pub fn look_up(edit store: Store, marker: MarkerId, base: MarkerId) -> Difference? {
+  first = climb(edit store, marker)
+  second = climb(edit store, base)
+  differences.between(first.total, second.total)
+}
+
 // Returns how far the marker lies above its root.
 fn climb_and_shorten(edit store: Store, marker: MarkerId) -> Difference {
   spec was = old store.shape

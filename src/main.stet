@@ -13,7 +13,7 @@ import ./storage/pager { InTheWay }
 import ./storage/pages { Damaged }
 import ./storage/tables { OpenError, Tables, Tolerance }
 import ./store { Store }
-import ./survey { Conflict, Measurement, Mistake, Relation, Survey }
+import ./survey { Conflict, Measurement, Mistake, Relation, Survey, WouldRefuse }
 import ./wording
 
 // Nodes, readings and the tolerance only change where the proofs take note of it.
@@ -40,6 +40,7 @@ type Command =
   | withdraw(reading: ReadingNumber)           // withdraw a reading, by its number
   | tolerance(mm: Tolerance?)                  // print or set how far out a reading may be
   | list                                       // print every reading
+  | misses                                     // print the readings that are out, worst first
   | parents(marker: Name)                      // print the stored chain from MARKER to its root
   | check                                      // compare the whole forest with the readings
 
@@ -51,7 +52,7 @@ Options is cli.Cli { store as "STORE", command as "COMMAND" }
 
 table Exit | code: u8 {
   done     | 0
-  no       | 1  // The reading is refused, or the markers are unrelated.
+  no       | 1  // The reading or the change is refused, or the markers are unrelated.
   mistake  | 2
   trouble  | 3  // The disk failed, or the store is damaged.
 }
@@ -81,6 +82,10 @@ fn run(store: Path, command: Command) -> Reply {
     :tolerance(none) => Reply { text: wording.tolerance(Survey.open(store, :reading).tolerance()) }
     :tolerance(some(mm)) => set_tolerance(store, mm)
     :list => list(store)
+    :misses => {
+      var site = Survey.open(store, :reading)
+      Reply { text: wording.misses(site.misses()) }
+    }
     :parents(marker) => {
       var site = Survey.open(store, :reading)
       Reply { text: wording.parents(site.kept_spelling(marker), site.parents(marker)) }
@@ -128,7 +133,10 @@ fn load(store: Path, book: [u8]) -> Reply {
 }
 
 fn set_tolerance(store: Path, mm: Tolerance) -> Reply {
-  change(store, (edit site) => site.set_tolerance(mm))
+  change(store, (edit site) => site.set_tolerance(mm)) catch WouldRefuse(refusal) {
+    return Reply { text: wording.would_refuse(refusal), exit: :no }
+  }
+
   Reply { text: wording.tolerance(mm) }
 }
 

@@ -215,6 +215,39 @@ test "a blunder is refused, whatever smaller misses came before it" with scenari
   })
 }
 
+test "the misses are listed from the worst, and from the oldest among equals" with scenarios {
+  with_trenches(() => { expect run_command("dig misses") == CommandResult {} })
+  with_loops(() => {
+    expect run_command("dig withdraw 4").exit_code == 0
+    expect run_command("dig misses") == printed("""
+      reading 5: floor is 460 mm below nail (5 mm out)
+      reading 3: nail is 452 mm above floor (3 mm out)
+      reading 7: peg is 427 mm above hearth (3 mm out)
+      """)
+  })
+}
+
+test "the tolerance can be lowered as far as the worst miss, and no further" with scenarios {
+  with_loops(() => {
+    before = read_file_bytes("dig/pages")
+    refusal = """
+      reading 5 would be refused: floor is 460 mm below nail
+      that is 5 mm out, because floor is 455 mm below nail
+        reading 2: floor is 35 mm below hearth
+        reading 1: hearth is 420 mm below nail
+      nothing was changed
+      """
+    for mm in [4, 0] {
+      expect run_command("dig tolerance {mm}") == printed(refusal, exit_code: 1)
+    }
+
+    expect read_file_bytes("dig/pages") == before
+    expect run_command("dig withdraw 5").exit_code == 0
+    expect run_command("dig tolerance 3") == printed("the tolerance is 3 mm")
+    expect run_command("dig tolerance 2").stdout.starts_with("reading 3 would be refused")
+  })
+}
+
 test "a contradiction is refused under another spelling of the same name" with scenarios {
   with_trenches(() => {
     expect run_command("dig record S\u{fc}d peg 100") == printed("recorded reading 4")
@@ -396,7 +429,7 @@ fn expect_in_the_way(stranger: Stranger) {
     expect run_command("dig init") == complained(in_the_way)
     for command in [
       "list", "check", "load", "record a b 1", "diff a b", "parents a", "withdraw 1", "tolerance",
-      "tolerance 5",
+      "tolerance 5", "misses",
     ] {
       expect run_command("dig {command}") == complained(no_store)
     }

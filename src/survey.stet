@@ -4,6 +4,7 @@ import ./audit { Census }
 import ./differences { Difference, MarkerId }
 import ./evidence
 import ./forest
+import ./misses { Overrun }
 import ./names { Name }
 import ./nodes
 import ./readings { ReadingNumber }
@@ -38,6 +39,9 @@ pub data Miss { number: ReadingNumber, relation: Relation, gap: i128 }
 pub data Recorded { number: ReadingNumber, miss: Miss? = none }
 
 pub data Conflict { refused: Measurement, known: Finding }
+
+// A change would leave this standing reading in conflict, and no other would be further out.
+pub data WouldRefuse { number: ReadingNumber, conflict: Conflict }
 
 pub type Mistake =
   | unknown_marker(Name)
@@ -139,7 +143,15 @@ pub fn Survey.kept_spelling(edit self, name: Name) -> Name {
 
 pub fn Survey.tolerance(self) -> Tolerance { @store.tolerance }
 
-pub fn Survey.set_tolerance(edit self, tolerance: Tolerance) { @store.write_tolerance(tolerance) }
+pub fn Survey.set_tolerance(edit self, tolerance: Tolerance) {
+  misses.set_tolerance(edit @store, tolerance) catch Overrun(overrun) { fail @refusal(overrun) }
+}
+
+// Returns the standing readings that are out, the worst first, and the oldest first among equals.
+pub fn Survey.misses(edit self) -> List<Miss> {
+  found = misses.list(edit @store)
+  found.map(miss => Miss { number: miss.number, relation: @named(miss.reading), gap: miss.gap() })
+}
 
 pub fn Survey.reading_count(self) -> Size { readings.count(@store.tables) }
 
@@ -228,6 +240,15 @@ fn Survey.finding(edit self, answer: Difference) -> Finding {
   }
 
   Finding { relation: @named(answer), steps }
+}
+
+fn Survey.refusal(edit self, overrun: Overrun) -> WouldRefuse {
+  Relation { marker, base, mm } = @named(overrun.worst.reading)
+  refused = Measurement { marker, base, mm: Int(mm) }
+  WouldRefuse {
+    number: overrun.worst.number,
+    conflict: Conflict { refused, known: @finding(overrun.worst.known) },
+  }
 }
 
 fn Survey.named(edit self, difference: Difference) -> Relation {

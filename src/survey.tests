@@ -125,6 +125,31 @@ test "a reading that's out writes its root, itself and the header" {
   expect survey.pages_written() == 3
 }
 
+test "the tolerance is printed and raised without reading any page but the header" {
+  var survey = empty_survey()
+  survey.note_deep_group("m", 8)
+  survey.set_tolerance(5)
+  survey.commit()
+  _ = take survey
+  for at in page_size..Fs.files["dig/pages"].size by page_size { Fs.files["dig/pages"][at] ^= 1 }
+
+  var reopened = Survey.open("dig", :writing)
+  expect reopened.tolerance() == 5
+  reopened.set_tolerance(each(5, 6))
+  expect reopened.pages_written() == 1
+  expect reopened.set_tolerance(4) fails Damaged { .. }
+}
+
+test "listing the misses or lowering the tolerance shortens nothing" {
+  var survey = empty_survey()
+  survey.set_tolerance(5)
+  survey.note_deep_group("m", 4)
+  survey.note("m0", "m15", -227)
+  expect survey.misses().map(miss => miss.gap) == [2]
+  survey.set_tolerance(2)
+  expect survey.parents("m0").size == 4
+}
+
 test "joining two large groups writes their roots, the reading and the header" {
   var survey = empty_survey()
   survey.note_deep_group("east", 10)
@@ -314,6 +339,13 @@ test "a miss is only damage if it's beyond the tolerance" {
   expect survey.audit() == Census { markers: 3, groups: 1, standing: 3, withdrawn: 0 }
   survey.damage_reading(3, (edit reading) => reading.difference.mm = each(9, 21))
   expect survey.audit() fails Damaged { what: "the forest disagrees with reading 3" }
+}
+
+test "a reading between separate groups is damage, and not a miss" {
+  var survey = triangle()
+  survey.note("x", "y", 1)
+  survey.damage_reading(3, (edit reading) => reading.difference.base = MarkerId(3))
+  expect survey.misses() fails Damaged { what: "the forest disagrees with reading 3" }
 }
 
 test "a withdrawn reading is never shown in a chain, even one that adds up" {

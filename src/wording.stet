@@ -3,7 +3,7 @@ import ./audit { Census }
 import ./field_book { Added, BadLine }
 import ./readings { ReadingNumber }
 import ./storage/tables { Tolerance }
-import ./survey { Conflict, Finding, Miss, Mistake, Original, Recorded, Relation }
+import ./survey { Conflict, Finding, Miss, Mistake, Original, Recorded, Relation, WouldRefuse }
 import ./withdrawal { Rebuilt }
 
 pub fn sentence(relation: Relation) -> Text {
@@ -38,6 +38,10 @@ pub fn conflict(found: Conflict, unsaved: Added? = none) -> Text {
 
   gap = (refused.mm - found.known.relation.mm).abs()
   "refused: {sentence(refused)}\nthat is {gap} mm out, because {finding(found.known, unsaved)}"
+}
+
+pub fn would_refuse(found: WouldRefuse) -> Text {
+  "reading {found.number} would be {conflict(found.conflict)}nothing was changed\n"
 }
 
 pub fn loaded(added: Added) -> Text {
