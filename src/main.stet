@@ -76,9 +76,7 @@ fn run(store: Path, command: Command) -> Reply {
     :record(marker, base, mm) => record(store, Measurement { marker, base, mm })
     :load(file) => load(store, read_book(file))
     :diff(marker, base, options) => diff(store, marker, base, options.brief)
-    :withdraw(number) => Reply {
-      text: wording.withdrawn(number, change(store, (edit site) => site.withdraw(number))),
-    }
+    :withdraw(number) => withdraw(store, number)
     :tolerance(none) => Reply { text: wording.tolerance(Survey.open(store, :reading).tolerance()) }
     :tolerance(some(mm)) => set_tolerance(store, mm)
     :list => list(store)
@@ -130,6 +128,14 @@ fn load(store: Path, book: [u8]) -> Reply {
   }
 
   Reply { text: wording.loaded(added) }
+}
+
+fn withdraw(store: Path, number: ReadingNumber) -> Reply {
+  rebuilt = change(store, (edit site) => site.withdraw(number)) catch WouldRefuse(refusal) {
+    return Reply { text: wording.would_refuse(refusal), exit: :no }
+  }
+
+  Reply { text: wording.withdrawn(number, rebuilt) }
 }
 
 fn set_tolerance(store: Path, mm: Tolerance) -> Reply {

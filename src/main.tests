@@ -248,6 +248,53 @@ test "the tolerance can be lowered as far as the worst miss, and no further" wit
   })
 }
 
+test "a withdrawal that would leave a reading beyond the tolerance is refused" with scenarios {
+  with_loops(() => {
+    before = read_file_bytes("dig/pages")
+    refusal = """
+      reading 5 would be refused: floor is 460 mm below nail
+      that is 8 mm out, because floor is 452 mm below nail
+        reading 3: floor is 452 mm below nail
+      nothing was changed
+      """
+    expect run_command("dig withdraw 2") == printed(refusal, exit_code: 1)
+    expect read_file_bytes("dig/pages") == before
+
+    // Reading 4 would be 6 mm out.
+    for remedy in each("withdraw 5,withdraw 4", "tolerance 8").split(',') {
+      expect run_command("dig {remedy}").exit_code == 0
+    }
+
+    expect run_command("dig withdraw 2") == printed("""
+      withdrew reading 2; its group of 4 markers still holds together
+      reading 3 takes its place, which shifts differences by 3 mm
+      """)
+    expect run_command("dig diff nail floor --brief") == printed("nail is 452 mm above floor")
+  })
+}
+
+test "a reading that takes another's place is no longer out" with scenarios {
+  with_loops(() => {
+    expect run_command("dig withdraw 6") == printed("""
+      withdrew reading 6; its group of 4 markers still holds together
+      reading 7 takes its place, which shifts differences by 3 mm
+      """)
+    expect run_command("dig misses") == printed("""
+      reading 5: floor is 460 mm below nail (5 mm out)
+      reading 3: nail is 452 mm above floor (3 mm out)
+      reading 4: hearth is 38 mm above floor (3 mm out)
+      """)
+  })
+}
+
+test "withdrawing a check reading shifts nothing" with scenarios {
+  number = each(3, 8)
+  with_loops(() => {
+    expect run_command("dig withdraw {number}")
+      == printed("withdrew reading {number}; its group of 4 markers still holds together")
+  })
+}
+
 test "a contradiction is refused under another spelling of the same name" with scenarios {
   with_trenches(() => {
     expect run_command("dig record S\u{fc}d peg 100") == printed("recorded reading 4")

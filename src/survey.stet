@@ -163,13 +163,15 @@ pub fn Survey.original(edit self, number: ReadingNumber) -> Original {
   Original { relation: @named(reading.difference), is_withdrawn: reading.is_withdrawn }
 }
 
+// After a WouldRefuse, the survey is as the withdrawal would have left it, and mustn't be
+// committed.
 pub fn Survey.withdraw(edit self, number: ReadingNumber) -> Rebuilt {
   claim if succeeds and (old @store).is_sound() and @store.is_faithful {
     withdrawal.has_withdrawn(@store, old @store, number)
   }
 
   if @original(number).is_withdrawn { fail Mistake.already_withdrawn(number) }
-  withdrawal.withdraw(edit @store, number)
+  withdrawal.withdraw(edit @store, number) catch Overrun(overrun) { fail @refusal(overrun) }
 }
 
 // It's what the standing readings imply for the markers that the index gave for these names.

@@ -258,6 +258,13 @@ test "a group holds together until the last reading across it is withdrawn" {
   expect survey.compare("a", "c") == 16
 }
 
+test "a withdrawal can leave a reading twice the largest tolerance out, and is then refused" {
+  var survey = empty_survey()
+  survey.set_tolerance(Int.max_value())
+  for mm in [0, Int.max_value(), -Int.max_value()] { survey.note("a", "b", mm) }
+  expect survey.withdraw(1) fails WouldRefuse { number: 3, .. }
+}
+
 test "a withdrawal leaves another group's pages alone" {
   var survey = empty_survey()
   survey.note_deep_group("large", 10)

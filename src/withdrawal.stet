@@ -2,8 +2,10 @@
 part proofs/withdrawal
 
 import ./differences { Difference, MarkerId }
+import ./evidence
 import ./forest
 import ./group_readings { Member, are_members }
+import ./misses { Miss, Overrun }
 import ./nodes { Group }
 import ./readings { Reading, ReadingNumber }
 import ./shapes
@@ -12,7 +14,10 @@ import ./storage/pages { Damaged }
 import ./store { Standing, Store, tables_failed }
 
 // The group had `marker_count` markers. If `is_split`, they're now in two groups.
-pub data Rebuilt { marker_count: Size, is_split: Bool }
+pub data Rebuilt { marker_count: Size, is_split: Bool, shift: Shift? = none }
+
+// The reading that took the withdrawn one's place had been `mm` millimeters out.
+pub data Shift { successor: ReadingNumber, mm: i128 }
 
 pub spec fn has_withdrawn(now: Store, was: Store, withdrawn: ReadingNumber) -> Bool {
   was.standing.get(withdrawn) is some(gone)
@@ -38,6 +43,8 @@ spec fn keeps_other_groups(now: Store, was: Store, group: MarkerId) -> Bool {
     }
 }
 
+// An Overrun leaves the group rebuilt, so that the chain can be shown as it would be. The store
+// mustn't be committed then.
 pub fn withdraw(edit store: Store, withdrawn: ReadingNumber) -> Rebuilt {
   spec was = old store
   claim store.continues(was)
@@ -66,6 +73,10 @@ pub fn withdraw(edit store: Store, withdrawn: ReadingNumber) -> Rebuilt {
   store.write_reading(withdrawn, Reading { difference, earlier: [none, none], is_withdrawn: true })
   proof if was.is_sound() and store.is_faithful { replay_starts(plan, store) }
 
+  // No reading was out by more than the tolerance, and no difference shifts by more than that. So a
+  // reading that's now out by over twice as much is damage.
+  limit = 2 * i128(store.tolerance)
+  var worst: Miss? = none
   for at, (number, member) in members {
     invariant store.continues(apart)
     invariant if was.is_sound() and store.is_faithful { plan.is_replayed(store, at) }
@@ -76,12 +87,7 @@ pub fn withdraw(edit store: Store, withdrawn: ReadingNumber) -> Rebuilt {
       continue
     }
 
-    _ = forest.admit(
-      edit store,
-      number,
-      member,
-      store.tolerance,
-    ) catch forest.Contradiction(_found) {
+    known = forest.admit(edit store, number, member, limit) catch forest.Contradiction(_found) {
       proof if was.is_sound() and store.is_faithful {
         replay_agrees(plan, before, at, _found.known)
       }
@@ -89,15 +95,34 @@ pub fn withdraw(edit store: Store, withdrawn: ReadingNumber) -> Rebuilt {
       fail Damaged { what: "reading {number} contradicts the ones before it" }
     }
 
+    if member.gap(known) > (worst?.gap() else store.tolerance) {
+      worst = Miss { number, reading: member, known }
+    }
+
     proof if was.is_sound() and store.is_faithful { replay_advances(plan, before, store, at) }
   }
 
   proof if was.is_sound() and store.is_faithful { replay_ends(plan, store) }
+  if worst is some(miss) { fail Overrun { worst: miss } }
+
   remaining = forest.climb(edit store, difference.marker).group
   Rebuilt {
     marker_count: group.marker_count,
     is_split: remaining.marker_count < group.marker_count,
+    shift: shift_without(edit store, withdrawn, difference),
   }
+}
+
+// The withdrawn reading and its successor were on one loop, so the first is now out by as much as
+// the second was.
+fn shift_without(edit store: Store, withdrawn: ReadingNumber, reading: Difference) -> Shift? {
+  known = try forest.look_up(edit store, reading.marker, reading.base)
+  if known == reading { return none }
+
+  // If older readings connect its markers, no chain used it.
+  successor = evidence.bridge(edit store, reading.marker, reading.base).number
+  if successor < withdrawn { return none }
+  Shift { successor, mm: reading.gap(known) }
 }
 
 // Leaves each marker of a group alone.

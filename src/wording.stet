@@ -74,7 +74,9 @@ pub fn listed(number: ReadingNumber, reading: Original) -> Text {
 pub fn withdrawn(number: ReadingNumber, rebuilt: Rebuilt) -> Text {
   markers = rebuilt.marker_count.with_commas()
   outcome = if rebuilt.is_split { "split in two" } else { "still holds together" }
-  "withdrew reading {number}; its group of {markers} markers {outcome}\n"
+  text = "withdrew reading {number}; its group of {markers} markers {outcome}\n"
+  shift = rebuilt.shift else return text
+  text + "reading {shift.successor} takes its place, which shifts differences by {shift.mm} mm\n"
 }
 
 pub fn parents(marker: Str, links: [Relation]) -> Text {
