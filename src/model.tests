@@ -4,7 +4,12 @@
 // `marker` lies `mm` above `base`.
 pub data Note { number: Int, marker: Text, base: Text, mm: i128 }
 
-pub data Notebook { standing: List<Note> = [], markers: Set<Text> = Set(), count: Int = 0 }
+pub data Notebook {
+  standing: List<Note> = [],
+  markers: Set<Text> = Set(),
+  count: Int = 0,
+  tolerance: Int = 0,
+}
 
 // The ways to spell one name, written out by hand.
 pub data Spellings { composed: Text, decomposed: Text, others: List<Text> = [] }
@@ -43,12 +48,12 @@ pub fn Notebook.meaning(self, typed: Text) -> Text {
 // Returns the chain of the oldest readings that connect two markers.
 pub fn Notebook.chain(self, start: Str, end: Str) -> List<Note>? {
   for count in 0..=@standing.size {
-    if search(@standing[..count], start, end) is not none {
+    if connects(@standing[..count], start, end) {
       if count == 0 { return [] }
 
       // The chain needs this reading, and older ones on each side of it.
       note = @standing[count - 1]
-      is_forward = search(@standing[..count - 1], start, note.marker) is not none
+      is_forward = connects(@standing[..count - 1], start, note.marker)
       step = if is_forward { note } else { note.turned() }
       return (try @chain(start, step.marker)) + [step] + (try @chain(step.base, end))
     }
@@ -59,7 +64,7 @@ pub fn Notebook.chain(self, start: Str, end: Str) -> List<Note>? {
 
 // Returns the reading's number, or none if it's refused.
 pub fn Notebook.record(edit self, marker: Str, base: Str, mm: Int) -> Int? {
-  if @height(marker, base) is some(known) and known != mm { return none }
+  if @height(marker, base) is some(known) and (known - mm).abs() > @tolerance { return none }
 
   @count += 1
   @standing.push(Note { number: @count, marker, base, mm })
@@ -68,25 +73,77 @@ pub fn Notebook.record(edit self, marker: Str, base: Str, mm: Int) -> Int? {
   @count
 }
 
-pub fn Notebook.height(self, marker: Str, base: Str) -> i128? { search(@standing, marker, base) }
+pub fn Notebook.height(self, marker: Str, base: Str) -> i128? { @heights_above(base).get(marker) }
 
-// Returns the height of each marker in the base's group.
-pub fn Notebook.heights_above(self, base: Str) -> Map<Text, i128> { spread(@standing, base) }
-
-fn search(notes: [Note], marker: Str, base: Str) -> i128? { spread(notes, base).get(marker) }
-
-// Calls the base's height 0, and spreads heights along the readings until no more are found.
-fn spread(notes: [Note], base: Str) -> Map<Text, i128> {
-  var heights = Map<Text, i128>()
+// Returns the height of each marker in the base's group. It calls the base's height 0, and each
+// time goes on by the oldest reading that leads to another marker.
+pub fn Notebook.heights_above(self, base: Str) -> Map<Text, i128> {
+  var heights = Map<Text, i128>(), unused = copy @standing
   heights[base] = 0
-  loop {
-    known = heights.size
-    for note in notes {
-      if heights.get(note.base) is some(height) { heights[note.marker] = height + note.mm }
-      if heights.get(note.marker) is some(height) { heights[note.base] = height - note.mm }
+  while unused.find_where(note => heights.has(note.marker) != heights.has(note.base)) is some(at) {
+    note = unused.remove(at)
+    step = if heights.has(note.base) { note } else { note.turned() }
+    heights[step.marker] = heights[step.base] + step.mm
+  }
+
+  heights
+}
+
+// Returns how far a standing reading is out.
+pub fn Notebook.gap(self, note: Note) -> i128 {
+  known = @height(note.marker, note.base) else panic("the reading itself connects them")
+  (note.mm - known).abs()
+}
+
+// Returns each reading that's out with its gap, the worst first, and the oldest first among equals.
+pub fn Notebook.misses(self) -> List<(Note, i128)> {
+  var heights = Map<Text, i128>(), found = List<(Note, i128)>()
+  for note in @standing {
+    if not heights.has(note.base) {
+      for marker, height in @heights_above(note.base) { heights[marker] = height }
     }
 
-    if heights.size == known { return heights }
+    gap = (heights[note.marker] - heights[note.base] - note.mm).abs()
+    if gap > 0 {
+      found.insert(found.count(((_, other)) => other >= gap), (note, gap))
+    }
+  }
+
+  found
+}
+
+// Returns the reading that a change is refused for, if it would leave the notebook like this.
+pub fn Notebook.objection(self) -> Note? {
+  (note, gap) = try @misses().first()
+  if gap > @tolerance { note } else { none }
+}
+
+// Returns the oldest reading that reconnects the group, if chains used the one at this position.
+pub fn Notebook.successor(self, position: Size) -> Note? {
+  gone = @standing[position]
+  var others = copy @standing[..position]
+  if connects(others, gone.marker, gone.base) { return none }
+
+  for note in @standing[position + 1..] {
+    others.push(note)
+    if connects(others, gone.marker, gone.base) { return note }
+  }
+
+  none
+}
+
+// Spreads along the readings until no more markers are found.
+fn connects(notes: [Note], start: Str, end: Str) -> Bool {
+  var reached = Set<Text>()
+  reached.add(end)
+  loop {
+    known = reached.size
+    for note in notes {
+      if reached.has(note.base) { reached.add(note.marker) }
+      if reached.has(note.marker) { reached.add(note.base) }
+    }
+
+    if reached.size == known { return reached.has(start) }
   }
 }
 

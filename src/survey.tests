@@ -6,6 +6,7 @@ import ./model { Note, Notebook, spelled_names }
 import ./nodes { Child, Group }
 import ./readings { Reading }
 import ./storage/pages { Damaged, page_size }
+import ./withdrawal { Shift }
 
 with Fs, Disk, FileInfo, FileControl = FakeDisk.new(), Log = FakeLog {}
 
@@ -476,6 +477,7 @@ fn Survey.damage(edit self, field: Field, nth: Size, value: Size) {
 
 test "if the audit passes a store with a wrong field, it still answers by its readings" {
   var survey = two_squares()
+  survey.set_tolerance(each(0, 3))
   survey.damage(each(Field.all), each(0..9), each(0..=9))
   census = survey.audit() catch Damaged(_) { return }
 
@@ -507,9 +509,14 @@ data Pair { survey: Survey, model: Notebook = Notebook {}, saved: Notebook = Not
 
 type Peg = Int where 0 <= it < 12
 
+type Slip = Int where -9 <= it <= 9
+type Allowance = Int where 0 <= it <= 9
+
 type Action =
   | record(marker: Peg, base: Peg, mm: Int)
   | confirm(marker: Peg, base: Peg)  // Records what's known already, which closes a loop.
+  | miss(marker: Peg, base: Peg, out_by: Slip)  // Records nearly that.
+  | set_tolerance(Allowance)
   | explain(marker: Peg, base: Peg)
   | withdraw(choice: u8)
   | commit
@@ -534,6 +541,9 @@ fn Pair.record(edit self, typed_marker: Name, typed_base: Name, mm: Int) {
   }
 
   expect recorded.number == expected
+  gap = @model.gap(Note { number: recorded.number, marker, base, mm })
+  miss = Miss { number: recorded.number, relation: Relation { marker, base, mm }, gap }
+  expect recorded.miss == if gap > 0 { miss } else { none }
 }
 
 fn Pair.explain(edit self, typed_marker: Name, typed_base: Name) {
@@ -550,23 +560,67 @@ fn Pair.explain(edit self, typed_marker: Name, typed_base: Name) {
   expect finding?.notes() == @model.chain(marker, base)
 }
 
-fn Pair.confirm(edit self, marker: Name, base: Name) {
+fn Pair.confirm(edit self, marker: Name, base: Name, out_by: Int = 0) {
   known = @model.height(@model.meaning(marker), @model.meaning(base)) else return
-  if Int.of(known) is some(mm) { @record(marker, base, mm) }
+  if Int.of(known + out_by) is some(mm) { @record(marker, base, mm) }
 }
 
-fn Pair.withdraw(edit self, choice: Int) {
-  if @model.standing.is_empty() { return }
+fn WouldRefuse.expect_from(self, would_be: Notebook) {
+  note = would_be.objection() else panic("the model allows the change")
+  refused = Measurement { marker: note.marker, base: note.base, mm: Int(note.mm) }
+  expect @number == note.number and @conflict.refused == refused
+  expect @conflict.known.relation.mm == would_be.height(note.marker, note.base)
+  expect @conflict.known.notes() == would_be.chain(note.marker, note.base)
+}
+
+fn Pair.set_tolerance(edit self, tolerance: Tolerance) {
+  would_be = Notebook { ..@model, tolerance }
+  @survey.set_tolerance(tolerance) catch WouldRefuse(refusal) {
+    refusal.expect_from(would_be)
+    return
+  }
+
+  expect would_be.objection() is none
+  @model = would_be
+}
+
+// A refusal spoils the open survey, so all that came before one is saved, and then opened again.
+fn Pair.after_withdrawing(take self, choice: Int) -> Pair {
+  if @model.standing.is_empty() { return self }
 
   position = choice % @model.standing.size
+  var would_be = copy @model
+  number = would_be.standing.remove(position).number
+  if would_be.objection() is none {
+    @withdraw(position)
+    return self
+  }
+
+  @commit()
+  _ = @survey.withdraw(number) catch WouldRefuse(refusal) {
+    refusal.expect_from(would_be)
+    return @reopened()
+  }
+
+  panic("the model refuses the withdrawal")
+}
+
+fn Pair.withdraw(edit self, position: Size) {
   note = copy @model.standing[position]
   group = @model.heights_above(note.marker)
   others = @model.markers.filter(other => not group.has(other))
   links_before = others.map(other => @survey.parents(other))
 
+  shift = @model.successor(position)
+    .map(successor => Shift { successor: successor.number, mm: @model.gap(successor) })
   _ = @model.standing.remove(position)
   is_split = @model.height(note.marker, note.base) is none
-  expect @survey.withdraw(note.number) == Rebuilt { marker_count: group.size, is_split }
+  expect @survey.withdraw(note.number) == Rebuilt {
+    marker_count: group.size,
+    is_split,
+    shift: if shift?.mm == 0 { none } else { shift },
+  }
+
   expect others.map(other => @survey.parents(other)) == links_before
 }
 
@@ -580,6 +634,15 @@ fn Pair.reopened(take self) -> Pair {
   Pair { survey, saved, .. } = take self
   _ = take survey
   Pair { survey: Survey.open("dig", :writing), model: saved, saved }
+}
+
+fn Pair.expect_same_misses(edit self) {
+  expect @survey.tolerance() == @model.tolerance
+  expect @survey.misses() == @model.misses().map(((note, gap)) => Miss {
+    number: note.number,
+    relation: Relation { marker: note.marker, base: note.base, mm: note.mm },
+    gap,
+  })
 }
 
 // Compares the stored chains with the model's groups, and shortens none of them.
@@ -601,6 +664,7 @@ fn Pair.expect_same_groups(edit self) {
     }
   }
 
+  @expect_same_misses()
   expect @survey.audit() == Census {
     markers: @model.markers.size,
     groups: roots.size,
@@ -617,7 +681,9 @@ fn play(take start: Pair, pegs: [Name], actions: [Action]) {
       :record(marker, base, mm) => pair.record(pegs[marker], pegs[base], mm)
       :confirm(marker, base) => pair.confirm(pegs[marker], pegs[base])
       :explain(marker, base) => pair.explain(pegs[marker], pegs[base])
-      :withdraw(choice) => pair.withdraw(choice)
+      :miss(marker, base, out_by) => pair.confirm(pegs[marker], pegs[base], out_by)
+      :set_tolerance(mm) => pair.set_tolerance(mm)
+      :withdraw(choice) => pair = pair.after_withdrawing(choice)
       :commit => pair.commit()
       :reopen(commits_first) => {
         if commits_first { pair.commit() }
@@ -641,6 +707,45 @@ test "the engine agrees with a plain list of readings" (starts_deep: Bool, actio
   }
 
   play(pair, List.filled_by(12, number => peg(number)), actions)
+}
+
+// Returns what a user is told for each pair of these markers.
+fn Survey.differences_among(edit self, markers: [Name]) -> Map<(Text, Text), i128> {
+  var told = Map<(Text, Text), i128>()
+  for marker in markers {
+    for base in markers {
+      if (@compare(marker, base) catch Mistake(_) { none }) is some(mm) {
+        told[(marker, base)] = mm
+      }
+    }
+  }
+
+  told
+}
+
+// Few pegs and small readings make many loops, ties, shifts and refusals.
+test "on noisy loops the engine agrees with the list, and no reading strays or moves a difference" {
+  var rng = random.new(each(0..12)), pair = Pair { survey: empty_survey() }
+  pegs = List.filled_by(3 + rng.below(5), number => peg(number))
+  pair.set_tolerance(5)
+  for _ in 0..120 {
+    match rng.below(10) {
+      0 => pair.set_tolerance(rng.below(8))
+      1..=4 => pair = pair.after_withdrawing(rng.below(1 + pair.model.standing.size / 2))
+      else => {
+        before = pair.survey.differences_among(pegs)
+        pair.record(pegs[rng.below(pegs.size)], pegs[rng.below(pegs.size)], rng.below(7) - 3)
+        after = pair.survey.differences_among(pegs)
+        for markers, mm in before { expect after.get(markers) == mm }
+      }
+    }
+
+    pair.expect_same_groups()
+    told = pair.survey.differences_among(pegs)
+    for note in pair.model.standing {
+      expect (told[(note.marker, note.base)] - note.mm).abs() <= pair.survey.tolerance()
+    }
+  }
 }
 
 // Each bit of `earlier` says whether an earlier build made a marker with one of the spellings.
@@ -694,7 +799,7 @@ test "the engine agrees with the list on a store of many pages, as it's closed a
         0 => pair.record(peg(marker), peg(base), rng.below(2000) - 1000)
         1 => pair.confirm(peg(marker), peg(base))
         2 => pair.explain(peg(marker), peg(base))
-        else => pair.withdraw(rng.below(1000))
+        else => pair = pair.after_withdrawing(rng.below(1000))
       }
     }
 
