@@ -668,6 +668,41 @@ test "a load that grows the file happens completely or not at all" with scenario
   })
 }
 
+const loop_state: List<Text> = ["dig tolerance", "dig misses", "dig check", "dig list"]
+
+// Each of these succeeds alone, but some refuse others.
+table LoopChange | arguments: Str {
+  raise          | "dig tolerance 9"
+  lower          | "dig tolerance 3"
+  record_miss    | "dig record nail floor 450"
+  shift          | "dig withdraw 6"
+  rival_miss     | "dig record peg nail 14"
+}
+
+// The worst miss is 3 mm, and the tolerance is 5.
+fn with_slack(scene: fn()) {
+  with_loops(() => {
+    expect run_command("dig withdraw 5").exit_code == 0
+    scene()
+  })
+}
+
+test "a store's first tolerance is set completely or not at all" with scenarios {
+  with_trenches(() => check_all_or_nothing("dig tolerance 5", reads: loop_state))
+}
+
+test "a lower tolerance, a miss or a shift happens completely or not at all" with scenarios {
+  command = each(LoopChange.lower, LoopChange.record_miss, LoopChange.shift)
+  with_slack(() => check_all_or_nothing(command.arguments, reads: loop_state))
+}
+
+test "two commands at once can't leave a reading beyond the tolerance" (
+  first: LoopChange,
+  second: LoopChange,
+) with scenarios {
+  with_slack(() => check_concurrent(first.arguments, second.arguments, reads: loop_state))
+}
+
 table Concurrent | arguments: Str {
   join           | "dig record a peg1 7"
   rival_join     | "dig record b peg2 7"
