@@ -259,6 +259,13 @@ test "a group holds together until the last reading across it is withdrawn" {
   expect survey.compare("a", "c") == 16
 }
 
+test "a refused withdrawal names the worst reading, and the oldest among equals" {
+  var survey = empty_survey()
+  survey.set_tolerance(5)
+  for mm in [100, 104, 98, 96, 96] { survey.note("a", "b", mm) }
+  expect survey.withdraw(1) fails WouldRefuse { number: 4, .. }
+}
+
 test "a withdrawal can leave a reading twice the largest tolerance out, and is then refused" {
   var survey = empty_survey()
   survey.set_tolerance(Int.max_value())
