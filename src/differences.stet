@@ -49,7 +49,18 @@ pub fn Difference.followed_by(self, next: Difference) -> Difference {
 }
 
 // Returns how far a reading is out, given the difference that's known for its two markers.
-pub fn Difference.gap(self, known: Difference) -> i128 { (@mm - known.mm).abs() }
+pub fn Difference.gap(self, known: Difference) -> i128 {
+  claim result == distance(@mm, known.mm)
+
+  (@mm - known.mm).abs()
+}
+
+pub spec fn distance(first: Int, second: Int) -> Int { max(first - second, second - first) }
+
+// How far the difference is from what these heights make it.
+pub spec fn Difference.error(self, heights: Heights) -> Int {
+  distance(heights.at(@marker) - heights.at(@base), @mm)
+}
 
 // Returns how far one marker lies above another, given how far each lies above its group's root.
 // Returns none if the roots differ.
@@ -81,14 +92,14 @@ pub fn judge(
   claim (result is :joins(_)) == (first.base != second.base)
   claim if result is :joins(roots) { roots.marker == first.base and roots.base == second.base }
 
-  // A join says just what the reading does. Otherwise it must be true to pass, and must be false to
-  // be refused.
+  // A join says just what the reading does. Otherwise it must be within the tolerance of the truth
+  // to pass, and must be beyond it to be refused.
   claim every heights: Heights {
     if first.holds(heights) and second.holds(heights) {
       match result {
         :joins(roots) => roots.holds(heights) == reading.holds(heights)
-        :agrees(_) => reading.holds(heights)
-        :conflicts(known) => known.holds(heights) and not reading.holds(heights)
+        :agrees(known) => known.holds(heights) and reading.error(heights) <= tolerance
+        :conflicts(known) => known.holds(heights) and reading.error(heights) > tolerance
       }
     }
   }

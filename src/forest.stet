@@ -142,6 +142,11 @@ pub fn difference(edit store: Store, marker: MarkerId, base: MarkerId) -> Differ
 
 // Like `difference`, but it shortens nothing.
 pub fn look_up(edit store: Store, marker: MarkerId, base: MarkerId) -> Difference? {
+  claim store.is_unchanged_since(old store)
+  claim if store.shape.is_balanced() and store.is_faithful {
+    if succeeds { is_answer_in(store.shape, marker, base, result) } else { tables_failed() }
+  }
+
   first = climb(edit store, marker)
   second = climb(edit store, base)
   differences.between(first.total, second.total)
@@ -223,14 +228,19 @@ pub fn admit(
   tolerance: i128,
 ) -> Difference {
   spec was = old store.shape
+  require tolerance >= 0
   claim store.continues(old store)
 
-  // An accepted reading is stored, the forest gives it, and no other difference changes.
+  // An accepted reading is stored, the forest is within the tolerance of it, and no known
+  // difference changes.
   claim if succeeds and was.is_balanced() and store.is_faithful {
     has_admitted(store, old store, number, reading)
+      and is_answer_in(store.shape, reading.marker, reading.base, result)
+      and store.shape.gap(reading) <= tolerance
   }
 
-  // Unless the tables fail, it's only refused for another difference that the forest gives.
+  // Unless the tables fail, it's only refused for a difference that the forest gives, beyond the
+  // tolerance.
   claim if fails and was.is_balanced() and store.is_faithful {
     tables_failed() or fails Contradiction(_)
   }
@@ -241,13 +251,15 @@ pub fn admit(
         was.gives(found.known)
           and found.known.marker == reading.marker
           and found.known.base == reading.base
-          and found.known.mm != reading.mm
+          and was.gap(reading) > tolerance
       }
   }
 
-  // A reading that could be true isn't refused.
+  // A reading that could be within the tolerance of the truth isn't refused.
   claim every heights: Heights {
-    if nodes_read_fit(heights) and reading.holds(heights) { never fails Contradiction(_) }
+    if nodes_read_fit(heights) and reading.error(heights) <= tolerance {
+      never fails Contradiction(_)
+    }
   }
 
   claim if fails Contradiction(_) { nodes.write never called and readings.write never called }
@@ -260,10 +272,10 @@ pub fn admit(
     }
   }
 
-  // Once a reading is accepted, it follows from the forest.
+  // Once a reading is accepted, the forest is within the tolerance of it.
   claim every heights: Heights {
     if succeeds and nodes_read_fit(heights) and nodes_written_fit(heights) {
-      reading.holds(heights)
+      reading.error(heights) <= tolerance
     }
   }
 
@@ -288,6 +300,10 @@ pub fn admit(
 
       [first.group.newest, second.group.newest]
     }
+  }
+
+  prove if was.is_balanced() and store.is_faithful {
+    Reading { difference: reading, earlier } == as_stored(reading, was)
   }
 
   store.write_reading(number, Reading { difference: reading, earlier })

@@ -1,7 +1,7 @@
 // The whole forest as one value, for proofs.
 part proofs/shapes
 
-import ./differences { Difference, Heights, MarkerId }
+import ./differences { Difference, Heights, MarkerId, distance }
 import ./nodes { Group, Node }
 import ./readings { ReadingNumber }
 
@@ -69,6 +69,11 @@ pub spec fn Shape.gives(self, difference: Difference) -> Bool {
     and @height(difference.marker) - @height(difference.base) == difference.mm
 }
 
+// How far a reading is out, if its markers are related.
+pub spec fn Shape.gap(self, reading: Difference) -> Int {
+  distance(@height(reading.marker) - @height(reading.base), reading.mm)
+}
+
 pub spec fn Shape.is_alone(self, marker: MarkerId) -> Bool { @node(marker) == :root(Group {}) }
 
 // The newest reading of the marker's group.
@@ -107,6 +112,22 @@ pub spec fn Shape.heights_within(self, group: MarkerId, others: Heights) -> Heig
   }
 }
 
+// These heights for the markers in a group, and the links' own for those outside it.
+pub spec fn Shape.heights_outside(self, group: MarkerId, inside: Heights) -> Heights {
+  opaque
+
+  claim every marker: MarkerId { result.at(marker) == @height_outside(group, inside, marker) }
+
+  Heights {
+    by_marker: range_list(0, (1 << 56) + 1)
+      .map(id => if 0 <= id <= 1 << 56 { @height_outside(group, inside, MarkerId(id)) } else { 0 }),
+  }
+}
+
+spec fn Shape.height_outside(self, group: MarkerId, inside: Heights, marker: MarkerId) -> Int {
+  if @relates(marker, group) { inside.at(marker) } else { @height(marker) }
+}
+
 spec fn Shape.height_within(self, group: MarkerId, others: Heights, marker: MarkerId) -> Int {
   if @relates(marker, group) { @height(marker) } else { others.at(marker) }
 }
@@ -129,12 +150,13 @@ pub spec fn Shape.is_touched_by(self, reading: Difference, marker: MarkerId) -> 
   @relates(marker, reading.marker) or @relates(marker, reading.base)
 }
 
-// The groups of the reading's two markers are now one, under one of their roots, and give the
-// reading. Each old group has moved as a whole, if at all, and only those two roots have changed.
+// The groups of the reading's two markers are now one, under one of their roots, and if they were
+// two they give the reading. Each old group has moved as a whole, if at all, and only those two
+// roots have changed.
 pub spec fn Shape.extends(self, was: Shape, number: ReadingNumber, reading: Difference) -> Bool {
   (first, second, top) = (was.root(reading.marker), was.root(reading.base), @root(reading.marker))
   @is_balanced()
-    and @gives(reading)
+    and (first == second or @gives(reading))
     and (top == first or top == second)
     and @newest(top) == number
     and every marker: MarkerId {

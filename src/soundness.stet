@@ -2,7 +2,7 @@
 part proofs/soundness
 
 import ./chains
-import ./differences { Difference, Heights, MarkerId }
+import ./differences { Difference, Heights, MarkerId, distance }
 import ./forest { as_stored }
 import ./readings { Reading, ReadingNumber }
 import ./shapes { Shape }
@@ -12,13 +12,48 @@ pub spec fn readings_hold(standing: Standing, heights: Heights) -> Bool {
   every _, reading in standing { reading.difference.holds(heights) }
 }
 
-// Whatever the true heights are, if the readings are right then so is this difference. This is the
-// meaning of the readings, and it doesn't mention the forest.
+// Going from the oldest on, a reading counts if it could be true along with those that have counted
+// so far. So those that chains use count, and those that are out don't.
+pub spec fn counts(standing: Standing, number: ReadingNumber) -> Bool {
+  opaque
+
+  standing.get(number) is some(reading)
+    and could_be_true(reading.difference, counted_before(standing, number))
+}
+
+spec fn counted_before(standing: Standing, end: Int) -> Standing {
+  opaque
+
+  decreases end
+
+  number = ReadingNumber.of(end - 1) else return SpecMap<ReadingNumber, Reading>()
+  older = counted_before(standing, number)
+  if standing.get(number) is some(reading) and could_be_true(reading.difference, older) {
+    older.with_entry(number, reading)
+  } else {
+    older
+  }
+}
+
+spec fn could_be_true(difference: Difference, others: Standing) -> Bool {
+  opaque
+
+  any heights: Heights { difference.holds(heights) and readings_hold(others, heights) }
+}
+
+spec fn counted_readings_hold(standing: Standing, heights: Heights) -> Bool {
+  every number, reading in standing {
+    if counts(standing, number) { reading.difference.holds(heights) }
+  }
+}
+
+// Whatever the true heights are, if the readings that count are right then so is this difference.
+// This is the meaning of the readings, and it doesn't mention the forest.
 pub spec fn implies(standing: Standing, difference: Difference) -> Bool {
   opaque
 
   every heights: Heights {
-    if readings_hold(standing, heights) { difference.holds(heights) }
+    if counted_readings_hold(standing, heights) { difference.holds(heights) }
   }
 }
 
@@ -39,17 +74,62 @@ pub spec fn is_sound(shape: Shape, standing: Standing) -> Bool {
   shape.is_balanced()
     and omits_nothing(shape, standing)
     and invents_nothing(shape, standing)
+    and prefers_the_oldest(shape, standing)
     and lists_each_group(shape, standing)
     and names_each_member(shape, standing)
 }
 
+pub spec fn are_tolerated(shape: Shape, standing: Standing, tolerance: Int) -> Bool {
+  every _, reading in standing { shape.gap(reading.difference) <= tolerance }
+}
+
 spec fn omits_nothing(shape: Shape, standing: Standing) -> Bool {
-  every _, reading in standing { shape.gives(reading.difference) }
+  every _, reading in standing {
+    not reading.is_withdrawn and shape.relates(reading.difference.marker, reading.difference.base)
+  }
+}
+
+// A reading is exact if it isn't out.
+spec fn exact_readings_hold(shape: Shape, standing: Standing, heights: Heights) -> Bool {
+  every _, reading in standing {
+    if shape.gives(reading.difference) { reading.difference.holds(heights) }
+  }
 }
 
 spec fn invents_nothing(shape: Shape, standing: Standing) -> Bool {
   every heights: Heights {
-    if readings_hold(standing, heights) { shape.fits(heights) }
+    if exact_readings_hold(shape, standing, heights) { shape.fits(heights) }
+  }
+}
+
+spec fn prefers_the_oldest(shape: Shape, standing: Standing) -> Bool {
+  every number, reading in standing {
+    shape.gives(reading.difference) or is_overruled(shape, standing, number, reading.difference)
+  }
+}
+
+// The reading can't be true if the exact ones before it are.
+spec fn is_overruled(
+  shape: Shape,
+  standing: Standing,
+  number: ReadingNumber,
+  reading: Difference,
+) -> Bool {
+  opaque
+
+  every heights: Heights {
+    if older_readings_hold(shape, standing, number, heights) { not reading.holds(heights) }
+  }
+}
+
+spec fn older_readings_hold(
+  shape: Shape,
+  standing: Standing,
+  number: ReadingNumber,
+  heights: Heights,
+) -> Bool {
+  every older, reading in standing {
+    if older < number and shape.gives(reading.difference) { reading.difference.holds(heights) }
   }
 }
 
@@ -106,16 +186,72 @@ pub proof fn gives_just_what_the_readings_imply(
   // If the markers have different roots, the readings can't tell whether one group has been raised.
   level = shape.heights(raised: none)
   raised = shape.heights(raised: shape.root(difference.marker))
-  prove readings_hold(standing, level) and readings_hold(standing, raised)
+  exact_readings_count(shape, standing)
+  prove counted_readings_hold(standing, level) and counted_readings_hold(standing, raised)
+  prove every heights: Heights {
+    if counted_readings_hold(standing, heights) { exact_readings_hold(shape, standing, heights) }
+  }
 }
 
-// The answers depend only on what the standing readings say, and not on their order or on what was
-// withdrawn or shortened. So withdrawing a reading is as good as never having taken it.
+// No standing reading is further than the tolerance from the difference that a query gives.
+pub proof fn no_reading_strays(store: Store, number: ReadingNumber, told: Difference) {
+  require store.is_sound() and implies(store.standing, told)
+  claim if store.standing.get(number)?.difference is some(reading)
+      and reading.marker == told.marker
+      and reading.base == told.base {
+    distance(reading.mm, told.mm) <= store.tolerance
+  }
+
+  gives_just_what_the_readings_imply(store.shape, store.standing, told)
+}
+
+// With no tolerance, the answers are those that all of the standing readings imply.
+pub proof fn every_reading_counts(store: Store) {
+  require store.is_sound() and store.tolerance == 0
+  claim every number, _ in store.standing { counts(store.standing, number) }
+
+  readings_cover_their_groups(store.shape, store.standing)
+  exact_readings_count(store.shape, store.standing)
+}
+
+// The answers depend only on what the standing readings say, in their order, and not on the
+// tolerance or on what was withdrawn or shortened. So withdrawing a reading is as good as never
+// having taken it.
 pub proof fn history_is_forgotten(first: Store, second: Store, difference: Difference) {
   require first.is_sound() and second.is_sound()
+  require say_the_same(first.standing, second.standing)
+  claim first.shape.gives(difference) == second.shape.gives(difference)
+
+  prove every number: ReadingNumber {
+    counts(first.standing, number) == counts(second.standing, number)
+  } by {
+    counts_alike(first.standing, second.standing, number)
+  }
+
+  gives_just_what_the_readings_imply(first.shape, first.standing, difference)
+  gives_just_what_the_readings_imply(second.shape, second.standing, difference)
+  prove every heights: Heights {
+    counted_readings_hold(first.standing, heights)
+      == counted_readings_hold(second.standing, heights)
+  }
+
+  prove implies(first.standing, difference) == implies(second.standing, difference)
+}
+
+spec fn say_the_same(first: Standing, second: Standing) -> Bool {
+  every number: ReadingNumber {
+    first.get(number)?.difference == second.get(number)?.difference
+  }
+}
+
+// With no tolerance, they don't depend on the readings' order either.
+pub proof fn order_is_forgotten(first: Store, second: Store, difference: Difference) {
+  require first.is_sound() and second.is_sound() and first.tolerance == 0 and second.tolerance == 0
   require is_within(first.standing, second.standing) and is_within(second.standing, first.standing)
   claim first.shape.gives(difference) == second.shape.gives(difference)
 
+  every_reading_counts(first)
+  every_reading_counts(second)
   gives_just_what_the_readings_imply(first.shape, first.standing, difference)
   gives_just_what_the_readings_imply(second.shape, second.standing, difference)
 }
@@ -126,12 +262,20 @@ spec fn is_within(some_readings: Standing, others: Standing) -> Bool {
   }
 }
 
-// The standing readings never contradict each other, so they don't imply just anything.
-pub proof fn readings_could_all_be_true(shape: Shape, standing: Standing) {
-  require is_sound(shape, standing)
-  claim any heights: Heights { readings_hold(standing, heights) }
+// The readings that count never contradict each other, so they don't imply just anything. With no
+// tolerance, that's all of the standing readings.
+pub proof fn readings_could_all_be_true(store: Store) {
+  require store.is_sound()
+  claim any heights: Heights { counted_readings_hold(store.standing, heights) }
+  claim if store.tolerance == 0 {
+    any heights: Heights { readings_hold(store.standing, heights) }
+  }
 
-  prove readings_hold(standing, shape.heights(raised: none))
+  level = store.shape.heights(raised: none)
+  exact_readings_count(store.shape, store.standing)
+  readings_cover_their_groups(store.shape, store.standing)
+  prove counted_readings_hold(store.standing, level)
+  prove if store.tolerance == 0 { readings_hold(store.standing, level) }
 }
 
 // Markers that a chain of standing readings connects are never unrelated.

@@ -31,10 +31,14 @@ pub fn Store.new(take tables: Tables) -> Store {
   Store { tables, tolerance }
 }
 
-pub spec fn Store.is_sound(self) -> Bool { soundness.is_sound(@shape, @standing) }
+pub spec fn Store.is_sound(self) -> Bool {
+  soundness.is_sound(@shape, @standing) and soundness.are_tolerated(@shape, @standing, @tolerance)
+}
 
-// Once a read has been unfaithful, no later one makes up for it.
-pub spec fn Store.continues(self, was: Store) -> Bool { was.is_faithful or not @is_faithful }
+// The tolerance is the same. Once a read has been unfaithful, no later one makes up for it.
+pub spec fn Store.continues(self, was: Store) -> Bool {
+  @tolerance == was.tolerance and (was.is_faithful or not @is_faithful)
+}
 
 pub spec fn Store.has_same_readings_as(self, was: Store) -> Bool {
   @continues(was) and identical(@standing, was.standing)

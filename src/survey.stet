@@ -1,13 +1,14 @@
 // The engine's interface, in which markers go by their names. It takes a name in any spelling, and
 // gives back the one that's kept.
 import ./audit { Census }
-import ./differences { Difference, MarkerId }
+import ./differences { Difference, MarkerId, distance }
 import ./evidence
 import ./forest
 import ./misses { Overrun }
 import ./names { Name }
 import ./nodes
 import ./readings { ReadingNumber }
+import ./shapes
 import ./soundness
 import ./storage/pager { Access }
 import ./storage/tables { Tables, Tolerance }
@@ -86,15 +87,25 @@ pub fn Survey.record(edit self, measurement: Measurement) -> Recorded {
       and identical(@store.standing, was.standing.with_entry(result.number, kept))
   }
 
-  // It's only a conflict if the standing readings imply another difference.
+  // No difference that was known changes, and a miss is reported as just what it is.
+  claim if succeeds and was.is_sound() and @store.is_faithful {
+    (every known: Difference {
+      if was.shape.gives(known) { @store.shape.gives(known) }
+    })
+      and @store.standing.get(result.number) is some(kept)
+      and (result.miss?.gap else 0) == @store.shape.gap(kept.difference)
+  }
+
+  // It's only a conflict if the standing readings imply a difference that's beyond the tolerance.
   claim if fails Conflict(conflict) {
     @store.is_unchanged_since(was)
       and if was.is_sound() and @store.is_faithful {
-        conflict.known.relation.mm != measurement.mm and any known: Difference {
-          soundness.implies(was.standing, known)
-            and known.mm == conflict.known.relation.mm
-            and has_markers_of(measurement, known)
-        }
+        distance(conflict.known.relation.mm, measurement.mm) > was.tolerance
+          and any known: Difference {
+            soundness.implies(was.standing, known)
+              and known.mm == conflict.known.relation.mm
+              and has_markers_of(measurement, known)
+          }
       }
   }
 
@@ -126,6 +137,8 @@ pub fn Survey.record(edit self, measurement: Measurement) -> Recorded {
 
   proof if was.is_sound() and @store.is_faithful {
     soundness.admitting_keeps_it_sound(was.shape, @store.shape, was.standing, number, reading)
+    shapes.extending_moves_nothing(was.shape, @store.shape, number, reading)
+    soundness.readings_cover_their_groups(was.shape, was.standing)
   }
 
   gap = reading.gap(given)

@@ -54,8 +54,20 @@ pub fn withdraw(edit store: Store, withdrawn: ReadingNumber) -> Rebuilt {
     store.is_sound() and has_withdrawn(store, was, withdrawn)
   }
 
-  // Once a standing reading's group has been listed, only the tables can make it fail.
-  claim if fails and was.is_sound() and store.is_faithful and was.standing.has(withdrawn) {
+  // It's only refused for the worst reading that would then be beyond the tolerance.
+  claim if fails Overrun(overrun) and was.is_sound() and store.is_faithful {
+    soundness.is_sound(store.shape, store.standing)
+      and has_withdrawn(store, was, withdrawn)
+      and misses.is_worst(store.shape, store.standing, was.tolerance, overrun.worst)
+  }
+
+  // With no tolerance, once a standing reading's group has been listed, only the tables can make it
+  // fail.
+  claim if fails
+      and was.is_sound()
+      and store.is_faithful
+      and was.standing.has(withdrawn)
+      and was.tolerance == 0 {
     tables_failed() or group_readings.of_group failed _
   }
 
@@ -79,17 +91,22 @@ pub fn withdraw(edit store: Store, withdrawn: ReadingNumber) -> Rebuilt {
   var worst: Miss? = none
   for at, (number, member) in members {
     invariant store.continues(apart)
-    invariant if was.is_sound() and store.is_faithful { plan.is_replayed(store, at) }
+    invariant if was.is_sound() and store.is_faithful {
+      plan.is_replayed(store, at) and plan.has_found(store, at, worst)
+    }
+
+    invariant if was.is_sound() and store.is_faithful and was.tolerance == 0 { worst is none }
 
     spec before = store
+    spec worst_before = worst
     if number == withdrawn {
-      proof if was.is_sound() and store.is_faithful { replay_skips(plan, store, at) }
+      proof if was.is_sound() and store.is_faithful { replay_skips(plan, store, at, worst) }
       continue
     }
 
     known = forest.admit(edit store, number, member, limit) catch forest.Contradiction(_found) {
-      proof if was.is_sound() and store.is_faithful {
-        replay_agrees(plan, before, at, _found.known)
+      proof if was.is_sound() and store.is_faithful and was.tolerance == 0 {
+        replay_agrees(plan, before, at)
       }
 
       fail Damaged { what: "reading {number} contradicts the ones before it" }
@@ -99,10 +116,17 @@ pub fn withdraw(edit store: Store, withdrawn: ReadingNumber) -> Rebuilt {
       worst = Miss { number, reading: member, known }
     }
 
-    proof if was.is_sound() and store.is_faithful { replay_advances(plan, before, store, at) }
+    proof if was.is_sound() and store.is_faithful {
+      replay_advances(plan, before, store, at)
+      replay_finds(plan, before, store, at, known, worst_before, worst)
+    }
   }
 
-  proof if was.is_sound() and store.is_faithful { replay_ends(plan, store) }
+  proof if was.is_sound() and store.is_faithful {
+    replay_ends(plan, store, worst)
+    if was.tolerance == 0 { replay_agrees(plan, store, members.size) }
+  }
+
   if worst is some(miss) { fail Overrun { worst: miss } }
 
   remaining = forest.climb(edit store, difference.marker).group
@@ -116,6 +140,12 @@ pub fn withdraw(edit store: Store, withdrawn: ReadingNumber) -> Rebuilt {
 // The withdrawn reading and its successor were on one loop, so the first is now out by as much as
 // the second was.
 fn shift_without(edit store: Store, withdrawn: ReadingNumber, reading: Difference) -> Shift? {
+  spec shape = old store.shape
+  claim store.is_unchanged_since(old store)
+  claim if fails and shape.is_balanced() and store.is_faithful {
+    tables_failed() or (shape.relates(reading.marker, reading.base) and not shape.gives(reading))
+  }
+
   known = try forest.look_up(edit store, reading.marker, reading.base)
   if known == reading { return none }
 

@@ -38,7 +38,7 @@ pub proof fn shortcut_changes_nothing(was: Shape, marker: MarkerId, node: Node) 
 }
 
 pub proof fn agreeing_extends(was: Shape, now: Shape, number: ReadingNumber, reading: Difference) {
-  require was.is_balanced() and was.gives(reading)
+  require was.is_balanced() and was.relates(reading.marker, reading.base)
   require was.node(was.root(reading.marker)) is :root(group)
     and identical(
       now,
@@ -53,6 +53,23 @@ pub proof fn agreeing_extends(was: Shape, now: Shape, number: ReadingNumber, rea
   }
 
   roots_are_roots(was)
+}
+
+// So no reading is out by more or less than it was.
+pub proof fn extending_moves_nothing(
+  was: Shape,
+  now: Shape,
+  number: ReadingNumber,
+  reading: Difference,
+) {
+  require now.extends(was, number, reading)
+  claim every other: Difference {
+    if was.relates(other.marker, other.base) {
+      now.relates(other.marker, other.base)
+        and now.gap(other) == was.gap(other)
+        and now.gives(other) == was.gives(other)
+    }
+  }
 }
 
 // Joining two roots by the right offset is as good as joining the reading's own markers.

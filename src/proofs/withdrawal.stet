@@ -44,10 +44,27 @@ spec fn Plan.is_replayed(self, now: Store, at: Int) -> Bool {
     and every marker: MarkerId { @has(now.shape.root(marker)) == @has(marker) }
 }
 
+// `worst` is the worst of the settled readings that are beyond the tolerance.
+spec fn Plan.has_found(self, now: Store, at: Int, worst: Miss?) -> Bool {
+  opaque
+
+  misses.is_worst(now.shape, @settled(now.standing, at), @was.tolerance, worst)
+    and if worst is some(miss) { @has(miss.reading.marker) }
+}
+
+// How far out a reading has to be to become the worst.
+spec fn Plan.bound(self, worst: Miss?) -> Int {
+  if worst is some(miss) {
+    differences.distance(miss.reading.mm, miss.known.mm)
+  } else {
+    @was.tolerance
+  }
+}
+
 proof fn replay_starts(plan: Plan, now: Store) {
   require plan.is_valid() and now.shape.has_cleared(plan.was.shape, plan.group)
   require identical(now.standing, plan.was.standing.without(plan.withdrawn))
-  claim plan.is_replayed(now, 0)
+  claim plan.is_replayed(now, 0) and plan.has_found(now, 0, none)
 
   was = plan.was
   shapes.clearing_leaves_other_groups(was.shape, now.shape, plan.group)
@@ -65,6 +82,13 @@ proof fn replay_starts(plan: Plan, now: Store) {
     plan.settled(now.standing, 0),
   )
   unfold plan.is_replayed(now, 0)
+  soundness.readings_cover_their_groups(was.shape, was.standing)
+  prove every number, reading in plan.settled(now.standing, 0) {
+    was.standing.get(number) == reading
+      and now.shape.gap(reading.difference) == was.shape.gap(reading.difference)
+  }
+
+  unfold plan.has_found(now, 0, none)
 }
 
 // Only the member at `at` is settled by moving past it.
@@ -81,10 +105,15 @@ proof fn one_member_settles(plan: Plan, now: Store, at: Int) {
   }
 }
 
-proof fn replay_skips(plan: Plan, now: Store, at: Int) {
-  require plan.is_valid() and plan.is_replayed(now, at)
+proof fn replay_skips(plan: Plan, now: Store, at: Int, worst: Miss?) {
+  require plan.is_valid() and plan.is_replayed(now, at) and plan.has_found(now, at, worst)
   require 0 <= at < plan.members.size and plan.members[at].0 == plan.withdrawn
-  claim plan.is_replayed(now, at + 1)
+  claim plan.is_replayed(now, at + 1) and plan.has_found(now, at + 1, worst)
+
+  one_member_settles(plan, now, at)
+  prove every number: ReadingNumber {
+    plan.settled(now.standing, at + 1).get(number) == plan.settled(now.standing, at).get(number)
+  }
 
   soundness.equal_readings_are_as_sound(
     now.shape,
@@ -123,31 +152,77 @@ proof fn replay_advances(plan: Plan, before: Store, now: Store, at: Int) {
   unfold plan.is_replayed(now, at + 1)
 }
 
-// The heights that fitted all of the readings fit those that have been replayed.
-proof fn replay_agrees(plan: Plan, now: Store, at: Int, known: Difference) {
-  require plan.is_valid() and plan.is_replayed(now, at) and now.shape.gives(known)
-  require 0 <= at < plan.members.size
-  claim if known.marker == plan.members[at].1.marker and known.base == plan.members[at].1.base {
-    known.mm == plan.members[at].1.mm
+// A reading that's no worse than the worst so far is newer, and so doesn't take its place.
+proof fn replay_finds(
+  plan: Plan,
+  before: Store,
+  now: Store,
+  at: Int,
+  known: Difference,
+  worst_before: Miss?,
+  worst: Miss?,
+) {
+  require plan.is_valid()
+    and plan.is_replayed(before, at)
+    and plan.has_found(before, at, worst_before)
+  require 0 <= at < plan.members.size and plan.members[at].0 != plan.withdrawn
+  require forest.has_admitted(now, before, plan.members[at].0, plan.members[at].1)
+  require forest.is_answer_in(now.shape, plan.members[at].1.marker, plan.members[at].1.base, known)
+  require if now.shape.gap(plan.members[at].1) > plan.bound(worst_before) {
+    worst == Miss { number: plan.members[at].0, reading: plan.members[at].1, known }
+  } else {
+    worst == worst_before
+  }
+
+  claim plan.has_found(now, at + 1, worst)
+
+  (number, reading) = plan.members[at]
+  (settled, after) = (plan.settled(before.standing, at), plan.settled(now.standing, at + 1))
+  unfold plan.is_replayed(before, at)
+  unfold plan.has_found(before, at, worst_before)
+  soundness.readings_cover_their_groups(before.shape, settled)
+  shapes.extending_moves_nothing(before.shape, now.shape, number, reading)
+  one_member_settles(plan, before, at)
+  prove has_lost_just(now, plan.was, plan.withdrawn)
+  one_member_settles(plan, now, at)
+  prove after.get(number)?.difference == reading and not settled.has(number)
+  prove every other: ReadingNumber { other == number or after.get(other) == settled.get(other) }
+  prove every other, kept in after {
+    other == number
+      or (settled.get(other) == kept
+        and now.shape.gap(kept.difference) == before.shape.gap(kept.difference))
+  }
+
+  prove misses.is_worst(now.shape, after, plan.was.tolerance, worst)
+  unfold plan.has_found(now, at + 1, worst)
+}
+
+// With no tolerance, the heights that fitted all of the readings fit those that have been replayed.
+proof fn replay_agrees(plan: Plan, now: Store, at: Int) {
+  require plan.is_valid() and plan.is_replayed(now, at) and plan.was.tolerance == 0
+  claim every _, reading in plan.was.standing {
+    if now.shape.relates(reading.difference.marker, reading.difference.base) {
+      now.shape.gives(reading.difference)
+    }
   }
 
   settled = plan.settled(now.standing, at)
   heights = plan.was.shape.heights(raised: none)
-  soundness.readings_cover_their_groups(plan.was.shape, plan.was.standing)
   prove every number, reading in settled {
     plan.was.standing.get(number)?.difference == reading.difference
   }
 
+  prove soundness.readings_hold(plan.was.standing, heights)
   prove soundness.readings_hold(settled, heights)
 
   // The forest gives only what the replayed readings imply.
-  soundness.gives_just_what_the_readings_imply(now.shape, settled, known)
-  prove known.holds(heights)
+  soundness.fits_what_the_readings_fit(now.shape, settled, heights)
 }
 
-proof fn replay_ends(plan: Plan, now: Store) {
-  require plan.is_replayed(now, plan.members.size)
-  claim now.is_sound()
+proof fn replay_ends(plan: Plan, now: Store, worst: Miss?) {
+  require plan.is_replayed(now, plan.members.size) and plan.has_found(now, plan.members.size, worst)
+  claim soundness.is_sound(now.shape, now.standing)
+    and misses.is_worst(now.shape, now.standing, plan.was.tolerance, worst)
     and has_lost_just(now, plan.was, plan.withdrawn)
     and keeps_other_groups(now, plan.was, plan.group)
 
