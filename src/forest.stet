@@ -306,6 +306,7 @@ pub fn admit(
     Reading { difference: reading, earlier } == as_stored(reading, was)
   }
 
+  prove readings.write.calls.size == 0
   store.write_reading(number, Reading { difference: reading, earlier })
   if verdict is :agrees(known) { known } else { reading }
 }

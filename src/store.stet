@@ -81,6 +81,7 @@ pub fn Store.reading(edit self, number: ReadingNumber) -> Reading {
 // Replaces a reading, or adds the next one.
 pub fn Store.write_reading(edit self, number: ReadingNumber, reading: Reading) {
   claim if succeeds { readings.write(number: number, reading: reading) returned _ }
+  claim readings.write.calls.size == 1
 
   readings.write(edit @tables, number, reading)
   @standing = proof_only(
