@@ -188,9 +188,6 @@ pub proof fn gives_just_what_the_readings_imply(
   raised = shape.heights(raised: shape.root(difference.marker))
   exact_readings_count(shape, standing)
   prove counted_readings_hold(standing, level) and counted_readings_hold(standing, raised)
-  prove every heights: Heights {
-    if counted_readings_hold(standing, heights) { exact_readings_hold(shape, standing, heights) }
-  }
 }
 
 // No standing reading is further than the tolerance from the difference that a query gives.
@@ -210,7 +207,6 @@ pub proof fn every_reading_counts(store: Store) {
   require store.is_sound() and store.tolerance == 0
   claim every number, _ in store.standing { counts(store.standing, number) }
 
-  readings_cover_their_groups(store.shape, store.standing)
   exact_readings_count(store.shape, store.standing)
 }
 
@@ -234,8 +230,6 @@ pub proof fn history_is_forgotten(first: Store, second: Store, difference: Diffe
     counted_readings_hold(first.standing, heights)
       == counted_readings_hold(second.standing, heights)
   }
-
-  prove implies(first.standing, difference) == implies(second.standing, difference)
 }
 
 spec fn say_the_same(first: Standing, second: Standing) -> Bool {

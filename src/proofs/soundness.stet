@@ -32,12 +32,6 @@ proof fn stays_overruled(
 ) {
   require keeps_exact_readings(was, now, before, after)
   claim if is_overruled(was, before, number, reading) { is_overruled(now, after, number, reading) }
-
-  prove every heights: Heights {
-    if older_readings_hold(now, after, number, heights) {
-      older_readings_hold(was, before, number, heights)
-    }
-  }
 }
 
 proof fn exact_readings_count(shape: Shape, standing: Standing) {
@@ -88,21 +82,13 @@ proof fn lists_what_counts(standing: Standing, end: ReadingNumber) {
       == if number < end and counts(standing, number) { standing.get(number) } else { none }
   }
 
-  unfold counted_before(standing, end)
-  if end > 1 {
-    lists_what_counts(standing, end - 1)
-    unfold counts(standing, end - 1)
-  }
+  if end > 1 { lists_what_counts(standing, end - 1) }
 }
 
 proof fn hold_alike(first: Standing, second: Standing) {
   require say_the_same(first, second)
   claim every difference: Difference {
     could_be_true(difference, first) == could_be_true(difference, second)
-  }
-
-  prove every heights: Heights {
-    readings_hold(first, heights) == readings_hold(second, heights)
   }
 }
 
@@ -119,10 +105,7 @@ proof fn counts_alike(first: Standing, second: Standing, number: ReadingNumber) 
 
   lists_what_counts(first, number)
   lists_what_counts(second, number)
-  prove say_the_same(counted_before(first, number), counted_before(second, number))
   hold_alike(counted_before(first, number), counted_before(second, number))
-  unfold counts(first, number)
-  unfold counts(second, number)
 }
 
 pub proof fn admitting_keeps_it_sound(
@@ -140,7 +123,6 @@ pub proof fn admitting_keeps_it_sound(
   claim is_sound(now, standing.with_entry(number, as_stored(reading, was)))
 
   after = standing.with_entry(number, as_stored(reading, was))
-  shapes.roots_are_roots(now)
   prove omits_nothing(now, after)
   admitting_keeps_the_lists(was, now, standing, number, reading)
   admitting_keeps_the_names(was, now, standing, number, reading)
@@ -160,17 +142,10 @@ proof fn admitting_invents_nothing(
   claim invents_nothing(now, standing.with_entry(number, as_stored(reading, was)))
 
   after = standing.with_entry(number, as_stored(reading, was))
-  shapes.roots_are_roots(was)
   shapes.roots_are_roots(now)
   shapes.extending_moves_nothing(was, now, number, reading)
-  prove keeps_exact_readings(was, now, standing, after)
   prove every heights: Heights {
     if exact_readings_hold(now, after, heights) { now.fits(heights) }
-  } by {
-    prove exact_readings_hold(was, standing, heights)
-    prove was.fits(heights)
-    prove after.get(number)?.difference == reading
-    prove was.relates(reading.marker, reading.base) or reading.holds(heights)
   }
 }
 
@@ -190,7 +165,6 @@ proof fn admitting_prefers_the_oldest(
   claim prefers_the_oldest(now, standing.with_entry(number, as_stored(reading, was)))
 
   after = standing.with_entry(number, as_stored(reading, was))
-  shapes.extending_moves_nothing(was, now, number, reading)
   prove keeps_exact_readings(was, now, standing, after)
   prove every other, kept in standing {
     now.gives(kept.difference) or is_overruled(now, after, other, kept.difference)
@@ -224,7 +198,6 @@ proof fn newest_is_overruled(
     // Other groups may have newer readings, so their links supply that part.
     mixed = shape.heights_outside(reading.marker, heights)
     prove exact_readings_hold(shape, standing, mixed)
-    prove shape.fits(mixed)
   }
 }
 
@@ -287,8 +260,6 @@ pub proof fn readings_cover_their_groups(shape: Shape, standing: Standing) {
 pub proof fn fits_what_the_readings_fit(shape: Shape, standing: Standing, heights: Heights) {
   require is_sound(shape, standing) and readings_hold(standing, heights)
   claim shape.fits(heights)
-
-  prove exact_readings_hold(shape, standing, heights)
 }
 
 // `others` is `standing` without the readings of the group.
@@ -327,7 +298,6 @@ pub proof fn clearing_keeps_the_rest_sound(
   prove every number, reading in others {
     now.gives(reading.difference) or is_overruled(now, others, number, reading.difference)
   } by {
-    prove standing.get(number) == reading
     if not was.gives(reading.difference) {
       overruled_within_its_group(was, now, group, standing, others, number, reading.difference)
     }

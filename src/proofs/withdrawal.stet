@@ -111,9 +111,6 @@ proof fn replay_skips(plan: Plan, now: Store, at: Int, worst: Miss?) {
   claim plan.is_replayed(now, at + 1) and plan.has_found(now, at + 1, worst)
 
   one_member_settles(plan, now, at)
-  prove every number: ReadingNumber {
-    plan.settled(now.standing, at + 1).get(number) == plan.settled(now.standing, at).get(number)
-  }
 
   soundness.equal_readings_are_as_sound(
     now.shape,
@@ -178,13 +175,9 @@ proof fn replay_finds(
 
   (number, reading) = plan.members[at]
   (settled, after) = (plan.settled(before.standing, at), plan.settled(now.standing, at + 1))
-  unfold plan.is_replayed(before, at)
-  unfold plan.has_found(before, at, worst_before)
   soundness.readings_cover_their_groups(before.shape, settled)
   shapes.extending_moves_nothing(before.shape, now.shape, number, reading)
   one_member_settles(plan, before, at)
-  prove has_lost_just(now, plan.was, plan.withdrawn)
-  one_member_settles(plan, now, at)
   prove after.get(number)?.difference == reading and not settled.has(number)
   prove every other: ReadingNumber { other == number or after.get(other) == settled.get(other) }
   prove every other, kept in after {
@@ -194,7 +187,6 @@ proof fn replay_finds(
   }
 
   prove misses.is_worst(now.shape, after, plan.was.tolerance, worst)
-  unfold plan.has_found(now, at + 1, worst)
 }
 
 // With no tolerance, the heights that fitted all of the readings fit those that have been replayed.
@@ -208,12 +200,8 @@ proof fn replay_agrees(plan: Plan, now: Store, at: Int) {
 
   settled = plan.settled(now.standing, at)
   heights = plan.was.shape.heights(raised: none)
-  prove every number, reading in settled {
-    plan.was.standing.get(number)?.difference == reading.difference
-  }
 
   prove soundness.readings_hold(plan.was.standing, heights)
-  prove soundness.readings_hold(settled, heights)
 
   // The forest gives only what the replayed readings imply.
   soundness.fits_what_the_readings_fit(now.shape, settled, heights)
