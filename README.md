@@ -2,7 +2,7 @@
 
 A storage engine for heights that are known only by difference. You record that one marker lies so
 many millimeters above another. It tells you the difference between any two markers and the readings
-behind it, and refuses a reading that contradicts the stored ones.
+behind it, and refuses a reading that contradicts the stored ones by more than you allow.
 
 ## Running it
 
@@ -32,9 +32,42 @@ Build it with `stet build -o tmp/heights`, and put that on your PATH. A store is
 `load` also takes a file, `diff --brief` leaves out the readings, `list` prints every reading, and
 `parents MARKER` prints the stored chain from a marker to its root.
 
-It exits with 1 for a refused reading or unrelated markers, 2 for a mistake in the request, and 3 if
-the disk fails or the store is damaged. To back up a store, copy its whole folder while no command
-is running. To restore it, replace the whole folder.
+It exits with 1 for a refused reading or change, or for unrelated markers, 2 for a mistake in the
+request, and 3 if the disk fails or the store is damaged. To back up a store, copy its whole folder
+while no command is running. To restore it, replace the whole folder.
+
+## The tolerance
+
+A reading is *out* by the gap between it and the difference that's already known for its two markers.
+It's accepted if that's no more than the store's tolerance, which is 0 until you set it.
+
+    $ heights pit init
+    $ heights pit tolerance 5
+    the tolerance is 5 mm
+    $ printf 'nail floor 455\nnail floor 452\nnail floor 460\n' | heights pit load
+    recorded readings 1 to 3
+    reading 2: nail is 452 mm above floor (3 mm out)
+    reading 3: nail is 460 mm above floor (5 mm out)
+    $ heights pit withdraw 1
+    reading 3 would be refused: nail is 460 mm above floor
+    that is 8 mm out, because nail is 452 mm above floor
+      reading 2: nail is 452 mm above floor
+    nothing was changed
+    $ heights pit withdraw 3
+    withdrew reading 3; its group of 2 markers still holds together
+    $ heights pit withdraw 1
+    withdrew reading 1; its group of 2 markers still holds together
+    reading 2 takes its place, which shifts differences by 3 mm
+
+`tolerance` alone prints it, and `misses` lists the standing readings that are out, the worst first.
+A withdrawal or a lower tolerance is refused if it would leave a reading beyond the tolerance. Withdraw
+that reading first, or allow more. There are three limits:
+
+- Nothing is averaged. A difference is the sum of the chain of oldest standing readings, so a later
+  check reading never improves it, and the order of your readings matters.
+- A reading is only judged against that difference. Other check readings don't count, so two of them
+  may be twice the tolerance apart.
+- Earlier builds can't open a store that has ever had a tolerance other than 0.
 
 ## Names
 
@@ -60,42 +93,52 @@ and a marker is always printed as it's kept. There are two limits:
 - **Evidence** (src/evidence.stet). Each marker also remembers the reading that joined it, so the
   readings behind an answer are found without searching the group.
 - **Withdrawal** (src/withdrawal.stet). A root leads to all of its group's readings, which are
-  replayed without the withdrawn one.
+  replayed without the withdrawn one. If that leaves one beyond the tolerance, it isn't saved.
+- **Misses** (src/misses.stet). A reading that closes a loop moves no marker, and how far it's out
+  isn't stored. So `misses` and a lower tolerance go through all of the readings.
 - **Proofs** (src/shapes.stet, src/soundness.stet and src/proofs/). These describe the whole forest
   and its readings, and none of that is in the built program.
 
 A million readings took up to 150 MB on disk and 5 s to load. After that a record or a query took a
 few milliseconds (0.4 s with half a million readings to print), and a withdrawal from a group of that
-size up to 2 s. Loading takes up to twice as long if every name has an accent. A command keeps its
-input, its output and its changed pages in memory, with up to 256 MiB of other pages.
+size up to 2 s. `misses` or a lower tolerance took about half a second. Loading takes up to twice as
+long if every name has an accent. A command keeps its input, its output and its changed pages in
+memory, with up to 256 MiB of other pages. A lower tolerance also keeps a list of the misses.
 
 ## What's proved, checked and tested
 
-**Proved,** as long as the tables give back the nodes and readings that were written to them
-(src/store.stet). A new store is *sound*, which means that its forest matches its standing readings
-(src/soundness.stet), and each record, query and withdrawal that succeeds keeps it so. In a sound
-store:
-- The difference that a query gives is the one that the standing readings imply. It says
-  "unrelated" just when they imply none, so never of markers that a chain of readings connects.
+**Proved,** as long as the tables give back the nodes, readings and tolerance that were written to
+them (src/store.stet). A new store is *sound*, which means that its forest matches its standing
+readings (src/soundness.stet), and each record, query, withdrawal and change of tolerance that
+succeeds keeps it so. In a sound store, at any tolerance:
+- The difference that a query gives is the one that the standing readings imply, taking them from the
+  oldest on, and passing over any that contradicts those taken. With a tolerance of 0, none is passed
+  over. It says "unrelated" just when they imply none, so never of markers that a chain connects.
+- Every standing reading is within the tolerance of the difference that a query gives for its markers.
 - Shortening leaves every marker as far above the same root as it was, even if it stops at any one
   of its writes.
-- An accepted reading is kept as it was given, and changes no difference that was known. The
-  standing readings never contradict each other.
-- A reading is only refused as a conflict if the standing readings imply another difference, which
-  is the one in the refusal. That writes no link and no reading.
-- A withdrawal takes away just that reading, and the differences are then as if it had never been
-  taken. The nodes and readings of other groups stay as they were.
+- An accepted reading is kept as it was given, and changes no difference that was known. The figure
+  for how far it's out is right. With a tolerance of 0, the standing readings never contradict each other.
+- A reading is only refused as a conflict if it's beyond the tolerance of the difference that's implied,
+  which is the one in the refusal. That writes no link and no reading.
+- A withdrawal takes away just that reading, and the differences then depend only on the others and
+  their order, as if it had never been taken. The nodes and readings of other groups stay as they were.
+- A withdrawal or a lower tolerance is only refused for a reading that would then be beyond the
+  tolerance. It's the one that would be furthest out, and the oldest among equals.
+- `misses` finds every standing reading that's out and no other, and begins with the worst.
 - A chain has at most n links if its root counts 2^n markers, so the search for a root never gives
-  up. The forest only fails to answer or to judge a reading if a record can't be read or written. The
-  same goes for a withdrawal, once its group's readings have been listed.
+  up. The forest only fails to answer or to judge a reading if a record can't be read or written. With
+  a tolerance of 0, the same goes for a withdrawal, once its group's readings have been listed.
 
 **Proved of any store:**
 - Accepting a reading writes one reading at most, and rewrites at most two markers' nodes.
 - A difference that the forest gives, and each link that a query writes, follow from the nodes that
   were read.
-- No command commits after a record, a withdrawal or a shortening has failed. `record`, `load` and
-  `withdraw` only report success once their commit has returned, and a commit of any changed page
-  only returns once a journal has been saved and synced. What's in that journal is only tested.
+- Raising the tolerance reads no node and no reading.
+- No command commits after a record, a withdrawal, a change of tolerance or a shortening has failed
+  or been refused. `record`, `load`, `withdraw` and `tolerance MM` only report success once their
+  commit has returned, and a commit of any changed page only returns once a journal has been saved
+  and synced. What's in that journal is only tested.
 - No page is written in place until the journal is saved, and the journal isn't removed until the
   pages are synced.
 
@@ -113,6 +156,9 @@ checksum is verified as it's read from the disk.
 - That a chain is always found, that listing a sound group's readings never reports damage, and that
   a group's count of its markers is right, which decides whether a withdrawal says "split in two". The
   whole engine is compared with a plain model, on generated histories and on a store of many pages.
+- That the chain is that of the oldest readings, which reading takes a withdrawn one's place and by how
+  much that shifts differences, and the order of the misses after the first. That `misses`, or a
+  withdrawal with a tolerance above 0, never reports a sound store as damaged.
 - That a store which an earlier build wrote means the same, with its journal (src/old_stores/).
 - That `check` and the other commands report a wrong record or page as damage, and that a store
   which `check` passes answers by its readings.
