@@ -1,7 +1,10 @@
 # Notes
 
 ## Open questions
-None.
+- What should `levels` print for a marker that no chain of standing readings connects to BASE? The ticket
+  asks for a line with a number for every marker, but such a marker has no level, and any number would
+  break rules 1 and 4. So it still gets its one line, with the word `unrelated` in place of the number,
+  and the command still exits with 0. Would a blank suit the spreadsheet better, or an exit of 1 as in `diff`?
 
 ## Rules that must always hold
 1. The difference that I'm told is what my standing readings add up to, along the chain of the oldest
@@ -28,6 +31,8 @@ None.
 14. Accepting a reading never changes a difference that was already known.
 15. While the tolerance is 0, the commands that came before it give every answer and refusal that they
     did then.
+16. The table of levels names each of my markers exactly once.
+17. Asking for levels changes nothing in my store.
 
 ## Other rules
 - A marker's name is one word of any length, with no control characters.
@@ -59,6 +64,10 @@ None.
   shorter one exists.
 - A chain's readings are worded in the direction that it runs. `list` and the lines about misses word
   them as recorded.
+- In `levels`, a marker's level is MM plus the difference that `diff` gives from BASE, exactly, even beyond
+  the range of a reading. MM is in that range, is 0 if I leave it out, and isn't saved.
+- The highest level comes first, and the unrelated markers come after the lowest. Markers at one level,
+  and the unrelated ones, go in the order of their printed names, by Unicode code point.
 - `load` records all of its lines or none, and reports the first that's wrong. Blank lines are
   skipped, and so is a byte-order mark at the start of any line. There are no comments, since a name
   may begin with `#`.
@@ -78,7 +87,7 @@ None.
   whole store is in that journal, and otherwise reports damage.
 - `init` doesn't clear up an empty `pages` that an earlier build left beside my own `journal`. That
   looks the same as a damaged store, so every command there exits with 3 until I remove `pages`.
-- Commands on one store wait for each other, but `list`, `misses`, `parents`, `check` and printing the
-  tolerance can run together.
+- Commands on one store wait for each other, but `list`, `levels`, `misses`, `parents`, `check` and
+  printing the tolerance can run together.
 - A command stays with the folder that it opened, even if that's renamed. The folder may be a symbolic
   link, but the files in it may not.
