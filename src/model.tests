@@ -89,6 +89,28 @@ pub fn Notebook.heights_above(self, base: Str) -> Map<Text, i128> {
   heights
 }
 
+// Returns each marker with its level, or with none if it's unrelated to the base.
+pub fn Notebook.levels(self, base: Str, mm: Int) -> List<(Text, i128?)> {
+  heights = @heights_above(base)
+  var rows = List<(Text, i128?)>()
+  for marker in @markers {
+    row = (copy marker, heights.get(marker).map(height => height + mm))
+    rows.insert(rows.count(other => is_listed_before(other, row)), row)
+  }
+
+  rows
+}
+
+fn is_listed_before(first: (Text, i128?), second: (Text, i128?)) -> Bool {
+  if first.1 == second.1 { return code_points(first.0) < code_points(second.0) }
+
+  level = first.1 else return false
+  other = second.1 else return true
+  level > other
+}
+
+fn code_points(name: Str) -> List<Int> { name.char_list().map(char => Int(char)) }
+
 // Returns how far a standing reading is out.
 pub fn Notebook.gap(self, note: Note) -> i128 {
   known = @height(note.marker, note.base) else panic("the reading itself connects them")

@@ -4,6 +4,7 @@ import ./audit { Census }
 import ./differences { Difference, MarkerId, distance }
 import ./evidence
 import ./forest
+import ./levels { Level }
 import ./misses { Overrun }
 import ./names { Name }
 import ./nodes
@@ -216,6 +217,13 @@ pub fn Survey.explain(edit self, marker_name: Name, base_name: Name) -> Finding?
 
   answer = try @difference(marker_name, base_name)
   @finding(answer)
+}
+
+// Returns every marker's level if the base is at `mm`, from the highest down, and then the markers
+// that are unrelated to the base.
+pub fn Survey.levels(edit self, base_name: Name, mm: Int) -> List<Level> {
+  base = @find(base_name)
+  levels.list(edit @store, base, mm)
 }
 
 // Returns the stored links from a marker to its root, and leaves them as they are.

@@ -151,6 +151,49 @@ test "listing the misses or lowering the tolerance shortens nothing" {
   expect survey.parents("m0").size == 4
 }
 
+fn Survey.rows(edit self, base: Name, mm: Int) -> List<(Text, i128?)> {
+  @levels(base, mm).map(level => (copy level.name, level.mm))
+}
+
+test "a level may lie beyond the range of a reading" {
+  var survey = empty_survey()
+  survey.note("top", "b", Int.max_value())
+  survey.note("pit", "b", Int.min_value())
+  expect survey.rows("pit", Int.max_value()) == [
+    ("top", 27_670_116_110_564_327_422),
+    ("b", 18_446_744_073_709_551_615),
+    ("pit", 9_223_372_036_854_775_807),
+  ]
+
+  expect survey.rows("top", Int.min_value()) == [
+    ("top", -9_223_372_036_854_775_808),
+    ("b", -18_446_744_073_709_551_615),
+    ("pit", -27_670_116_110_564_327_423),
+  ]
+}
+
+// UTF-16 would put the last two the other way around. More than 20 items are sorted another way.
+test "markers at one level go by code point, and so do the unrelated ones" {
+  var ordered: List<Name> = ["10", "9", "S", "Sz", "S\u{fc}d", "floor", "floor2"]
+  for n in 0..each(0, 50) { ordered.push("peg-with-a-long-name-{n.zero_pad(2)}") }
+  ordered.append(["\u{e9}", "\u{ff5e}", "\u{1f4cd}"])
+
+  var survey = empty_survey(), shuffled = copy ordered, rng = random.new(1)
+  rng.shuffle(edit shuffled)
+  for at in 1..shuffled.size { survey.note(shuffled[at], shuffled[at - 1], 0) }
+  survey.note("b", "a", -1)
+  expect survey.levels("floor", -7).map(level => copy level.name) == ordered + ["a", "b"]
+  expect survey.levels("a", -7).map(level => copy level.name) == ["a", "b"] + ordered
+}
+
+test "listing the levels shortens nothing" {
+  var survey = empty_survey()
+  survey.note_deep_group("m", 4)
+  survey.commit()
+  expect survey.rows("m0", 5).first() == ("m15", 230)
+  expect survey.pages_written() == 0 and survey.parents("m0").size == 4
+}
+
 test "joining two large groups writes their roots, the reading and the header" {
   var survey = empty_survey()
   survey.note_deep_group("east", 10)
@@ -525,6 +568,7 @@ type Action =
   | miss(marker: Peg, base: Peg, out_by: Slip)  // Records nearly that.
   | set_tolerance(Allowance)
   | explain(marker: Peg, base: Peg)
+  | levels(base: Peg, mm: Int)
   | withdraw(choice: u8)
   | commit
   | reopen(commits_first: Bool)
@@ -565,6 +609,15 @@ fn Pair.explain(edit self, typed_marker: Name, typed_base: Name) {
   finding = @survey.explain(typed_marker, typed_base)
   expect finding?.relation == @model.height(marker, base).map(mm => Relation { marker, base, mm })
   expect finding?.notes() == @model.chain(marker, base)
+}
+
+fn Pair.levels(edit self, typed_base: Name, mm: Int) {
+  base = @model.meaning(typed_base)
+  if @model.markers.has(base) {
+    expect @survey.rows(typed_base, mm) == @model.levels(base, mm)
+  } else {
+    expect @survey.rows(typed_base, mm) fails Mistake.unknown_marker(base)
+  }
 }
 
 fn Pair.confirm(edit self, marker: Name, base: Name, out_by: Int = 0) {
@@ -688,6 +741,7 @@ fn play(take start: Pair, pegs: [Name], actions: [Action]) {
       :record(marker, base, mm) => pair.record(pegs[marker], pegs[base], mm)
       :confirm(marker, base) => pair.confirm(pegs[marker], pegs[base])
       :explain(marker, base) => pair.explain(pegs[marker], pegs[base])
+      :levels(base, mm) => pair.levels(pegs[base], mm)
       :miss(marker, base, out_by) => pair.confirm(pegs[marker], pegs[base], out_by)
       :set_tolerance(mm) => pair.set_tolerance(mm)
       :withdraw(choice) => pair = pair.after_withdrawing(choice)
@@ -748,6 +802,7 @@ test "on noisy loops the engine agrees with the list, and no reading strays or m
     }
 
     pair.expect_same_groups()
+    for base in pegs { pair.levels(base, 2) }
     told = pair.survey.differences_among(pegs)
     for note in pair.model.standing {
       expect (told[(note.marker, note.base)] - note.mm).abs() <= pair.survey.tolerance()
@@ -815,4 +870,5 @@ test "the engine agrees with the list on a store of many pages, as it's closed a
 
   pair = pair.reopened()
   pair.expect_same_groups()
+  for trench in 0..trench_count { pair.levels(peg(trench), 45_230) }
 }
