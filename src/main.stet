@@ -37,6 +37,7 @@ type Command =
   | record(marker: Name, base: Name, mm: Int)  // record that MARKER lies MM millimeters above BASE
   | load(file: cli.File?)                      // record each MARKER BASE MM line of FILE or stdin
   | diff(marker: Name, base: Name, Diff)       // print how far MARKER lies above BASE, and why
+  | levels(base: Name, mm: Int?)               // print each marker's level, with BASE at MM or 0
   | withdraw(reading: ReadingNumber)           // withdraw a reading, by its number
   | tolerance(mm: Tolerance?)                  // print or set how far out a reading may be
   | list                                       // print every reading
@@ -76,6 +77,7 @@ fn run(store: Path, command: Command) -> Reply {
     :record(marker, base, mm) => record(store, Measurement { marker, base, mm })
     :load(file) => load(store, read_book(file))
     :diff(marker, base, options) => diff(store, marker, base, options.brief)
+    :levels(base, mm) => levels(store, base, mm else 0)
     :withdraw(number) => withdraw(store, number)
     :tolerance(none) => Reply { text: wording.tolerance(Survey.open(store, :reading).tolerance()) }
     :tolerance(some(mm)) => set_tolerance(store, mm)
@@ -150,6 +152,11 @@ fn list(store: Path) -> Reply {
   var site = Survey.open(store, :reading), text = ""
   for number in 1..=site.reading_count() { text.add(wording.listed(number, site.original(number))) }
   Reply { text }
+}
+
+fn levels(store: Path, base: Name, mm: Int) -> Reply {
+  var site = Survey.open(store, :reading)
+  Reply { text: wording.levels(site.levels(base, mm)) }
 }
 
 fn diff(store: Path, typed_marker: Name, typed_base: Name, is_brief: Bool) -> Reply {

@@ -295,6 +295,63 @@ test "withdrawing a check reading shifts nothing" with scenarios {
   })
 }
 
+test "levels go by the readings that chains use, from the highest down" with scenarios {
+  scenarios.run(main, autostart: false, () => {
+    expect run_command("dig init") == CommandResult {}
+    expect run_command("dig tolerance 5") == printed("the tolerance is 5 mm")
+    book = """
+      hearth tbm -1200
+      floor hearth -35
+      nail floor 455
+      nail tbm -783
+      peg floor 0
+      S\u{fc}d peg 0
+      wall tbm 310
+      """
+    expect run_command("dig load", input: book)
+      == printed("recorded readings 1 to 7\nreading 4: nail is 783 mm below tbm (3 mm out)")
+    expect run_command("dig levels tbm 45230") == printed(
+      "wall 45540\ntbm 45230\nnail 44450\nhearth 44030\nS\u{fc}d 43995\nfloor 43995\npeg 43995"
+    )
+    expect run_command("dig levels hearth")
+      == printed("wall 1510\ntbm 1200\nnail 420\nhearth 0\nS\u{fc}d -35\nfloor -35\npeg -35")
+
+    expect run_command("dig withdraw 1") == printed("""
+      withdrew reading 1; its group of 7 markers still holds together
+      reading 4 takes its place, which shifts differences by 3 mm
+      """)
+    expect run_command("dig levels Su\u{308}d -20")
+      == printed("wall 1528\ntbm 1218\nnail 435\nhearth 15\nS\u{fc}d -20\nfloor -20\npeg -20")
+    expect run_command("dig levels gate 100") == complained("there's no marker named gate")
+  })
+}
+
+test "a marker that no chain ties to the base is in the table, but has no level" with scenarios {
+  with_trenches(() => {
+    expect run_command("dig levels hearth")
+      == printed("nail 420\nhearth 0\nfloor -35\nditch unrelated\npeg unrelated")
+    expect run_command("dig record nail peg 12").exit_code == 0
+    expect run_command("dig withdraw 2").exit_code == 0
+    expect run_command("dig levels hearth")
+      == printed("nail 420\npeg 408\nhearth 0\nditch -492\nfloor unrelated")
+    expect run_command("dig levels floor 9")
+      == printed("floor 9\nditch unrelated\nhearth unrelated\nnail unrelated\npeg unrelated")
+  })
+}
+
+test "the base's level is in the range of a reading, and the others needn't be" with scenarios {
+  with_trenches(() => {
+    expect run_command("dig levels ditch 9223372036854775807").stdout
+      .starts_with("peg 9223372036854776707\nditch 9223372036854775807\n")
+    expect run_command("dig levels peg -9223372036854775808").stdout
+      .starts_with("peg -9223372036854775808\nditch -9223372036854776708\n")
+    for mm in ["1.5", "5mm", "1,000", "''", "5 6", "9223372036854775808", "-9223372036854775809"] {
+      reply = run_command("dig levels peg {mm}")
+      expect reply.exit_code == 2 and reply.stdout == ""
+    }
+  })
+}
+
 test "a contradiction is refused under another spelling of the same name" with scenarios {
   with_trenches(() => {
     expect run_command("dig record S\u{fc}d peg 100") == printed("recorded reading 4")
@@ -412,6 +469,14 @@ test "an earlier build's markers are found and printed as it spelled them" with 
   })
 }
 
+test "the table has each of an earlier build's markers, as it spelled them" with scenarios {
+  scenarios.run(main, autostart: false, files: [("dig/pages", twins)], () => {
+    expect run_command("dig levels H\u{f6}he 30")
+      == printed("Su\u{308}d 250\nS\u{fc}d 100\nHo\u{308}he 30\n\u{212b}s 4\npeg 0")
+    expect run_command("dig levels Su\u{308}d").stdout.starts_with("Su\u{308}d 0\nS\u{fc}d -150\n")
+  })
+}
+
 test "mistakes exit with 2" with scenarios {
   with_trenches(() => {
     expect run_command("dig init") == complained("there's already a store in that folder")
@@ -476,7 +541,7 @@ fn expect_in_the_way(stranger: Stranger) {
     expect run_command("dig init") == complained(in_the_way)
     for command in [
       "list", "check", "load", "record a b 1", "diff a b", "parents a", "withdraw 1", "tolerance",
-      "tolerance 5", "misses",
+      "tolerance 5", "misses", "levels a",
     ] {
       expect run_command("dig {command}") == complained(no_store)
     }
@@ -565,6 +630,7 @@ test "the help describes each command beside its name" with scenarios {
   scenarios.run(main, autostart: false, () => {
     help = run_command("--help").stdout.words().list().join(" ")
     expect help.contains("load [FILE] record each") and help.contains("diff MARKER BASE print how")
+    expect help.contains("levels BASE [MM] print each marker's level")
   })
 }
 
@@ -575,6 +641,17 @@ test "damage exits with 3" with scenarios {
     write_file("dig/pages", bytes)
     expect run_command("dig diff nail floor")
       == complained("the store is damaged: page 0 fails its checksum", exit_code: 3)
+  })
+}
+
+test "a damaged page gives no table, not even part of one" with scenarios {
+  page = each(1, 2, 3)  // the names' text, their index and the markers
+  with_trenches(() => {
+    var bytes = read_file_bytes("dig/pages") else panic("the store has a page file")
+    bytes[page * 4096 + 100] ^= 1
+    write_file("dig/pages", bytes)
+    expect run_command("dig levels nail")
+      == complained("the store is damaged: page {page} fails its checksum", exit_code: 3)
   })
 }
 
@@ -639,6 +716,23 @@ test "a query is answered even if its shortening can't be saved" with scenarios 
     expect run_command("dig record a z 1").exit_code == 3
     set_disk_fault(:ok)
     expect_original_heights()
+  })
+}
+
+test "asking for levels neither shortens a chain nor finishes a journal" with scenarios {
+  with_long_chain(() => {
+    if each(false, true) {
+      main_host().run_function(() => file_details.chmod("dig/pages", 0o444))
+      expect run_command("dig record z h 500").stderr.contains("still in the journal")
+      main_host().run_function(() => file_details.chmod("dig/pages", 0o644))
+    } else {
+      expect run_command("dig record z h 500") == printed("recorded reading 105")
+    }
+
+    before = folder_state()
+    expect run_command("dig levels a 1104").stdout.starts_with("z 1500\na 1104\nb 1103\nc 1088\n")
+    expect run_command("dig levels gate") == complained("there's no marker named gate")
+    expect folder_state() == before
   })
 }
 
@@ -727,6 +821,11 @@ test "two commands at once act as if one ran after the other" (
   second: Concurrent,
 ) with scenarios {
   with_long_chain(() => check_concurrent(first.arguments, second.arguments, reads: state))
+}
+
+test "a table shows the store as it was before a rival command, or after it" with scenarios {
+  rival = each(Concurrent.all)
+  with_long_chain(() => check_concurrent("dig levels a 7", rival.arguments, reads: state))
 }
 
 fn contents(store: Str) -> List<CommandResult> {

@@ -1,6 +1,7 @@
 // What the command prints.
 import ./audit { Census }
 import ./field_book { Added, BadLine }
+import ./levels { Level }
 import ./readings { ReadingNumber }
 import ./storage/tables { Tolerance }
 import ./survey { Conflict, Finding, Miss, Mistake, Original, Recorded, Relation, WouldRefuse }
@@ -62,6 +63,13 @@ pub fn misses(found: [Miss]) -> Text { found.map(miss).join("") }
 
 fn miss(found: Miss) -> Text {
   "reading {found.number}: {sentence(found.relation)} ({found.gap} mm out)\n"
+}
+
+pub fn levels(found: [Level]) -> Text { found.map(level).join("") }
+
+fn level(found: Level) -> Text {
+  mm = found.mm else return "{found.name} unrelated\n"
+  "{found.name} {mm}\n"
 }
 
 pub fn tolerance(mm: Tolerance) -> Text { "the tolerance is {mm} mm\n" }
