@@ -20,6 +20,14 @@ expect "$("$PROGRAM" dig record m0 m1000000 0 | grep -c '^  reading')" 1000000
 expect "$("$PROGRAM" dig withdraw 500000)" \
   "withdrew reading 500000; its group of 1,000,001 markers split in two"
 expect "$("$PROGRAM" dig diff m0 m1000000)" "m0 and m1000000 are unrelated"
+
+cp dig/pages before
+"$PROGRAM" dig levels m0 -7 > answer
+cmp dig/pages before
+awk 'BEGIN { for (i = 499999; i >= 0; i--) print "m" i, 3 * i - 7 }' > table
+awk 'BEGIN { for (i = 500000; i <= 1000000; i++) print "m" i, "unrelated" }' | LC_ALL=C sort >> table
+cmp answer table
+
 expect "$("$PROGRAM" dig check)" \
   "ok: 1,000,001 markers in 2 groups, 999,999 standing readings, 1 withdrawn"
 
