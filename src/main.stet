@@ -155,6 +155,9 @@ fn list(store: Path) -> Reply {
 }
 
 fn levels(store: Path, base: Name, mm: Int) -> Reply {
+  // Opening a store takes a lock and may sync the folder, but no file is made, written or removed.
+  claim never uses files except [files.read, io.Folder.open_to_edit, io.Folder.lock, io.Folder.sync]
+
   var site = Survey.open(store, :reading)
   Reply { text: wording.levels(site.levels(base, mm)) }
 }

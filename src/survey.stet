@@ -222,6 +222,18 @@ pub fn Survey.explain(edit self, marker_name: Name, base_name: Name) -> Finding?
 // Returns every marker's level if the base is at `mm`, from the highest down, and then the markers
 // that are unrelated to the base.
 pub fn Survey.levels(edit self, base_name: Name, mm: Int) -> List<Level> {
+  spec was = old @store
+  claim @store.is_unchanged_since(was)
+  claim if succeeds {
+    levels.has_each_once(result, nodes.count(was.tables)) and levels.are_in_order(result)
+  }
+
+  claim if succeeds and was.is_sound() and @store.is_faithful {
+    any Survey.find(_, name) returned base {
+      name == base_name and levels.are_true(result, was.standing, base, mm)
+    }
+  }
+
   base = @find(base_name)
   levels.list(edit @store, base, mm)
 }
