@@ -32,9 +32,28 @@ Build it with `stet build -o tmp/heights`, and put that on your PATH. A store is
 `load` also takes a file, `diff --brief` leaves out the readings, `list` prints every reading, and
 `parents MARKER` prints the stored chain from a marker to its root.
 
-It exits with 1 for a refused reading or change, or for unrelated markers, 2 for a mistake in the
-request, and 3 if the disk fails or the store is damaged. To back up a store, copy its whole folder
-while no command is running. To restore it, replace the whole folder.
+It exits with 1 for a refused reading or change, or for a `diff` of unrelated markers, 2 for a mistake
+in the request, and 3 if the disk fails or the store is damaged. To back up a store, copy its whole
+folder while no command is running. To restore it, replace the whole folder.
+
+## Levels
+
+`levels BASE [MM]` takes the marker BASE to be at MM millimeters, or at 0, and prints a line for every
+marker in the store. A level is MM plus the difference that `diff` gives. Here is `dig` from above:
+
+    $ heights dig levels hearth 44030
+    nail 44450
+    hearth 44030
+    ditch unrelated
+    floor unrelated
+    peg unrelated
+
+The highest comes first, and markers at one level go by their names' Unicode code points, so `Süd`
+comes before `floor`. A marker that no chain of standing readings connects to BASE has no level. Those
+come last, in the same order of names, with `unrelated` in place of the number, and it still exits with 0.
+
+MM is a whole number in the range of a reading, and a level beyond that range is printed exactly. The
+command only reads the store, and MM isn't saved, so run it again when the benchmark gets a new figure.
 
 ## The tolerance
 
@@ -96,6 +115,7 @@ and a marker is always printed as it's kept. There are two limits:
   replayed without the withdrawn one. If that leaves one beyond the tolerance, it isn't saved.
 - **Misses** (src/misses.stet). A reading that closes a loop moves no marker, and how far it's out
   isn't stored. So `misses` and a lower tolerance go through all of the readings.
+- **Levels** (src/levels.stet). Each marker is looked up in the forest, and no chain is shortened.
 - **Proofs** (src/shapes.stet, src/soundness.stet and src/proofs/). These describe the whole forest
   and its readings, and none of that is in the built program.
 
@@ -104,6 +124,8 @@ few milliseconds (0.4 s with half a million readings to print), and a withdrawal
 size up to 2 s. `misses` or a lower tolerance took about half a second. Loading takes up to twice as
 long if every name has an accent. A command keeps its input, its output and its changed pages in
 memory, with up to 256 MiB of other pages. A lower tolerance also keeps a list of the misses.
+`levels` took about half a second and 150 MB for half a million markers, and 2.3 s and 370 MB for a
+million in the deepest tree that they can make.
 
 ## What's proved, checked and tested
 
@@ -126,6 +148,8 @@ succeeds keeps it so. In a sound store, at any tolerance:
 - A withdrawal or a lower tolerance is only refused for a reading that would then be beyond the
   tolerance. It's the one that would be furthest out, and the oldest among equals.
 - `misses` finds every standing reading that's out and no other, and begins with the worst.
+- Each level is MM plus the difference from BASE that the standing readings imply, as for a query. A
+  marker has no level just when they imply none.
 - A chain has at most n links if its root counts 2^n markers, so the search for a root never gives
   up. The forest only fails to answer or to judge a reading if a record can't be read or written. With
   a tolerance of 0, the same goes for a withdrawal, once its group's readings have been listed.
@@ -135,6 +159,8 @@ succeeds keeps it so. In a sound store, at any tolerance:
 - A difference that the forest gives, and each link that a query writes, follow from the nodes that
   were read.
 - Raising the tolerance reads no node and no reading.
+- A table of levels has each marker exactly once, from the highest down, with the unrelated ones last
+  and ties in order of name. Asking for it makes, writes and removes no file.
 - No command commits after a record, a withdrawal, a change of tolerance or a shortening has failed
   or been refused. `record`, `load`, `withdraw` and `tolerance MM` only report success once their
   commit has returned, and a commit of any changed page only returns once a journal has been saved
@@ -146,12 +172,14 @@ The proofs are about markers' numbers, within one open store, and about calls th
 stop at the index of names, at the pages and at the answer that's handed over to be printed.
 
 **Checked on every call:** a chain that's shown with an answer or a refusal is made of standing
-readings, connects the two markers and adds up to the difference. `--brief` skips that. Each page's
-checksum is verified as it's read from the disk.
+readings, connects the two markers and adds up to the difference. `--brief` and `levels` skip that. Each
+page's checksum is verified as it's read from the disk.
 
 **Only tested:**
 - That the tables give back what was written, even once the store has been closed and opened. The
   index of names, which names are allowed, reading a field book, `list`, and the printed words.
+- That each line of `levels` has its own marker's name, that the order of names is that of their code
+  points, and that a sound store always gives a table.
 - Which marker a spelling means, in a new store and in an earlier build's.
 - That a chain is always found, that listing a sound group's readings never reports damage, and that
   a group's count of its markers is right, which decides whether a withdrawal says "split in two". The
