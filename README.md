@@ -129,57 +129,61 @@ million in the deepest tree that they can make.
 
 ## What's proved, checked and tested
 
-**Proved,** as long as the tables give back the nodes, readings and tolerance that were written to
-them (src/store.stet). A new store is *sound*, which means that its forest matches its standing
-readings (src/soundness.stet), and each record, query, withdrawal and change of tolerance that
-succeeds keeps it so. In a sound store, at any tolerance:
-- The difference that a query gives is the one that the standing readings imply, taking them from the
-  oldest on, and passing over any that contradicts those taken. With a tolerance of 0, none is passed
-  over. It says "unrelated" just when they imply none, so never of markers that a chain connects.
+The proofs cover the engine's core, which knows markers by number and works on one open store. They
+don't cover how your request reaches that core, how its answer is passed back and printed, or how its
+changes are laid out in pages. Those are only tested. Nor do the proofs rule out a panic.
+
+**Proved of a sound store.** A store is *sound* if its forest matches its standing readings
+(src/soundness.stet). A new store is sound, and it stays so after each record, query, withdrawal and
+change of tolerance that succeeds. All of this assumes that the files give back what was written to
+them (src/store.stet), so it says nothing about a damaged store.
+- A query gives the difference that the standing readings imply. They're taken from the oldest on,
+  passing over any that contradicts those already taken. With a tolerance of 0, none is passed over.
+- A query says "unrelated" just when they imply no difference, so never of markers that a chain connects.
+- Each level is MM plus the difference that a query gives from BASE. A marker has no level just when
+  it's unrelated to BASE.
 - Every standing reading is within the tolerance of the difference that a query gives for its markers.
-- Shortening leaves every marker as far above the same root as it was, even if it stops at any one
-  of its writes.
+  With a tolerance of 0, the standing readings never contradict each other.
+- Shortening a chain changes no difference, even if it fails partway. That it survives being killed
+  depends on the journal, and is only tested.
 - An accepted reading is kept as it was given, and changes no difference that was known. The figure
-  for how far it's out is right. With a tolerance of 0, the standing readings never contradict each other.
-- A reading is only refused as a conflict if it's beyond the tolerance of the difference that's implied,
-  which is the one in the refusal. That writes no link and no reading.
-- A withdrawal takes away just that reading, and the differences then depend only on the others and
-  their order, as if it had never been taken. The nodes and readings of other groups stay as they were.
-- A withdrawal or a lower tolerance is only refused for a reading that would then be beyond the
-  tolerance. It's the one that would be furthest out, and the oldest among equals.
-- `misses` finds every standing reading that's out and no other, and begins with the worst.
-- Each level is MM plus the difference from BASE that the standing readings imply, as for a query. A
-  marker has no level just when they imply none.
-- A chain has at most n links if its root counts 2^n markers, so the search for a root never gives
-  up. The forest only fails to answer or to judge a reading if a record can't be read or written. With
-  a tolerance of 0, the same goes for a withdrawal, once its group's readings have been listed.
+  for how far it's out is right.
+- A reading is only refused as a conflict if it's out by more than the tolerance. The refusal gives the
+  known difference, and writes no link and no reading.
+- A withdrawal takes away just that reading, and leaves the differences as if it had never been taken.
+  Other groups stay as they were.
+- A withdrawal or a lower tolerance is only refused as a conflict if it would leave a reading beyond the
+  tolerance. The core picks the one that would be furthest out, and the oldest among equals.
+- The search for misses finds every standing reading that's out and no other, and begins with the worst.
+- A chain of parents has at most n links if its root counts 2^n markers.
+- The forest can always give a difference or judge a reading, unless the store can't be read or written.
+  With a tolerance of 0, it can always rebuild a group too, once it has found the group's readings.
 
 **Proved of any store:**
-- Accepting a reading writes one reading at most, and rewrites at most two markers' nodes.
-- A difference that the forest gives, and each link that a query writes, follow from the nodes that
-  were read.
-- Raising the tolerance reads no node and no reading.
-- A table of levels has each marker exactly once, from the highest down, with the unrelated ones last
-  and ties in order of name. Asking for it makes, writes and removes no file.
-- No command commits after a record, a withdrawal, a change of tolerance or a shortening has failed
-  or been refused. `record`, `load`, `withdraw` and `tolerance MM` only report success once their
-  commit has returned, and a commit of any changed page only returns once a journal has been saved
-  and synced. What's in that journal is only tested.
+- Accepting a reading writes one reading at most, and rewrites at most two markers' places in the forest.
+- A difference that the forest gives, and each link that a query writes, follow from the stored links.
+- Raising the tolerance reads no marker and no reading.
+- A table of levels has each marker that the store counts exactly once. It goes from the highest down,
+  with ties in order of name and the unrelated markers last. Asking for it makes, writes and removes
+  no file.
+- Nothing is saved once a record, a withdrawal, a change of tolerance or a shortening has failed or been
+  refused.
+- `record`, `load`, `withdraw` and `tolerance MM` only report success after a save, and a save that has
+  any changed page syncs a journal first. That the save includes your change is only tested.
 - No page is written in place until the journal is saved, and the journal isn't removed until the
   pages are synced.
 
-The proofs are about markers' numbers, within one open store, and about calls that don't panic. They
-stop at the index of names, at the pages and at the answer that's handed over to be printed.
-
 **Checked on every call:** a chain that's shown with an answer or a refusal is made of standing
-readings, connects the two markers and adds up to the difference. `--brief` and `levels` skip that. Each
-page's checksum is verified as it's read from the disk.
+readings, connects the two markers and adds up to the difference. Where no chain is shown, the forest is
+trusted, as in `levels`, `diff --brief` or accepting a reading. Each page's checksum is verified as it's
+read, but a stale page passes that, so run `check` if you doubt a store.
 
 **Only tested:**
-- That the tables give back what was written, even once the store has been closed and opened. The
-  index of names, which names are allowed, reading a field book, `list`, and the printed words.
-- That each line of `levels` has its own marker's name, that the order of names is that of their code
-  points, and that a sound store always gives a table.
+- That the files give back what was written, even once the store has been closed and opened. The
+  index of names, which names are allowed, `list`, and the printed words.
+- Reading a field book, and that `load` records all of its lines or none.
+- That the store counts all of your markers, so that `levels` leaves none out. That each line has its
+  own marker's name, that names go by code point, and that a sound store always gives a table.
 - Which marker a spelling means, in a new store and in an earlier build's.
 - That a chain is always found, that listing a sound group's readings never reports damage, and that
   a group's count of its markers is right, which decides whether a withdrawal says "split in two". The
@@ -190,8 +194,9 @@ page's checksum is verified as it's read from the disk.
 - That a store which an earlier build wrote means the same, with its journal (src/old_stores/).
 - That `check` and the other commands report a wrong record or page as damage, and that a store
   which `check` passes answers by its readings.
-- That a journal is never mixed with a restored backup, and that a command never writes to a store
-  that took its own store's name.
+- That a journal isn't mixed with a restored backup. It can be if the backup is damaged or from an
+  earlier build (REVIEWS.md), so always restore by replacing the whole folder.
+- That a command never writes to another store that has taken its own store's name.
 - That an `init` which is refused as a mistake leaves the folder as it was.
 - That a join of large groups changes four pages, and that a query does shorten a long chain.
 - Surviving kills, power cuts, disk faults and other commands, on a simulated machine. Scripts also
