@@ -80,3 +80,89 @@ I saw each of these. Most are limits that README.md or NOTES.md names, but they 
   saved but still in the journal. Later commands tell me to remove that journal, which has the only copy.
 - **Readers can hold a change off for as long as they overlap.** Beside three loops of `levels` on a million
   markers, a `record` waited 19 s, until the loops ended.
+
+## 2027-01-08, a second review, of commit 67b5136
+
+The code is the same, so the four bugs above are still open. Again no wrong answer turned up on a healthy
+disk. There are four more bugs. The first two lose a reading, but each takes a disk fault, and the others
+are small.
+
+### What I tried
+- Faults upon faults: 17,880 commands in histories of 40, each with a kill or an error set on a file call,
+  and 7,300 of them leaving a journal for the next. Each change was all there or not there, and `levels`
+  agreed with a separate model. The only panics were the runtime's, at its start, when I made `fcntl` fail
+  on the standard streams, which no disk can do.
+- 13,191 stores with one to three stale pages. Nothing panicked, and where `check` passed, `levels` agreed
+  with `list`. But see bug 2.
+- Every Unicode code point in a name, composed and decomposed. Odd numbers and line endings. Books from
+  pipes, links and a terminal that hangs up. Closed and non-blocking streams, and signals during a wait.
+- Six million markers, in a store of 936 MB that outgrows the cache: 26 s to load, and 2.3 s for `levels`.
+  Also a million misses, and a refused book with a chain of half a million lines, in 11 s at most.
+- Refused writes, but only as injected errors, since I ran as root. I didn't try real power cuts.
+
+### Bugs
+Below, `stuck heights …` lets the command save its journal, but not write in place, as when `pages` is
+write-protected. It stands for `strace -f -e inject=pwrite64:error=EIO:when=2+ heights …`.
+
+**1. After a journal has been stuck for 503 commands, a refreshed backup loses a saved reading.**
+
+    heights dig init
+    stuck heights dig record nail hearth 420
+    for i in $(seq 502); do stuck heights dig diff nail hearth; done
+    cp -r dig backup
+    heights dig record peg ditch 900
+    cp -r dig/. backup
+    rm -r dig; cp -r backup dig
+    heights dig check
+    heights dig list
+    heights dig record wall tbm 5
+
+The second copy leaves the old journal in `backup`, beside newer pages. So the last three commands should
+exit with 3 until that journal is removed, as they do with 501 in place of 502 (NOTES.md, rule 9). Only this
+build was used, no page is damaged, and the whole folder was copied and replaced, as README.md says.
+But `check` says ok, and `list` has only reading 1, although `peg ditch 900` was saved with no warning
+before the second copy. `record` then gives the number 2 to another reading.
+
+**2. `check` passes a store whose first page is stale, though a reading is gone and other commands fail.**
+
+    heights dig init
+    heights dig record nail hearth 420
+    head -c 4096 dig/pages > first
+    heights dig record peg ditch 900
+    dd if=first of=dig/pages conv=notrunc
+    heights dig check
+
+That's what one lost write would leave. `check` should exit with 3, since README.md offers it as the way to
+find a stale page. But it says `ok: 2 markers in 1 group, 1 standing reading, 0 withdrawn`, and `list` and
+`levels nail` leave out the second reading and its markers with no warning. Yet the damage can be seen:
+`diff peg ditch`, `record peg ditch 900` and even `record wall tbm 5` all exit with 3, and say `the store is
+damaged: record 2 of name_index is missing`. After those, `check` still says ok.
+
+**3. A disk error in reading a field book exits with 2.** With any book, run
+`strace -f -P book -e inject=read,pread64:error=EIO heights dig load book`. README.md gives 3 if the disk
+fails, and keeps 2 for a mistake in the request. Nothing is recorded, which is right.
+
+**4. Two invisible characters are let into new names.** After `record Süü peg 100`, run
+`heights dig record $'Süü\u17b4' peg 250`, or the same with U+17B5. These are Khmer's invisible vowels, and
+neither is a joiner or a variation selector, so NOTES.md says that the name is refused, as it is with
+U+200B. But the reading is recorded, under a second marker.
+
+### For the owner to decide
+I saw each of these, and none is in the list above.
+- **A book that's cut short can give a wrong reading.** If `nail hearth 420` is cut to `nail hearth 42`, with
+  no line ending, `load` records 42 mm and says nothing. So it does when the program that feeds it fails there.
+- **A heading can pass for a reading.** `# trench 3` is recorded as `# is 3 mm above trench`. The two markers
+  then stay in `levels` for good, even if I withdraw it.
+- **A book that's loaded twice outlives a withdrawal.** After `withdraw 1`, `diff` gives the same 420 by the
+  copy. The only hint from `withdraw` is `still holds together`.
+- **Copying a backup in doesn't undo a killed change.** I made a backup, killed `withdraw 1` once its journal
+  was saved, and ran `cp backup/* dig/`. Reading 1 was still withdrawn, with no warning.
+- **A copy of `pages` alone can hold half a change.** After a `withdraw` was killed between two pages, such a
+  copy gave 402 in `levels`, while its `list` had the older 420 standing. `check` did report that.
+- **A backup made of hard links, as by `cp -al`, changes with the store.** A later withdrawal showed in both.
+- **The permissions of `pages` don't cover the journal.** If `pages` can't be opened for writing, `withdraw`
+  still succeeds, with a warning. If `pages` has mode 600, a leftover journal has 644, and holds readings.
+- **My own file named `journal`, put into a store later, is called damage.** `list` says `the store is
+  damaged: the journal is cut short`, so I might restore an older backup when moving that file would do.
+- **`record -h peg 1` prints the help and exits with 0,** so a script would take it as recorded. A marker
+  named `-h` works after `--`, which neither the help nor README.md mentions.
