@@ -27,6 +27,10 @@ fn complained(text: Str, exit_code: Int = 2) -> CommandResult {
   CommandResult { exit_code, stderr: "heights: {text}\n" }
 }
 
+fn read_pages() -> List<u8> {
+  read_file_bytes("dig/pages") else panic("the store has a page file")
+}
+
 const in_the_way = "journal is in the way; move it, or choose another folder"
 const no_store = "there's no store in that folder; make one with init"
 
@@ -636,7 +640,7 @@ test "the help describes each command beside its name" with scenarios {
 
 test "damage exits with 3" with scenarios {
   with_trenches(() => {
-    var bytes = read_file_bytes("dig/pages") else panic("the store has a page file")
+    var bytes = read_pages()
     bytes[100] ^= 1
     write_file("dig/pages", bytes)
     expect run_command("dig diff nail floor")
@@ -647,7 +651,7 @@ test "damage exits with 3" with scenarios {
 test "a damaged page gives no table, not even part of one" with scenarios {
   page = each(1, 2, 3)  // the names' text, their index and the markers
   with_trenches(() => {
-    var bytes = read_file_bytes("dig/pages") else panic("the store has a page file")
+    var bytes = read_pages()
     bytes[page * 4096 + 100] ^= 1
     write_file("dig/pages", bytes)
     expect run_command("dig levels nail")
@@ -657,7 +661,7 @@ test "a damaged page gives no table, not even part of one" with scenarios {
 
 test "a load that meets damage stops there, and doesn't skip the line" with scenarios {
   with_trenches(() => {
-    var bytes = read_file_bytes("dig/pages") else panic("the store has a page file")
+    var bytes = read_pages()
     bytes[bytes.size - 100] ^= 1
     write_file("dig/pages", bytes)
     expect run_command("dig load", input: "wall nail 5\n")
@@ -863,4 +867,18 @@ test "a command acts on just one store, whenever another takes its store's name"
 fn swap_stores() {
   io.rename("dig", "moved")
   io.rename("other", "dig")
+}
+
+test "check finds a reading that was lost with a write of the first page" with scenarios {
+  scenarios.run(main, autostart: false, () => {
+    expect run_command("dig init") == CommandResult {}
+    expect run_command("dig record nail hearth 420") == printed("recorded reading 1")
+    before = read_pages()
+    expect run_command("dig record peg ditch 900") == printed("recorded reading 2")
+    write_file("dig/pages", concat([before[..4096], read_pages()[4096..]]))
+
+    reply = run_command("dig check")
+    expect reply.exit_code == 3 and reply.stdout == ""
+    expect reply.stderr.starts_with("heights: the store is damaged: ")
+  })
 }
