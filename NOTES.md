@@ -33,6 +33,7 @@
     did then.
 16. The table of levels names each of my markers exactly once.
 17. Asking for levels changes nothing in my store.
+18. If `check` says ok, no other command finds that store damaged.
 
 ## Other rules
 - A marker's name is one word of any length, with no control characters.

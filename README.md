@@ -102,6 +102,14 @@ and a marker is always printed as it's kept. There are two limits:
   else the one in its fully decomposed form (NFD). Only if there's none of those is it new or unknown.
   An earlier marker that's in neither form is found only by its exact spelling.
 
+## Damage and backups
+
+`check` finds a page that's damaged, or that's stale because the disk lost a write. If it says ok, no
+other command finds that store damaged. There's one limit:
+
+- A lost write that leaves exactly an earlier state of the store can't be seen. Nor can one that only
+  undoes a withdrawal or a change of tolerance, if later changes still agree with what's left.
+
 ## How it works
 
 - **Pages** (src/storage/). One file of checksummed 4 KiB pages holds tables of markers, readings
@@ -193,7 +201,8 @@ read, but a stale page passes that, so run `check` if you doubt a store.
   withdrawal with a tolerance above 0, never reports a sound store as damaged.
 - That a store which an earlier build wrote means the same, with its journal (src/old_stores/).
 - That `check` and the other commands report a wrong record or page as damage, and that a store
-  which `check` passes answers by its readings.
+  which `check` passes answers by its readings. That `check` finds lost writes, and that no other
+  command finds damage where it doesn't.
 - That a journal isn't mixed with a restored backup. It can be if the backup is damaged or from an
   earlier build (REVIEWS.md), so always restore by replacing the whole folder.
 - That a command never writes to another store that has taken its own store's name.

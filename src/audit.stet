@@ -15,6 +15,9 @@ pub data Census { markers: Size, groups: Size, standing: Size, withdrawn: Size }
 data Tally { markers: Size = 0, readings: Size = 0 }
 
 pub fn audit(edit store: Store) -> Census {
+  store.tables.audit_ends()
+  names.audit_index(edit store.tables, nodes.count(store.tables))
+
   var tallies = Map<MarkerId, Tally>()
   for index in 0..nodes.count(store.tables) {
     root = audit_marker(edit store, MarkerId(index))

@@ -876,9 +876,7 @@ test "check finds a reading that was lost with a write of the first page" with s
     before = read_pages()
     expect run_command("dig record peg ditch 900") == printed("recorded reading 2")
     write_file("dig/pages", concat([before[..4096], read_pages()[4096..]]))
-
-    reply = run_command("dig check")
-    expect reply.exit_code == 3 and reply.stdout == ""
-    expect reply.stderr.starts_with("heights: the store is damaged: ")
+    expect run_command("dig check")
+      == complained("the store is damaged: markers has more records than page 0 counts", 3)
   })
 }

@@ -90,6 +90,21 @@ pub fn name_of(edit tables: Tables, marker: MarkerId) -> Name {
   Name.of(text) else fail Damaged { what: "a name isn't one word" }
 }
 
+// A search for a new name may take a branch that no marker's name does, so each has to lead on.
+pub fn audit_index(edit tables: Tables, marker_count: Size) {
+  if tables.count(:name_index) != marker_count {
+    fail Damaged { what: "the index of names has the wrong size" }
+  }
+
+  for index in 0..marker_count {
+    for next in read_entry(edit tables, index).branches {
+      if next != 0 and not (index < next < marker_count) {
+        fail Damaged { what: "the index of names has a stray branch" }
+      }
+    }
+  }
+}
+
 fn search(edit tables: Tables, name: Str) -> Search {
   if tables.count(:name_index) == 0 { return :empty_index }
 

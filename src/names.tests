@@ -67,3 +67,15 @@ test "a loop in the index is reported as damage" {
 
   expect find(edit tables, "c") fails Damaged { what: "the index of names has a loop" }
 }
+
+test "the audit finds a branch that goes back or past the end, and an entry with no marker" {
+  var tables = empty_tables()
+  for name in ["a", "b", "c"] { _ = find_or_add(edit tables, Name(name)) }
+  expect audit_index(edit tables, 3) succeeds
+  expect audit_index(edit tables, 2) fails Damaged { what: "the index of names has the wrong size" }
+
+  var entry = read_entry(edit tables, 2)
+  entry.branches[each(0..4)] = each(1, 2, 3)
+  tables.write(:name_index, 2, entry.encode())
+  expect audit_index(edit tables, 3) fails Damaged { what: "the index of names has a stray branch" }
+}

@@ -123,6 +123,19 @@ pub fn Tables.append(edit self, table: Table, record: [u8]) -> Size {
   index
 }
 
+// A table grows into zeros, so anything past its last record is from a change that page 0 has lost.
+pub fn Tables.audit_ends(edit self) {
+  for table in Table.all {
+    if @count(table) == 0 { continue }
+
+    (number, at) = @locate(table, @count(table) - 1)
+    end = at + table.record_size
+    if @pager.read(number, page => page[end..content_size].any(byte => byte != 0)) {
+      fail Damaged { what: "{table.name} has more records than page 0 counts" }
+    }
+  }
+}
+
 fn Table.per_page(self) -> Size { content_size / @record_size }
 fn Table.extent_at(self) -> Size { extents_at + Int(self) * extent_size }
 
