@@ -538,17 +538,18 @@ fn Stranger.put_in_dig(self) {
   })
 }
 
+// Each command but init.
+const store_commands: List<Text> = [
+  "list", "check", "load", "record a b 1", "diff a b", "parents a", "withdraw 1", "tolerance",
+  "tolerance 5", "misses", "levels a",
+]
+
 fn expect_in_the_way(stranger: Stranger) {
   scenarios.run(main, autostart: false, () => {
     stranger.put_in_dig()
     before = folder_state()
     expect run_command("dig init") == complained(in_the_way)
-    for command in [
-      "list", "check", "load", "record a b 1", "diff a b", "parents a", "withdraw 1", "tolerance",
-      "tolerance 5", "misses", "levels a",
-    ] {
-      expect run_command("dig {command}") == complained(no_store)
-    }
+    for command in store_commands { expect run_command("dig {command}") == complained(no_store) }
 
     expect folder_state() == before
   })
@@ -878,5 +879,52 @@ test "check finds a reading that was lost with a write of the first page" with s
     write_file("dig/pages", concat([before[..4096], read_pages()[4096..]]))
     expect run_command("dig check")
       == complained("the store is damaged: markers has more records than page 0 counts", 3)
+  })
+}
+
+// The command saves its journal, and writes nothing in place, as if it were killed in between.
+fn run_stuck(command: Str) {
+  main_host().run_function(() => file_details.chmod("dig/pages", 0o444))
+  reply = run_command("dig {command}")
+  expect reply.exit_code == 0 and reply.stderr.contains("still in the journal")
+  main_host().run_function(() => file_details.chmod("dig/pages", 0o644))
+}
+
+fn expect_journal_refused() {
+  before = folder_state()
+  message = "the journal belongs to other pages; if you've restored a backup, remove the journal"
+  for command in store_commands + ["init", "diff nail hearth", "levels hearth"] {
+    expect run_command("dig {command}") == complained("the store is damaged: {message}", 3)
+  }
+
+  expect folder_state() == before
+}
+
+// The scene gets a backup in which nail is still at 420. The journal replaces its first page, but
+// not the pages that have nail and reading 1.
+fn with_backup_and_later_journal(scene: fn([u8])) {
+  var book = "nail hearth 420\n"
+  for n in 1..=200 { book.add("p{n} q{n} 1\n") }
+  scenarios.run(main, autostart: false, () => {
+    expect run_command("dig init") == CommandResult {}
+    expect run_command("dig load", input: book) == printed("recorded readings 1 to 201")
+    backup = read_pages()
+    expect run_command("dig withdraw 1").exit_code == 0
+    expect run_command("dig record nail hearth 402") == printed("recorded reading 202")
+    run_stuck("record p200 q200 1")
+    scene(backup)
+  })
+}
+
+fn write_damaged_pages(file: [u8], at: Size) {
+  var damaged = copy file
+  damaged[at] ^= 'X'
+  write_file("dig/pages", damaged)
+}
+
+test "a backup whose first page is damaged isn't mixed with a later journal" with scenarios {
+  with_backup_and_later_journal(backup => {
+    write_damaged_pages(backup, 2000)
+    expect_journal_refused()
   })
 }
