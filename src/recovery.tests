@@ -1,0 +1,137 @@
+// A journal has to recover its own pages, whatever a crash did to the first, and no others.
+import file_details
+import io
+import random
+import system { FakeDisk, FakeLog }
+import ./names { Name }
+import ./storage/journal
+import ./storage/pages { Damaged, page_size }
+import ./survey { Measurement, Survey }
+
+with Fs, Disk, FileInfo, FileControl = FakeDisk.new(), Log = FakeLog {}
+
+const sector_size = 512
+
+fn record(marker: Name, base: Name, mm: Int) {
+  var site = Survey.open("dig", :writing)
+  _ = site.record(Measurement { marker, base, mm })
+  site.commit()
+}
+
+// Returns the journal of a change that couldn't be written in place.
+fn record_stuck(marker: Name, base: Name, mm: Int) -> List<u8> {
+  file_details.chmod("dig/pages", 0o444)
+  record(marker, base, mm)
+  file_details.chmod("dig/pages", 0o644)
+  Fs.files["dig/journal"]
+}
+
+// Reading 1 is on other pages than a later reading between p200 and q200.
+fn make_store() {
+  survey.create("dig")
+  var site = Survey.open("dig", :writing)
+  _ = site.record(Measurement { marker: "nail", base: "hearth", mm: 420 })
+  for n in 1..=200 {
+    _ = site.record(Measurement { marker: "p{n}", base: "q{n}", mm: 1 })
+  }
+
+  site.commit()
+}
+
+fn correct_nail() {
+  var site = Survey.open("dig", :writing)
+  _ = site.withdraw(1)
+  _ = site.record(Measurement { marker: "nail", base: "hearth", mm: 402 })
+  site.commit()
+}
+
+fn noise(size: Size) -> List<u8> {
+  var rng = random.new(size)
+  List.filled_by(size, _ => u8(rng.below(256)))
+}
+
+fn spliced(page: [u8], at: Size, bytes: [u8]) -> List<u8> {
+  concat([page[..at], bytes, page[at + bytes.size..]])
+}
+
+// Returns the page with each byte wrong in turn, and then with each run of 8 bytes near its end,
+// each sector and the whole of it turned to zeros or to noise.
+fn damaged_copies(page: [u8]) -> List<List<u8>> {
+  var copies = List.filled_by(page_size, at => spliced(page, at, [page[at] ^ 'X']))
+  var runs: List<(Size, Size)> = [(0, page_size)]
+  for at in page_size - 32..=page_size - 8 { runs.push((at, 8)) }
+  for at in 0..page_size by sector_size { runs.push((at, sector_size)) }
+  for (at, size) in runs {
+    copies.push(spliced(page, at, List.filled(size, u8(0))))
+    copies.push(spliced(page, at, noise(size)))
+  }
+
+  copies
+}
+
+test "wherever a backup's first page is damaged, it isn't mixed with a journal" {
+  make_store()
+  older = copy Fs.files["dig/pages"]
+  correct_nail()
+  left = record_stuck("p200", "q200", 1)
+  record("peg", "ditch", 900)
+  backup: List<u8> = if each(true, false) { older } else { Fs.files["dig/pages"] }
+
+  Fs.files["dig/journal"] = left
+  for first in damaged_copies(backup[..page_size]) {
+    Fs.files["dig/pages"] = spliced(backup, 0, first)
+    expect Survey.open("dig", :reading) fails Damaged { .. }
+  }
+}
+
+test "a damaged backup that's copied in during a change isn't written over" {
+  make_store()
+  backup =
+    spliced(Fs.files["dig/pages"], each(0, 2000, page_size - sector_size), noise(sector_size))
+  correct_nail()
+  var site = Survey.open("dig", :writing)
+  _ = site.record(Measurement { marker: "p200", base: "q200", mm: 1 })
+  io.save("dig/pages", backup)
+  site.commit()
+  expect Fs.files["dig/pages"] == backup and Fs.files.has("dig/journal")
+}
+
+// Returns what a crash could leave of a write of `new` over `was`, if it stops at any byte.
+fn torn_copies(was: [u8], new: [u8]) -> List<List<u8>> {
+  var copies = damaged_copies(was) + damaged_copies(new)
+  for at in 0..page_size {
+    copies.push(concat([new[..at], was[at..]]))
+    copies.push(concat([was[..at], new[at..]]))
+  }
+
+  copies
+}
+
+// old_stores/make.py says what's in this store.
+const old_pages: [u8] = embed "old_stores/1/pages"
+const old_journal: [u8] = embed "old_stores/1/journal"
+
+type Writer = this_build | first_build | first_build_then_this
+
+test "however a store's own first page is torn, its journal recovers it" {
+  writer = each(Writer.all)
+  if writer is :this_build {
+    survey.create("dig")
+    record("nail", "hearth", 420)
+  } else {
+    Fs.files["dig/pages"] = copy old_pages
+    Fs.files["dig/journal"] = copy old_journal
+  }
+
+  if writer is not :first_build { _ = record_stuck("peg", "ditch", 900) }
+  (was, left) = (copy Fs.files["dig/pages"], copy Fs.files["dig/journal"])
+  pending = journal.load(io.Folder.open_to_read("dig")) else panic("a journal was left")
+  Survey.open("dig", :writing).commit()
+  recovered = copy Fs.files["dig/pages"]
+  for first in torn_copies(was[..page_size], pending.changed[0]) {
+    Fs.files["dig/pages"] = spliced(was, 0, first)
+    Fs.files["dig/journal"] = left
+    Survey.open("dig", :writing).commit()
+    expect Fs.files["dig/pages"] == recovered and not Fs.files.has("dig/journal")
+  }
+}
