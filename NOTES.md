@@ -16,11 +16,12 @@
 4. Two markers are reported as unrelated exactly when no chain of standing readings connects them.
 5. Withdrawing a reading leaves the differences as if I had never taken it, and touches no other group.
 6. A change that I was told is saved survives a crash, and one that was cut short is all there or
-   not there at all.
+   not there at all. That goes for an earlier build's store too.
 7. Joining two groups takes a few writes, however large they are.
 8. A store that an earlier build wrote means the same to this one. One in a format that this build
    doesn't know is refused.
-9. A journal is never mixed with pages that it wasn't written for, such as a backup's.
+9. A journal is never mixed with pages that it wasn't written for, such as a backup's, beyond the limits
+   that README.md gives.
 10. However I compose the accents in a name, I get the same answers and the same refusals, apart from
     README.md's limits for an earlier build's markers.
 11. Every marker in an earlier build's store is still found by its own spelling, with the same
@@ -76,9 +77,6 @@
   can't save that.
 - A change is saved once its journal is. If it can't then be written in place, the command succeeds
   with a warning, and a later change or `diff` finishes the job.
-- If a backup is copied in beside a journal that doesn't belong to it, every command exits with 3
-  until I remove the journal. That can be missed if an earlier build wrote the journal, or made the
-  changes between the backup and the journal.
 - A change that exits with 3 or is killed may have been saved, so look at `list` before repeating it.
   What that shows survives a power cut, unless it warns otherwise.
 - If a folder has no `pages`, and has something named `journal` that heights didn't write, `init`

@@ -33,8 +33,7 @@ Build it with `stet build -o tmp/heights`, and put that on your PATH. A store is
 `parents MARKER` prints the stored chain from a marker to its root.
 
 It exits with 1 for a refused reading or change, or for a `diff` of unrelated markers, 2 for a mistake
-in the request, and 3 if the disk fails or the store is damaged. To back up a store, copy its whole
-folder while no command is running. To restore it, replace the whole folder.
+in the request, and 3 if the disk fails or the store is damaged.
 
 ## Levels
 
@@ -109,6 +108,20 @@ other command finds that store damaged. There's one limit:
 
 - A lost write that leaves exactly an earlier state of the store can't be seen. Nor can one that only
   undoes a withdrawal or a change of tolerance, if later changes still agree with what's left.
+
+To back up a store, copy its whole folder while no command is running. To restore it, replace the whole
+folder. A crash or a failing disk can leave a file named `journal`, with changes that aren't yet in
+`pages`. If a copy puts it beside pages that it wasn't written for, every command exits with 3 and
+changes nothing, until you remove the journal. It knows its pages by a stamp at the end of their first
+page. There are these limits:
+
+- If damage reaches the stamp or the bytes beside it, a backup's first page looks like the store's own,
+  torn by a crash. Each command but `init` then runs all of `check` first, and exits with 3 if that
+  fails. If it passes, the store is recovered, even if it's a mixture whose records happen to agree.
+- The first builds made no stamps. So a journal can be mixed with a backup if an earlier build wrote the
+  journal, or made the changes between the two.
+- A copy of `pages` that was taken without its journal may hold half a change, and the stamp doesn't
+  show that.
 
 ## How it works
 
@@ -203,8 +216,8 @@ read, but a stale page passes that, so run `check` if you doubt a store.
 - That `check` and the other commands report a wrong record or page as damage, and that a store
   which `check` passes answers by its readings. That `check` finds lost writes, and that no other
   command finds damage where it doesn't.
-- That a journal isn't mixed with a restored backup. It can be if the backup is damaged or from an
-  earlier build (REVIEWS.md), so always restore by replacing the whole folder.
+- That a journal isn't mixed with a restored backup, within the limits above, and that a store whose
+  own first page is torn recovers.
 - That a command never writes to another store that has taken its own store's name.
 - That an `init` which is refused as a mistake leaves the folder as it was.
 - That a join of large groups changes four pages, and that a query does shorten a long chain.

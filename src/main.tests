@@ -928,3 +928,25 @@ test "a backup whose first page is damaged isn't mixed with a later journal" wit
     expect_journal_refused()
   })
 }
+
+test "where damage hides a first page's stamp, the records have to fit the journal" with scenarios {
+  beside_the_stamp = 4086
+  with_backup_and_later_journal(backup => {
+    own = read_pages()
+    write_damaged_pages(backup, beside_the_stamp)
+    before = folder_state()
+    for command in store_commands {
+      reply = run_command("dig {command}")
+      expect reply.exit_code == 3 and reply.stdout == ""
+      expect reply.stderr.contains("damaged: page 0 fails its checksum, and with the journal, ")
+    }
+
+    expect folder_state() == before
+
+    write_damaged_pages(own, beside_the_stamp)
+    expect run_command("dig diff nail hearth --brief") == printed("nail is 402 mm above hearth")
+    expect read_file_bytes("dig/journal") is none
+    expect run_command("dig check")
+      == printed("ok: 402 markers in 201 groups, 202 standing readings, 1 withdrawn")
+  })
+}

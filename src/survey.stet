@@ -12,6 +12,7 @@ import ./readings { ReadingNumber }
 import ./shapes
 import ./soundness
 import ./storage/pager { Access }
+import ./storage/pages { Damaged }
 import ./storage/tables { Tables, Tolerance }
 import ./store { Standing, Store }
 import ./withdrawal { Rebuilt }
@@ -55,7 +56,16 @@ pub type Mistake =
 pub fn create(folder: Path) { tables.create(folder) }
 
 pub fn Survey.open(folder: Path, access: Access) -> Survey {
-  Survey { store: Store(Tables.open(folder, access)) }
+  var survey = Survey { store: Store(Tables.open(folder, access)) }
+
+  // With no stamp to go by, only the records can show that the journal is beside a backup.
+  if survey.store.tables.could_be_mixed() {
+    _ = survey.audit() catch Damaged(damage) {
+      fail Damaged { what: "page 0 fails its checksum, and with the journal, {damage.what}" }
+    }
+  }
+
+  survey
 }
 
 pub fn Survey.commit(edit self) {

@@ -5,7 +5,7 @@ import unicode
 import ./model { Note, Notebook, spelled_names }
 import ./nodes { Child, Group }
 import ./readings { Reading }
-import ./storage/pages { Damaged, page_size }
+import ./storage/pages { page_size }
 import ./withdrawal { Shift }
 
 with Fs, Disk, FileInfo, FileControl = FakeDisk.new(), Log = FakeLog {}

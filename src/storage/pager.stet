@@ -3,15 +3,12 @@
 // Changes stay in memory until `commit` saves them in the journal, and `settle` then writes them in
 // place. Recovery has no code of its own: the pages of a journal that was left behind become the
 // next run's first changes. So a run that only reads never has to write.
-//
-// Each commit puts a new stamp at the end of page 0, so that a journal can tell its own page file
-// from a backup that was copied over it.
 import io
 import ./journal { Journal }
 import ./pages { Damaged, Page, page_size }
+import ./stamps { stamp_at }
 
 const default_cache_size = 65_536  // in pages, so 256 MiB
-const stamp_at = pages.content_size - 8
 
 pub type Pager {
   folder: io.Folder,  // Not its path, which may lead to another store by the time of a commit.
@@ -19,6 +16,7 @@ pub type Pager {
   file: io.File,
   pub readonly page_count: Size,
   pub readonly is_file_new: Bool = false,
+  pub readonly origin: Origin,  // as it was when the store was opened
   pending: Journal,
   cache: Map<Size, Page> = Map(),  // unchanged pages
   cache_size: Size,
@@ -26,6 +24,9 @@ pub type Pager {
 
 // Runs that only read may share the store. Any other waits to have it alone.
 pub type Access = reading | writing
+
+// Whether a page file is the one that the journal was written for. That's unknown if its stamp is.
+pub type Origin = own | foreign | unknown
 
 // The folder has no store, and something else in it has the journal's name.
 pub data InTheWay {}
@@ -54,7 +55,8 @@ pub fn Pager.create(path: Path) -> Pager {
 fn Pager.load(take folder: io.Folder, take lock: io.Lock, cache_size: Size) -> Pager {
   file = folder.open("pages")
   pending = journal.load(folder) else empty_journal(file)
-  if not is_journal_of(pending, file) {
+  origin = origin_of(file, pending)
+  if origin is :foreign {
     fail Damaged {
       what: "the journal belongs to other pages; if you've restored a backup, remove the journal",
     }
@@ -65,7 +67,8 @@ fn Pager.load(take folder: io.Folder, take lock: io.Lock, cache_size: Size) -> P
   }
 
   added = pending.changed.count((number, _) => number >= pending.settled_count)
-  Pager { folder, lock, file, page_count: pending.settled_count + added, pending, cache_size }
+  page_count = pending.settled_count + added
+  Pager { folder, lock, file, page_count, origin, pending, cache_size }
 }
 
 // Returns what `decode` makes of the page.
@@ -118,8 +121,10 @@ fn Pager.settle(edit self) {
   claim before io.Folder.remove(_, _, _) { io.File.sync returned _ }
   claim before io.File.write_at(_, _, _) { io.File.sync never called }
 
+  // No crash has come since the store was opened, so a stamp that's been lost since is a backup's.
   file = @folder.open_to_write("pages", create: false)
-  if not is_journal_of(@pending, file) { fail file.error(:changed) }
+  origin = origin_of(file, @pending)
+  if origin is not :own and origin != @origin { fail file.error(:changed) }
 
   // If an earlier sync failed, the blocks that it added may never be saved unless they're cut off.
   settled_size = @pending.settled_count * page_size
@@ -137,18 +142,16 @@ fn Pager.settle(edit self) {
 }
 
 fn empty_journal(file: io.File) -> Journal {
-  Journal { settled_count: file.size().ceil_div(page_size), stamps: [stamp_of(file) else 0] }
+  stamp = file.read_exact(0, page_size).map(first => stamps.of_page(first)) else 0
+  Journal { settled_count: file.size().ceil_div(page_size), stamps: [stamp] }
 }
 
 // A crash may have torn page 0, which the journal then replaces.
-fn is_journal_of(pending: Journal, file: io.File) -> Bool {
-  stamp = stamp_of(file) else return true
-  pending.belongs_to(stamp)
-}
-
-fn stamp_of(file: io.File) -> u64? {
-  page = read_from(file, 0) catch Damaged(_) { return none }
-  page.load_le64(stamp_at)
+fn origin_of(file: io.File, pending: Journal) -> Origin {
+  first = file.read_exact(0, page_size)
+    else return if pending.settled_count == 0 { :own } else { :unknown }
+  stamp = stamps.read(first, pending.stamps) else return :unknown
+  if pending.belongs_to(stamp) { :own } else { :foreign }
 }
 
 fn read_from(file: io.File, number: Size) -> Page {

@@ -75,6 +75,8 @@ fn read_header(header: [u8], page_count: Size) -> List<Extent> {
   })
 }
 
+pub fn Tables.could_be_mixed(self) -> Bool { @pager.origin is :unknown }
+
 pub fn Tables.commit(edit self) {
   claim if succeeds { Pager.commit returned _ }
 
