@@ -950,3 +950,21 @@ test "where damage hides a first page's stamp, the records have to fit the journ
       == printed("ok: 402 markers in 201 groups, 202 standing readings, 1 withdrawn")
   })
 }
+
+test "a journal that was long stuck isn't mixed with a refreshed backup" with scenarios {
+  diff_count = each(501, 502)
+  scenarios.run(main, autostart: false, () => {
+    expect run_command("dig init") == CommandResult {}
+    run_stuck("record nail hearth 420")
+    for _ in 0..diff_count { run_stuck("diff nail hearth") }
+    backed_up = read_file_bytes("dig/journal") else panic("the journal is stuck")
+    expect run_command("dig record peg ditch 900") == printed("recorded reading 2")
+
+    // A copy of the folder over the backup leaves the backup's journal there.
+    write_file("dig/journal", backed_up)
+    expect_journal_refused()
+    remove_file("dig/journal")
+    expect run_command("dig diff peg ditch --brief") == printed("peg is 900 mm above ditch")
+    expect run_command("dig record wall tbm 5") == printed("recorded reading 3")
+  })
+}
