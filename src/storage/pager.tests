@@ -89,6 +89,51 @@ test "more changes can wait in the journal than it has stamps for" {
   expect not Fs.files.has("dig/journal") and marks() == [9, 0]
 }
 
+// Leaves two pages that begin with 7 and a journal that changes one, as the first build would.
+fn leave_unstamped_journal(changed: Size) {
+  var page: Page = pages.blank(), file = List<u8>()
+  page[0] = 7
+  for number in 0..2 {
+    pages.seal(edit page, number)
+    file.extend(page)
+  }
+
+  Fs.files["dig/pages"] = file
+  page[0] = 8
+  var left = Journal { settled_count: 2, stamps: [], changed: Map.of_pairs([(changed, page)]) }
+  left.save(io.Folder.open_to_edit("dig"))
+}
+
+fn mark_while_stuck(count: Size, mark: u8) {
+  file_details.chmod("dig/pages", 0o444)
+  var pager = Pager.open("dig", :writing)
+  for number in 0..count { pager.write(number, 0, [mark]) }
+  pager.commit()
+  file_details.chmod("dig/pages", 0o644)
+}
+
+test "however long a journal is stuck, it knows each state of its own pages and no later one" {
+  if each(true, false) { mark_pages(2, 7) } else { leave_unstamped_journal(each(0, 1)) }
+  settled = copy Fs.files["dig/pages"]
+  var first_pages: List<List<u8>> = [settled[..page_size]]
+  for count in 1..=1100 {
+    mark_while_stuck(2, u8.wrap(count))
+    stuck = copy Fs.files["dig/journal"]
+    first_pages.push(Pager.open("dig", :reading).pending.changed[0])
+
+    mark_pages(2, 9)
+    Fs.files["dig/journal"] = stuck
+    expect marks() fails Damaged { .. }
+    Fs.files["dig/pages"] = settled
+  }
+
+  // Any of those commits might have written page 0 before it failed.
+  for first in first_pages {
+    Fs.files["dig/pages"] = concat([first, settled[page_size..]])
+    expect marks() == [u8.wrap(1100), u8.wrap(1100)]
+  }
+}
+
 test "a damaged journal is reported and not skipped" {
   mark_pages(1, 7)
   Fs.free_bytes = 4 * page_size
