@@ -113,7 +113,7 @@ To back up a store, copy its whole folder while no command is running. To restor
 folder. A crash or a failing disk can leave a file named `journal`, with changes that aren't yet in
 `pages`. If a copy puts it beside pages that it wasn't written for, every command exits with 3 and
 changes nothing, until you remove the journal. It knows its pages by a stamp at the end of their first
-page. There are these limits:
+page, however long it has been stuck. There are these limits:
 
 - If damage reaches the stamp or the bytes beside it, a backup's first page looks like the store's own,
   torn by a crash. Each command but `init` then runs all of `check` first, and exits with 3 if that

@@ -54,7 +54,14 @@ pub fn Pager.create(path: Path) -> Pager {
 
 fn Pager.load(take folder: io.Folder, take lock: io.Lock, cache_size: Size) -> Pager {
   file = folder.open("pages")
-  pending = journal.load(folder) else empty_journal(file)
+  var pending = journal.load(folder) else empty_journal(file)
+
+  // The first builds listed no stamps, and left the store's at 0 both before a change and after.
+  if pending.stamps.is_empty() {
+    stamp = pending.changed.get(0).map(first => stamps.of_page(first)) else stamp_of(file)
+    if stamp == 0 { pending.stamps = [0, 0] }
+  }
+
   origin = origin_of(file, pending)
   if origin is :foreign {
     fail Damaged {
@@ -142,8 +149,11 @@ fn Pager.settle(edit self) {
 }
 
 fn empty_journal(file: io.File) -> Journal {
-  stamp = file.read_exact(0, page_size).map(first => stamps.of_page(first)) else 0
-  Journal { settled_count: file.size().ceil_div(page_size), stamps: [stamp] }
+  Journal { settled_count: file.size().ceil_div(page_size), stamps: [stamp_of(file)] }
+}
+
+fn stamp_of(file: io.File) -> u64 {
+  file.read_exact(0, page_size).map(first => stamps.of_page(first)) else 0
 }
 
 // A crash may have torn page 0, which the journal then replaces.
