@@ -968,3 +968,16 @@ test "a journal that was long stuck isn't mixed with a refreshed backup" with sc
     expect run_command("dig record wall tbm 5") == printed("recorded reading 3")
   })
 }
+
+// old_stores/make_backup.py says what's in this store.
+const old_backup: [u8] = embed "old_stores/backup/pages"
+
+test "the first build's backup isn't overwritten by the journal of an init" with scenarios {
+  scenarios.run(main, autostart: false, () => {
+    init_as_far_as_the_journal()
+    write_file("dig/pages", old_backup)
+    expect_journal_refused()
+    remove_file("dig/journal")
+    expect run_command("dig diff nail floor --brief") == printed("nail is 455 mm above floor")
+  })
+}
