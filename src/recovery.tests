@@ -6,6 +6,7 @@ import system { FakeDisk, FakeLog }
 import ./names { Name }
 import ./storage/journal
 import ./storage/pages { Damaged, page_size }
+import ./storage/stamps { stamp_at }
 import ./survey { Measurement, Survey }
 
 with Fs, Disk, FileInfo, FileControl = FakeDisk.new(), Log = FakeLog {}
@@ -133,5 +134,60 @@ test "however a store's own first page is torn, its journal recovers it" {
     Fs.files["dig/journal"] = left
     Survey.open("dig", :writing).commit()
     expect Fs.files["dig/pages"] == recovered and not Fs.files.has("dig/journal")
+  }
+}
+
+// old_stores/make_backup.py says what's in this store, and make_twins.py in the next.
+const old_backup: [u8] = embed "old_stores/backup/pages"
+const twins: [u8] = embed "old_stores/twins/pages"
+
+// Takes away the stamps, which leaves the journal as the first build would have written it.
+fn unstamp_journal() {
+  folder = io.Folder.open_to_edit("dig")
+  var left = journal.load(folder) else panic("a journal was left")
+  left.stamps = []
+  left.changed[0].store_le64(stamp_at, 0)
+  left.save(folder)
+}
+
+// The disk has room for the journal, but not for the page file.
+fn leave_journal_of_init() {
+  Fs.free_bytes = 2 * page_size
+  survey.create("dig")
+  Fs.free_bytes = 1_000_000
+}
+
+test "the journal of an init is mixed with no build's backup, damaged or not" {
+  leave_journal_of_init()
+  if each(false, true) { unstamp_journal() }
+  backup = each(old_backup, twins)
+  for first in [copy backup[..page_size]] + damaged_copies(backup[..page_size]) {
+    Fs.files["dig/pages"] = spliced(backup, 0, first)
+    expect Survey.open("dig", :reading) fails Damaged { .. }
+  }
+}
+
+test "the journal of an init that has grown as large as a backup isn't mixed with it" {
+  leave_journal_of_init()
+  _ = record_stuck("peg", "ditch", 900)
+  Fs.files["dig/pages"] = copy each(old_backup, twins)
+  if each(false, true) { Fs.files["dig/pages"][2000] ^= 1 }
+  expect Survey.open("dig", :reading) fails Damaged { .. }
+}
+
+test "the journal of an init recovers whatever a crash left of its page" {
+  leave_journal_of_init()
+  if each(false, true) { unstamp_journal() }
+  pending = journal.load(io.Folder.open_to_read("dig")) else panic("a journal was left")
+  first = pending.changed[0]
+  var copies = damaged_copies(first)
+  for at in 0..=page_size {
+    copies.push(copy first[..at])
+    copies.push(spliced(pages.blank(), 0, first[..at]))
+  }
+
+  for file in copies {
+    Fs.files["dig/pages"] = file
+    expect Survey.open("dig", :reading).reading_count() == 0
   }
 }
