@@ -22,9 +22,22 @@ pub data Journal {
   changed: Map<Size, Page> = Map(),
 }
 
+// Returns how many pages the page file has once the journal is written in place.
+pub fn Journal.page_count(self) -> Size {
+  @settled_count + @changed.count((number, _) => number >= @settled_count)
+}
+
+// Returns the stamps that the journal's own page file can have. If that began empty, the first
+// stamp only stands in for one.
+pub fn Journal.own_stamps(self) -> [u64] {
+  if @settled_count == 0 and not @stamps.is_empty() { @stamps[1..] } else { @stamps[..] }
+}
+
 // Returns whether the journal was written for a page file that has this stamp. An earlier build's
-// journal has no stamps, and has to be trusted.
-pub fn Journal.belongs_to(self, stamp: u64) -> Bool { @stamps.is_empty() or @stamps.has(stamp) }
+// journal may have no stamps, and then has to be trusted.
+pub fn Journal.belongs_to(self, stamp: u64) -> Bool {
+  @stamps.is_empty() or @own_stamps().has(stamp)
+}
 
 // Returns a stamp for the changes so far, which is a hash of them and of all the ones before.
 // Returns none if the journal has no stamps.

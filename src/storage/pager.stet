@@ -73,9 +73,7 @@ fn Pager.load(take folder: io.Folder, take lock: io.Lock, cache_size: Size) -> P
     fail Damaged { what: "the page file is cut short" }
   }
 
-  added = pending.changed.count((number, _) => number >= pending.settled_count)
-  page_count = pending.settled_count + added
-  Pager { folder, lock, file, page_count, origin, pending, cache_size }
+  Pager { folder, lock, file, page_count: pending.page_count(), origin, pending, cache_size }
 }
 
 // Returns what `decode` makes of the page.
@@ -156,11 +154,13 @@ fn stamp_of(file: io.File) -> u64 {
   file.read_exact(0, page_size).map(first => stamps.of_page(first)) else 0
 }
 
-// A crash may have torn page 0, which the journal then replaces.
 fn origin_of(file: io.File, pending: Journal) -> Origin {
+  if file.size().ceil_div(page_size) > pending.page_count() { return :foreign }
+
+  // A crash may have torn page 0, which the journal then replaces.
   first = file.read_exact(0, page_size)
     else return if pending.settled_count == 0 { :own } else { :unknown }
-  stamp = stamps.read(first, pending.stamps) else return :unknown
+  stamp = stamps.read(first, pending.own_stamps()) else return :unknown
   if pending.belongs_to(stamp) { :own } else { :foreign }
 }
 
