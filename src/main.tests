@@ -981,3 +981,32 @@ test "the first build's backup isn't overwritten by the journal of an init" with
     expect run_command("dig diff nail floor --brief") == printed("nail is 455 mm above floor")
   })
 }
+
+fn refused_heading(line: Int) -> CommandResult {
+  complained("line {line}: a lone # begins a heading, and a book can only have readings")
+}
+
+test "a heading isn't taken for a reading, but # can still be a name" with scenarios {
+  scenarios.run(main, autostart: false, () => {
+    expect run_command("dig init") == CommandResult {}
+    write_file("book.txt", "nail hearth 420\n\n# trench 3\nfloor hearth -35\n")
+    expect run_command("dig load book.txt") == refused_heading(3)
+    expect run_command("dig check")
+      == printed("ok: 0 markers in 0 groups, 0 standing readings, 0 withdrawn")
+
+    expect run_command("dig load", input: "#12 peg 40\npeg # 3\n")
+      == printed("recorded readings 1 to 2")
+    expect run_command("dig record '#' '#12' -43") == printed("recorded reading 3")
+    expect run_command("dig load", input: "wall peg 7\r\n\u{feff}  #\tpeg -3\r\n")
+      == refused_heading(2)
+    refusal = """
+      line 1 refused: #12 is 41 mm above peg
+      that is 1 mm out, because #12 is 40 mm above peg
+        reading 1: #12 is 40 mm above peg
+      nothing was recorded
+      """
+    expect run_command("dig load", input: "#12 peg 41\n# trench 4\n")
+      == printed(refusal, exit_code: 1)
+    expect run_command("dig levels peg 100") == printed("#12 140\npeg 100\n# 97")
+  })
+}
