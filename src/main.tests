@@ -1010,3 +1010,41 @@ test "a heading isn't taken for a reading, but # can still be a name" with scena
     expect run_command("dig levels peg 100") == printed("#12 140\npeg 100\n# 97")
   })
 }
+
+table Blank | bytes: Str {
+  space     | " "
+  tab       | "\t"
+  several   | " \r\u{c} "
+}
+
+// What follows a line's first word: the rest of a reading, nothing, or any bytes at all.
+type Rest = reading(to_peg: Bool, mm: i8) | nothing | other(List<u8>)
+
+data HashLine { has_mark: Bool, indent: Blank?, blank: Blank, rest: Rest }
+type FewLines = Int where 0 <= it < 4
+
+fn HashLine.bytes(self) -> List<u8> {
+  rest: List<u8> = match @rest {
+    :reading(to_peg, mm) => concat([@blank.bytes, if to_peg { "peg" } else { "trench" }, " {mm}"])
+    :nothing => []
+    :other(bytes) => concat([@blank.bytes, bytes])
+  }
+
+  concat([if @has_mark { "\u{feff}" } else { "" }, @indent?.bytes else "", "#", rest])
+}
+
+test "whatever follows a lone #, and whatever the store has, the book stays out" (
+  line: HashLine,
+  readings_before: FewLines,
+  has_hash_marker: Bool,
+  tolerance: u8,
+) with scenarios {
+  with_trenches(() => {
+    expect run_command("dig tolerance {tolerance}").exit_code == 0
+    if has_hash_marker { expect run_command("dig record '#' peg 0").exit_code == 0 }
+    before = read_pages()
+    book = concat(["## peg 1\n".repeat(readings_before), line.bytes(), "\nwall 400\n"])
+    expect run_command("dig load", input: book) == refused_heading(readings_before + 1)
+    expect read_pages() == before
+  })
+}
