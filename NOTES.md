@@ -71,8 +71,9 @@
 - The highest level comes first, and the unrelated markers come after the lowest. Markers at one level,
   and the unrelated ones, go in the order of their printed names, by Unicode code point.
 - `load` records all of its lines or none, and reports the first that's wrong. Blank lines are
-  skipped, and so is a byte-order mark at the start of any line. There are no comments, since a name
-  may begin with `#`.
+  skipped, and so is a byte-order mark at the start of any line. There are no comments.
+- A book's line whose first word is `#` alone is a mistake at any tolerance, even if a marker is named
+  `#`. The error gives the line's number and calls it a heading, whatever else is on the line.
 - A chain is long at three links. Only `diff` shortens, and it still answers, with a warning, if it
   can't save that.
 - A change is saved once its journal is. If it can't then be written in place, the command succeeds

@@ -32,6 +32,10 @@ Build it with `stet build -o tmp/heights`, and put that on your PATH. A store is
 `load` also takes a file, `diff --brief` leaves out the readings, `list` prints every reading, and
 `parents MARKER` prints the stored chain from a marker to its root.
 
+A book can't have headings. If a line's first word is `#` alone, `load` records nothing and exits with 2.
+`#12` is still a name, and so is `#` as a line's second word or in any other command. Other headings that
+are shaped like readings, such as `Trench A 3`, are recorded, so take them out first.
+
 It exits with 1 for a refused reading or change, or for a `diff` of unrelated markers, 2 for a mistake
 in the request, and 3 if the disk fails or the store is damaged.
 

@@ -3,7 +3,7 @@ import ./names { Name }
 import ./readings { ReadingNumber }
 import ./survey { Conflict, Measurement, Miss, Mistake, Survey }
 
-pub type Problem = unreadable | mistake(Mistake)
+pub type Problem = unreadable | heading | mistake(Mistake)
 pub data BadLine { line: Size, problem: Problem }
 
 // The readings that a book has added so far: the first one's number, each one's line, and those
@@ -23,7 +23,8 @@ pub fn record_all(edit site: Survey, book: [u8]) -> Added {
 
     // A file may begin with a byte-order mark, and a book may be several files end to end.
     text = bytes.strip_prefix("\u{feff}") else bytes
-    if text.trim().is_empty() { continue }
+    first_word = text.words().first() else continue
+    if first_word == "#".bytes { fail BadLine { line, problem: :heading } }
 
     measurement = parse_line(text) else fail BadLine { line, problem: :unreadable }
     recorded = site.record(measurement) catch failure {

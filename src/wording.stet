@@ -115,6 +115,7 @@ pub fn mistake(made: Mistake) -> Text {
 pub fn bad_line(bad: BadLine) -> Text {
   match bad.problem {
     :unreadable => "line {bad.line}: expected two names and a whole number of millimeters"
+    :heading => "line {bad.line}: a lone # begins a heading, and a book can only have readings"
     :mistake(made) => "line {bad.line}: {mistake(made)}"
   }
 }
