@@ -1,10 +1,7 @@
 # Notes
 
 ## Open questions
-- What should `levels` print for a marker that no chain of standing readings connects to BASE? The ticket
-  asks for a line with a number for every marker, but such a marker has no level, and any number would
-  break rules 1 and 4. So it still gets its one line, with the word `unrelated` in place of the number,
-  and the command still exits with 0. Would a blank suit the spreadsheet better, or an exit of 1 as in `diff`?
+None.
 
 ## Rules that must always hold
 1. The difference that I'm told is what my standing readings add up to, along the chain of the oldest

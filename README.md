@@ -54,6 +54,7 @@ marker in the store. A level is MM plus the difference that `diff` gives. Here i
 The highest comes first, and markers at one level go by their names' Unicode code points, so `Süd`
 comes before `floor`. A marker that no chain of standing readings connects to BASE has no level. Those
 come last, in the same order of names, with `unrelated` in place of the number, and it still exits with 0.
+The word is there because a spreadsheet would count a blank as 0.
 
 MM is a whole number in the range of a reading, and a level beyond that range is printed exactly. The
 command only reads the store, and MM isn't saved, so run it again when the benchmark gets a new figure.
