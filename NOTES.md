@@ -28,7 +28,7 @@ None.
     whatever I record, withdraw or set, and even after a crash.
 14. Accepting a reading never changes a difference that was already known.
 15. While the tolerance is 0, the commands that came before it give every answer and refusal that they
-    did then.
+    did then, except that they refuse a book's heading, and damage that they used to miss.
 16. The table of levels names each of my markers exactly once.
 17. Asking for levels changes nothing in my store.
 18. If `check` says ok, no other command finds that store damaged.

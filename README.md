@@ -122,7 +122,8 @@ page, however long it has been stuck. There are these limits:
 
 - If damage reaches the stamp or the bytes beside it, a backup's first page looks like the store's own,
   torn by a crash. Each command but `init` then runs all of `check` first, and exits with 3 if that
-  fails. If it passes, the store is recovered, even if it's a mixture whose records happen to agree.
+  fails. If it passes, the store is recovered, even if it's a mixture whose records happen to agree, and
+  whatever the backup had on the journal's pages is lost.
 - Earlier builds didn't stamp every change, and the first ones stamped none. So a journal can be mixed
   with a backup if an earlier build began the journal, or made the changes between the two.
 - A copy of `pages` that was taken without its journal may hold half a change, and the stamp doesn't

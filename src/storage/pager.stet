@@ -25,7 +25,8 @@ pub type Pager {
 // Runs that only read may share the store. Any other waits to have it alone.
 pub type Access = reading | writing
 
-// Whether a page file is the one that the journal was written for. That's unknown if its stamp is.
+// Whether a page file is the one that the journal was written for. It's unknown if damage hides the
+// file's stamp.
 pub type Origin = own | foreign | unknown
 
 // The folder has no store, and something else in it has the journal's name.
@@ -126,7 +127,7 @@ fn Pager.settle(edit self) {
   claim before io.Folder.remove(_, _, _) { io.File.sync returned _ }
   claim before io.File.write_at(_, _, _) { io.File.sync never called }
 
-  // No crash has come since the store was opened, so a stamp that's been lost since is a backup's.
+  // A stamp that was readable when the store was opened can't have been lost to a crash.
   file = @folder.open_to_write("pages", create: false)
   origin = origin_of(file, @pending)
   if origin is not :own and origin != @origin { fail file.error(:changed) }
