@@ -35,8 +35,8 @@ None.
 
 ## Other rules
 - A marker's name is one word of any length, with no control characters.
-- A new marker's name can't have an invisible character, other than a joiner or a variation selector
-  that follows a character beyond ASCII. That's judged in the composed form.
+- A new marker's name can't have an invisible character, other than a joiner, a variation selector,
+  U+17B4 or U+17B5 that follows a character beyond ASCII. That's judged in the composed form.
 - An error prints a name that has no marker in its composed form.
 - A marker exists from the first accepted reading that names it. It stays, in a group of its own,
   once all its readings are withdrawn. A query about any other name is a mistake, and not "unrelated".
@@ -80,8 +80,9 @@ None.
 - If a folder has no `pages`, and has something named `journal` that heights didn't write, `init`
   exits with 2 and says that it's in the way. Other commands say that there's no store. A journal is
   known by the title and the checksum of its first page.
-- If `pages` is gone and the journal is heights' own, `init` makes an empty `pages`. It succeeds if the
-  whole store is in that journal, and otherwise reports damage.
+- If `pages` is gone and the journal is heights' own, `init` makes an empty `pages`. That brings the
+  store back only if the journal began with the store's own `init`. Otherwise it reports damage, even if
+  the journal has every page.
 - `init` doesn't clear up an empty `pages` that an earlier build left beside my own `journal`. That
   looks the same as a damaged store, so every command there exits with 3 until I remove `pages`.
 - Commands on one store wait for each other, but `list`, `levels`, `misses`, `parents`, `check` and

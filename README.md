@@ -37,7 +37,8 @@ A book can't have headings. If a line's first word is `#` alone, `load` records 
 are shaped like readings, such as `Trench A 3`, are recorded, so take them out first.
 
 It exits with 1 for a refused reading or change, or for a `diff` of unrelated markers, 2 for a mistake
-in the request, and 3 if the disk fails or the store is damaged.
+in the request, and 3 if the disk fails or the store is damaged. There are two exceptions: a STORE that's
+a plain file exits with 3, and a disk error in reading a book exits with 2.
 
 ## Levels
 
