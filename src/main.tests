@@ -139,6 +139,55 @@ test "books that were joined end to end are read as each would be alone" with sc
   })
 }
 
+test "a site goes from a field book to a table of levels, with a refusal on the way"
+    with scenarios {
+  scenarios.run(main, autostart: false, () => {
+    expect run_command("dig init") == CommandResult {}
+    book = """
+      nail hearth 420
+      floor hearth -35
+      peg ditch 900
+      nail peg 12
+      mast nail 9223372036854775807
+      -x peg 0
+      """
+    expect run_command("dig load", input: "{book}\n") == printed("recorded readings 1 to 6")
+    refusal = """
+      line 3 refused: ditch is 900 mm below wall
+      that is 17 mm out, because ditch is 917 mm below wall
+        reading 3: ditch is 900 mm below peg
+        reading 4: peg is 12 mm below nail
+        line 2: nail is 5 mm below wall
+      nothing was recorded
+      """
+    expect run_command("dig load", input: "\nwall nail 5\nditch wall -900\n")
+      == printed(refusal, exit_code: 1)
+    expect run_command("dig withdraw 4")
+      == printed("withdrew reading 4; its group of 7 markers split in two")
+    expect run_command("dig diff floor ditch")
+      == printed("floor and ditch are unrelated", exit_code: 1)
+    expect run_command("dig diff floor mast --brief")
+      == printed("floor is 9223372036854776262 mm below mast")
+    expect run_command("dig levels -- -x 100") == printed("""
+      -x 100
+      peg 100
+      ditch -800
+      floor unrelated
+      hearth unrelated
+      mast unrelated
+      nail unrelated
+      """)
+    expect run_command("dig list") == printed("""
+      reading 1: nail is 420 mm above hearth
+      reading 2: floor is 35 mm below hearth
+      reading 3: peg is 900 mm above ditch
+      reading 4: nail is 12 mm above peg (withdrawn)
+      reading 5: mast is 9223372036854775807 mm above nail
+      reading 6: -x is level with peg
+      """)
+  })
+}
+
 test "the tolerance is 0 until it's set" with scenarios {
   with_trenches(() => {
     expect run_command("dig tolerance") == printed("the tolerance is 0 mm")
