@@ -145,7 +145,7 @@ const twins: [u8] = embed "old_stores/twins/pages"
 fn unstamp_journal() {
   folder = io.Folder.open_to_edit("dig")
   var left = journal.load(folder) else panic("a journal was left")
-  left.stamps = []
+  left.stamps = :unlisted
   left.changed[0].store_le64(stamp_at, 0)
   left.save(folder)
 }

@@ -18,73 +18,77 @@ const stamps_per_page = pages.content_size / 8
 
 pub data Journal {
   settled_count: Size,  // how many pages the page file is known to have on the disk
-  stamps: List<u64>,    // the page file's stamp when the journal began, and one for each change
+  stamps: Stamps,
   changed: Map<Size, Page> = Map(),
 }
+
+pub type Stamps =
+  | listed(List<u64>)  // each stamp that the journal's own page file can have, from the oldest on
+  | unlisted           // An earlier build began the journal, and didn't list them.
+
+// The same, as the journal's file has them. Earlier builds only read the title page's. So that
+// keeps the first and the newest, which are the ones that the page file is likely to have.
+data StoredStamps { on_title_page: List<u64>, extra: List<u64> = [] }
+
+// The first stamp in the file is always the page file's when the journal began. One that began
+// empty had none, so this fills its place.
+const stand_in: u64 = 0
 
 // Returns how many pages the page file has once the journal is written in place.
 pub fn Journal.page_count(self) -> Size {
   @settled_count + @changed.count((number, _) => number >= @settled_count)
 }
 
-// Returns the stamps that the journal's own page file can have. If that began empty, the first
-// stamp only stands in for one.
+// Returns the stamps that the journal's own page file can have, as far as it lists them.
 pub fn Journal.own_stamps(self) -> [u64] {
-  if @settled_count == 0 and not @stamps.is_empty() { @stamps[1..] } else { @stamps[..] }
+  if @stamps is :listed(own) { own } else { [] }
 }
 
-// Returns whether the journal was written for a page file that has this stamp. An earlier build's
-// journal may have no stamps, and then has to be trusted.
+// Returns whether the journal was written for a page file that has this stamp. One that lists no
+// stamps has to be trusted.
 pub fn Journal.belongs_to(self, stamp: u64) -> Bool {
-  @stamps.is_empty() or @own_stamps().has(stamp)
+  @stamps is :unlisted or @own_stamps().has(stamp)
 }
 
 // Returns a stamp for the changes so far, which is a hash of them and of all the ones before.
-// Returns none if the journal has no stamps.
+// Returns none if the journal lists no stamps.
 pub fn Journal.add_stamp(edit self) -> u64? {
-  var stamp = try @stamps.last()
+  :listed(own) = edit @stamps else return none
+  var stamp = own.last() else 0
   for number, page in @changed { stamp = xxh.xxh64(page, seed: stamp ^ u64(number)) }
-  @stamps.push(stamp)
+  own.push(stamp)
   stamp
 }
 
 pub fn Journal.save(edit self, folder: io.Folder) {
-  // Earlier builds only read the title page's stamps. So that keeps the first and the newest, which
-  // are the ones that the page file is likely to have.
-  var listed = copy @stamps, extra = List<u64>()
-  if listed.size > max_stamps {
-    extra = copy listed[1..listed.size - max_stamps + 1]
-    listed.remove_range(1, 1 + extra.size)
-  }
-
-  var first: Page = pages.blank()
-  first[..title.size].copy_from(title)
-  pages.store_size(edit first, settled_at, @settled_count)
-  pages.store_size(edit first, changed_at, @changed.size)
-  pages.store_size(edit first, stamp_count_at, listed.size)
-  store_stamps(edit first, stamps_at, listed)
-  first.store_le32(extra_count_at, u32(extra.size))
-  pages.seal(edit first, 0)
+  stored = StoredStamps.of(@stamps, began_empty: @settled_count == 0)
+  first = @title_page(stored)
   for number, edit page in @changed { pages.seal(edit page, number) }
 
   folder.save_with(file_name, add => {
     add(first)
     for _, page in @changed { add(page) }
-    for stamps in extra.chunks(stamps_per_page) {
-      var page: Page = pages.blank()
-      store_stamps(edit page, 0, stamps)
-      pages.seal(edit page, 0)
-      add(page)
-    }
+    for stamps in stored.extra.chunks(stamps_per_page) { add(extra_page(stamps)) }
   })
 }
 
-fn store_stamps(edit page: Page, at: Size, stamps: [u64]) {
-  for index, stamp in stamps { page.store_le64(at + 8 * index, stamp) }
+fn Journal.title_page(self, stored: StoredStamps) -> Page {
+  var page: Page = pages.blank()
+  page[..title.size].copy_from(title)
+  pages.store_size(edit page, settled_at, @settled_count)
+  pages.store_size(edit page, changed_at, @changed.size)
+  pages.store_size(edit page, stamp_count_at, stored.on_title_page.size)
+  store_stamps(edit page, stamps_at, stored.on_title_page)
+  page.store_le32(extra_count_at, u32(stored.extra.size))
+  pages.seal(edit page, 0)
+  page
 }
 
-fn load_stamps(page: Page, at: Size, count: Size) -> List<u64> {
-  List.filled_by(count, index => page.load_le64(at + 8 * index))
+fn extra_page(stamps: [u64]) -> Page {
+  var page: Page = pages.blank()
+  store_stamps(edit page, 0, stamps)
+  pages.seal(edit page, 0)
+  page
 }
 
 pub fn load(folder: io.Folder) -> Journal? {
@@ -101,29 +105,20 @@ pub fn load(folder: io.Folder) -> Journal? {
   stamp_count = pages.load_size(first, stamp_count_at)
   if stamp_count > max_stamps { fail Damaged { what: "the journal has too many stamps" } }
 
-  var journal = Journal {
-    settled_count: pages.load_size(first, settled_at),
-    stamps: load_stamps(first, stamps_at, stamp_count),
-  }
-
+  settled_count = pages.load_size(first, settled_at)
   changed_count = pages.load_size(first, changed_at)
+  var changed = Map<Size, Page>()
   for position in 1..=changed_count {
     (number, page) = read_page(file, position)
-    journal.changed[number] = page
+    changed[number] = page
   }
 
-  extra_count = Int(first.load_le32(extra_count_at))
-  var extra = List<u64>()
-  for nth in 1..=extra_count.ceil_div(stamps_per_page) {
-    (_, page) = read_page(file, changed_count + nth)
-    extra.append(load_stamps(page, 0, min(stamps_per_page, extra_count - extra.size)))
+  stored = StoredStamps {
+    on_title_page: load_stamps(first, stamps_at, stamp_count),
+    extra: read_extra_stamps(file, changed_count + 1, Int(first.load_le32(extra_count_at))),
   }
 
-  if stamp_count > 0 {
-    journal.stamps = journal.stamps[..1] + extra + journal.stamps[1..]
-  }
-
-  journal
+  Journal { settled_count, stamps: stored.stamps(began_empty: settled_count == 0), changed }
 }
 
 // Returns whether something that isn't a journal has the journal's name.
@@ -140,4 +135,39 @@ fn read_page(file: io.File, position: Size) -> (Size, Page) {
     else fail Damaged { what: "the journal is cut short" }
   number = pages.sealed_number(page) else fail Damaged { what: "the journal fails its checksum" }
   (number, page)
+}
+
+// `start` is the position of their first page.
+fn read_extra_stamps(file: io.File, start: Size, count: Size) -> List<u64> {
+  var extra = List<u64>()
+  for position in start..start + count.ceil_div(stamps_per_page) {
+    (_, page) = read_page(file, position)
+    extra.append(load_stamps(page, 0, min(stamps_per_page, count - extra.size)))
+  }
+
+  extra
+}
+
+fn StoredStamps.of(stamps: Stamps, began_empty: Bool) -> StoredStamps {
+  :listed(own) = stamps else return StoredStamps { on_title_page: [] }
+  all: List<u64> = if began_empty { [stand_in] + own } else { own }
+  if all.size <= max_stamps { return StoredStamps { on_title_page: all } }
+
+  newest_at = all.size - max_stamps + 1
+  StoredStamps { on_title_page: all[..1] + all[newest_at..], extra: all[1..newest_at] }
+}
+
+fn StoredStamps.stamps(self, began_empty: Bool) -> Stamps {
+  if @on_title_page.is_empty() { return :unlisted }
+
+  later = @extra + @on_title_page[1..]
+  :listed(if began_empty { later } else { @on_title_page[..1] + later })
+}
+
+fn store_stamps(edit page: Page, at: Size, stamps: [u64]) {
+  for index, stamp in stamps { page.store_le64(at + 8 * index, stamp) }
+}
+
+fn load_stamps(page: Page, at: Size, count: Size) -> List<u64> {
+  List.filled_by(count, index => page.load_le64(at + 8 * index))
 }

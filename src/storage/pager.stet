@@ -58,9 +58,9 @@ fn Pager.load(take folder: io.Folder, take lock: io.Lock, cache_size: Size) -> P
   var pending = journal.load(folder) else empty_journal(file)
 
   // The first builds listed no stamps, and left the store's at 0 both before a change and after.
-  if pending.stamps.is_empty() {
+  if pending.stamps is :unlisted {
     stamp = pending.changed.get(0).map(first => stamps.of_page(first)) else stamp_of(file)
-    if stamp == 0 { pending.stamps = [0, 0] }
+    if stamp == 0 { pending.stamps = :listed([0]) }
   }
 
   origin = origin_of(file, pending)
@@ -148,7 +148,8 @@ fn Pager.settle(edit self) {
 }
 
 fn empty_journal(file: io.File) -> Journal {
-  Journal { settled_count: file.size().ceil_div(page_size), stamps: [stamp_of(file)] }
+  settled_count = file.size().ceil_div(page_size)
+  Journal { settled_count, stamps: :listed(if settled_count == 0 { [] } else { [stamp_of(file)] }) }
 }
 
 fn stamp_of(file: io.File) -> u64 {

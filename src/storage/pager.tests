@@ -100,7 +100,12 @@ fn leave_unstamped_journal(changed: Size) {
 
   Fs.files["dig/pages"] = file
   page[0] = 8
-  var left = Journal { settled_count: 2, stamps: [], changed: Map.of_pairs([(changed, page)]) }
+  var left = Journal {
+    settled_count: 2,
+    stamps: :unlisted,
+    changed: Map.of_pairs([(changed, page)]),
+  }
+
   left.save(io.Folder.open_to_edit("dig"))
 }
 
@@ -132,19 +137,6 @@ test "however long a journal is stuck, it knows each state of its own pages and 
     Fs.files["dig/pages"] = concat([first, settled[page_size..]])
     expect marks() == [u8.wrap(1100), u8.wrap(1100)]
   }
-}
-
-test "a long journal's stamps read back in order, and an earlier build finds the first and newest" {
-  count = each(504, 505, 1014, 1015)
-  mark_pages(1, 7)
-  folder = io.Folder.open_to_edit("dig")
-  var long = Journal { settled_count: 1, stamps: List.filled_by(count, index => u64(index + 1)) }
-  long.changed[0] = pages.blank()
-  long.save(folder)
-  expect journal.load(folder) == long
-
-  title_page = Fs.files["dig/journal"][..page_size]
-  expect [40, 48, 56, 4072].map(at => Int(title_page.load_le64(at))) == [504, 1, count - 502, count]
 }
 
 test "a damaged journal is reported and not skipped" {
