@@ -5,8 +5,8 @@ import random
 import system { FakeDisk, FakeLog }
 import ./names { Name }
 import ./storage/journal
+import ./storage/ownership { stamp_at }
 import ./storage/pages { Damaged, page_size }
-import ./storage/stamps { stamp_at }
 import ./survey { Measurement, Survey }
 
 with Fs, Disk, FileInfo, FileControl = FakeDisk.new(), Log = FakeLog {}

@@ -59,7 +59,7 @@ pub fn Survey.open(folder: Path, access: Access) -> Survey {
   var survey = Survey { store: Store(Tables.open(folder, access)) }
 
   // With no stamp to go by, only the records can show that the journal is beside a backup.
-  if survey.store.tables.could_be_mixed() {
+  if survey.store.tables.origin() is :unknown {
     _ = survey.audit() catch Damaged(damage) {
       fail Damaged { what: "page 0 fails its checksum, and with the journal, {damage.what}" }
     }

@@ -2,7 +2,6 @@
 // the change counts as made. It's a title page, followed by those pages as they were sealed,
 // and then by pages of any stamps that the title page has no room for.
 import io
-import xxh
 import ./pages { Damaged, Page, page_size }
 
 pub const file_name = "journal"
@@ -22,6 +21,7 @@ pub data Journal {
   changed: Map<Size, Page> = Map(),
 }
 
+// ownership.stet makes these, and judges a page file by them.
 pub type Stamps =
   | listed(List<u64>)  // each stamp that the journal's own page file can have, from the oldest on
   | unlisted           // An earlier build began the journal, and didn't list them.
@@ -37,27 +37,6 @@ const stand_in: u64 = 0
 // Returns how many pages the page file has once the journal is written in place.
 pub fn Journal.page_count(self) -> Size {
   @settled_count + @changed.count((number, _) => number >= @settled_count)
-}
-
-// Returns the stamps that the journal's own page file can have, as far as it lists them.
-pub fn Journal.own_stamps(self) -> [u64] {
-  if @stamps is :listed(own) { own } else { [] }
-}
-
-// Returns whether the journal was written for a page file that has this stamp. One that lists no
-// stamps has to be trusted.
-pub fn Journal.belongs_to(self, stamp: u64) -> Bool {
-  @stamps is :unlisted or @own_stamps().has(stamp)
-}
-
-// Returns a stamp for the changes so far, which is a hash of them and of all the ones before.
-// Returns none if the journal lists no stamps.
-pub fn Journal.add_stamp(edit self) -> u64? {
-  :listed(own) = edit @stamps else return none
-  var stamp = own.last() else 0
-  for number, page in @changed { stamp = xxh.xxh64(page, seed: stamp ^ u64(number)) }
-  own.push(stamp)
-  stamp
 }
 
 pub fn Journal.save(edit self, folder: io.Folder) {

@@ -1,12 +1,12 @@
 // A file of pages, which are read as they're needed and changed all together or not at all.
 //
 // Changes stay in memory until `commit` saves them in the journal, and `settle` then writes them in
-// place. Recovery has no code of its own: the pages of a journal that was left behind become the
-// next run's first changes. So a run that only reads never has to write.
+// place. If a journal was left behind, ownership.stet judges whether it's this file's. Its pages
+// then become the next run's first changes, so a run that only reads never has to write.
 import io
 import ./journal { Journal }
+import ./ownership { Origin, stamp_at }
 import ./pages { Damaged, Page, page_size }
-import ./stamps { stamp_at }
 
 const default_cache_size = 65_536  // in pages, so 256 MiB
 
@@ -24,10 +24,6 @@ pub type Pager {
 
 // Runs that only read may share the store. Any other waits to have it alone.
 pub type Access = reading | writing
-
-// Whether a page file is the one that the journal was written for. It's unknown if damage hides the
-// file's stamp.
-pub type Origin = own | foreign | unknown
 
 // The folder has no store, and something else in it has the journal's name.
 pub data InTheWay {}
@@ -55,21 +51,8 @@ pub fn Pager.create(path: Path) -> Pager {
 
 fn Pager.load(take folder: io.Folder, take lock: io.Lock, cache_size: Size) -> Pager {
   file = folder.open("pages")
-  var pending = journal.load(folder) else empty_journal(file)
-
-  // The first builds listed no stamps, and left the store's at 0 both before a change and after.
-  if pending.stamps is :unlisted {
-    stamp = pending.changed.get(0).map(first => stamps.of_page(first)) else stamp_of(file)
-    if stamp == 0 { pending.stamps = :listed([0]) }
-  }
-
-  origin = origin_of(file, pending)
-  if origin is :foreign {
-    fail Damaged {
-      what: "the journal belongs to other pages; if you've restored a backup, remove the journal",
-    }
-  }
-
+  pending = ownership.journal_for(folder, file)
+  origin = ownership.check_on_opening(file, pending)
   if pending.settled_count > file.size() / page_size {
     fail Damaged { what: "the page file is cut short" }
   }
@@ -116,7 +99,7 @@ pub fn Pager.commit(edit self) {
   claim never uses files except [files.read, Journal.save, Pager.settle]
 
   if @pending.changed.is_empty() { return }
-  if @pending.add_stamp() is some(stamp) { @write(0, stamp_at, stamp.le_bytes()) }
+  if ownership.add_stamp(edit @pending) is some(stamp) { @write(0, stamp_at, stamp.le_bytes()) }
   @pending.save(@folder)
   @settle() catch e {
     Log.line("heights: the change is saved, but is still in the journal: {e}")
@@ -127,10 +110,8 @@ fn Pager.settle(edit self) {
   claim before io.Folder.remove(_, _, _) { io.File.sync returned _ }
   claim before io.File.write_at(_, _, _) { io.File.sync never called }
 
-  // A stamp that was readable when the store was opened can't have been lost to a crash.
   file = @folder.open_to_write("pages", create: false)
-  origin = origin_of(file, @pending)
-  if origin is not :own and origin != @origin { fail file.error(:changed) }
+  ownership.check_before_writing(file, @pending, @origin)
 
   // If an earlier sync failed, the blocks that it added may never be saved unless they're cut off.
   settled_size = @pending.settled_count * page_size
@@ -141,29 +122,10 @@ fn Pager.settle(edit self) {
   }
 
   file.sync()
-  @pending = empty_journal(file)
+  @pending = ownership.empty_journal(file)
 
   // If a power cut brings the journal back, it only repeats what the page file says.
   @folder.remove(journal.file_name, durable: false)
-}
-
-fn empty_journal(file: io.File) -> Journal {
-  settled_count = file.size().ceil_div(page_size)
-  Journal { settled_count, stamps: :listed(if settled_count == 0 { [] } else { [stamp_of(file)] }) }
-}
-
-fn stamp_of(file: io.File) -> u64 {
-  file.read_exact(0, page_size).map(first => stamps.of_page(first)) else 0
-}
-
-fn origin_of(file: io.File, pending: Journal) -> Origin {
-  if file.size().ceil_div(page_size) > pending.page_count() { return :foreign }
-
-  // A crash may have torn page 0, which the journal then replaces.
-  first = file.read_exact(0, page_size)
-    else return if pending.settled_count == 0 { :own } else { :unknown }
-  stamp = stamps.read(first, pending.own_stamps()) else return :unknown
-  if pending.belongs_to(stamp) { :own } else { :foreign }
 }
 
 fn read_from(file: io.File, number: Size) -> Page {

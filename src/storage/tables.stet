@@ -4,6 +4,7 @@
 // page of records, or else a directory of page numbers, with as many levels below it as it needs.
 // Page 0 also has the store's tolerance.
 import io
+import ./ownership { Origin }
 import ./pager { Access, Pager }
 import ./pages { Damaged, content_size, load_size, store_size }
 
@@ -75,7 +76,7 @@ fn read_header(header: [u8], page_count: Size) -> List<Extent> {
   })
 }
 
-pub fn Tables.could_be_mixed(self) -> Bool { @pager.origin is :unknown }
+pub fn Tables.origin(self) -> Origin { @pager.origin }
 
 pub fn Tables.commit(edit self) {
   claim if succeeds { Pager.commit returned _ }
