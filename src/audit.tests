@@ -3,7 +3,7 @@ import random
 import system { FakeDisk, FakeLog }
 import ./names { Name }
 import ./storage/pages { page_size }
-import ./survey { Conflict, Measurement, Mistake, Survey, WouldRefuse }
+import ./survey { Conflict, Mistake, Survey, WouldRefuse }
 
 with Fs, Disk, FileInfo, FileControl = FakeDisk.new(), Log = FakeLog {}
 
@@ -16,9 +16,7 @@ fn peg(number: Int) -> Name { "peg{number}" }
 fn history(seed: Int) -> List<List<u8>> {
   survey.create("dig")
   var rng = random.new(seed), site = Survey.open("dig", :writing)
-  for number in 1..[0, 0, 70, 97][seed % 4] {
-    _ = site.record(Measurement { marker: "wall{number}", base: "wall0", mm: number })
-  }
+  for number in 1..[0, 0, 70, 97][seed % 4] { _ = site.record("wall{number}", "wall0", number) }
 
   site.commit()
   var files: List<List<u8>> = [Fs.files["dig/pages"]], standing = List<Int>()
@@ -28,8 +26,7 @@ fn history(seed: Int) -> List<List<u8>> {
     } else {
       marker = rng.below(peg_count)
       base = (marker + 1 + rng.below(2)) % peg_count
-      reading = Measurement { marker: peg(marker), base: peg(base), mm: marker - base }
-      standing.push(site.record(reading).number)
+      standing.push(site.record(peg(marker), peg(base), marker - base).number)
     }
 
     site.commit()
@@ -88,9 +85,7 @@ fn use_every_command() {
     } catch Mistake(_) {}
   }
 
-  for number in 0..peg_count {
-    _ = site.record(Measurement { marker: peg(number), base: "new{number}", mm: 1 })
-  }
+  for number in 0..peg_count { _ = site.record(peg(number), "new{number}", 1) }
 
   for number in reverse max(site.reading_count() - 16, 1)..=site.reading_count() {
     if not site.original(number).is_withdrawn { _ = site.withdraw(number) }

@@ -1,7 +1,7 @@
 // A field book is a text with a reading on each line, as in `nail hearth 420`.
 import ./names { Name }
 import ./readings { ReadingNumber }
-import ./survey { Conflict, Measurement, Miss, Mistake, Survey }
+import ./survey { Conflict, Miss, Mistake, Survey }
 
 pub type Problem = unreadable | heading | mistake(Mistake)
 pub data BadLine { line: Size, problem: Problem }
@@ -26,8 +26,8 @@ pub fn record_all(edit site: Survey, book: [u8]) -> Added {
     first_word = text.words().first() else continue
     if first_word == "#".bytes { fail BadLine { line, problem: :heading } }
 
-    measurement = parse_line(text) else fail BadLine { line, problem: :unreadable }
-    recorded = site.record(measurement) catch failure {
+    (marker, base, mm) = parse_line(text) else fail BadLine { line, problem: :unreadable }
+    recorded = site.record(marker, base, mm) catch failure {
       match failure {
         Conflict(conflict) => fail RefusedLine { line, conflict, added }
         Mistake(made) => fail BadLine { line, problem: :mistake(made) }
@@ -42,15 +42,15 @@ pub fn record_all(edit site: Survey, book: [u8]) -> Added {
   added
 }
 
-fn parse_line(line: [u8]) -> Measurement? {
+fn parse_line(line: [u8]) -> (Name, Name, Int)? {
   text = try line.utf8()
   [marker, base, mm] = text.words().list() else return none
-  Measurement { marker: try Name.of(marker), base: try Name.of(base), mm: try mm.to_int() }
+  (try Name.of(marker), try Name.of(base), try mm.to_int())
 }
 
 test parse_line {
-  "a b 5"         => Measurement { marker: "a", base: "b", mm: 5 }
-  " #1\t#2  -5\r" => Measurement { marker: "#1", base: "#2", mm: -5 }
+  "a b 5"         => ("a", "b", 5)
+  " #1\t#2  -5\r" => ("#1", "#2", -5)
   "a b"           => none
   "a b 5 mm"      => none
   "a b 0.5"       => none

@@ -13,7 +13,7 @@ import ./storage/pager { InTheWay }
 import ./storage/pages { Damaged }
 import ./storage/tables { OpenError, Tables, Tolerance }
 import ./store { Store }
-import ./survey { Conflict, Measurement, Mistake, Relation, Survey, WouldRefuse }
+import ./survey { Conflict, Mistake, Relation, Survey, WouldRefuse }
 import ./wording
 
 // Nodes, readings and the tolerance only change where the proofs take note of it.
@@ -74,7 +74,7 @@ fn run(store: Path, command: Command) -> Reply {
       survey.create(store)
       Reply { text: "" }
     }
-    :record(marker, base, mm) => record(store, Measurement { marker, base, mm })
+    :record(marker, base, mm) => record(store, marker, base, mm)
     :load(file) => load(store, read_book(file))
     :diff(marker, base, options) => diff(store, marker, base, options.brief)
     :levels(base, mm) => levels(store, base, mm else 0)
@@ -107,8 +107,8 @@ fn change<T: Owned, E>(store: Path, work: fn(edit Survey) -> T fails E) -> T {
   outcome
 }
 
-fn record(store: Path, measurement: Measurement) -> Reply {
-  added = change(store, (edit site) => site.record(measurement)) catch Conflict(conflict) {
+fn record(store: Path, marker: Name, base: Name, mm: Int) -> Reply {
+  added = change(store, (edit site) => site.record(marker, base, mm)) catch Conflict(conflict) {
     return Reply { text: wording.conflict(conflict), exit: :no }
   }
 

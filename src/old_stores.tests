@@ -3,7 +3,7 @@
 import system { FakeDisk, FakeLog }
 import ./audit { Census }
 import ./names { Name }
-import ./survey { Conflict, Measurement, Original, Recorded, Relation, Survey }
+import ./survey { Conflict, Original, Recorded, Relation, Survey }
 import ./withdrawal { Rebuilt }
 
 with Fs, Disk, FileInfo, FileControl = FakeDisk.new(), Log = FakeLog {}
@@ -49,11 +49,7 @@ test "an earlier build's store has its markers, its differences and the readings
 test "an earlier build's store refuses a reading that contradicts it" {
   var site = old_survey()
   for n in 1..128 {
-    expect site.record(Measurement {
-      marker: "peg{n}",
-      base: "peg0",
-      mm: n * n + 1,
-    }) fails Conflict { .. }
+    expect site.record("peg{n}", "peg0", n * n + 1) fails Conflict { .. }
   }
 }
 
@@ -61,10 +57,8 @@ test "an earlier build's store can be changed" {
   var site = old_survey()
   expect site.withdraw(130) == Rebuilt { marker_count: 4, is_split: false }
   expect site.withdraw(127) == Rebuilt { marker_count: 130, is_split: true }
-  expect site.record(Measurement { marker: "nail", base: "peg1", mm: 9 })
-    == Recorded { number: 135 }
-  expect site.record(Measurement { marker: "new", base: "hearth", mm: 2 })
-    == Recorded { number: 136 }
+  expect site.record("nail", "peg1", 9) == Recorded { number: 135 }
+  expect site.record("new", "hearth", 2) == Recorded { number: 136 }
   site.commit()
   _ = take site
 

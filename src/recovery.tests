@@ -7,7 +7,7 @@ import ./names { Name }
 import ./storage/journal
 import ./storage/ownership { stamp_at }
 import ./storage/pages { Damaged, page_size }
-import ./survey { Measurement, Survey }
+import ./survey { Survey }
 
 with Fs, Disk, FileInfo, FileControl = FakeDisk.new(), Log = FakeLog {}
 
@@ -15,7 +15,7 @@ const sector_size = 512
 
 fn record(marker: Name, base: Name, mm: Int) {
   var site = Survey.open("dig", :writing)
-  _ = site.record(Measurement { marker, base, mm })
+  _ = site.record(marker, base, mm)
   site.commit()
 }
 
@@ -31,10 +31,8 @@ fn record_stuck(marker: Name, base: Name, mm: Int) -> List<u8> {
 fn make_store() {
   survey.create("dig")
   var site = Survey.open("dig", :writing)
-  _ = site.record(Measurement { marker: "nail", base: "hearth", mm: 420 })
-  for n in 1..=200 {
-    _ = site.record(Measurement { marker: "p{n}", base: "q{n}", mm: 1 })
-  }
+  _ = site.record("nail", "hearth", 420)
+  for n in 1..=200 { _ = site.record("p{n}", "q{n}", 1) }
 
   site.commit()
 }
@@ -42,7 +40,7 @@ fn make_store() {
 fn correct_nail() {
   var site = Survey.open("dig", :writing)
   _ = site.withdraw(1)
-  _ = site.record(Measurement { marker: "nail", base: "hearth", mm: 402 })
+  _ = site.record("nail", "hearth", 402)
   site.commit()
 }
 
@@ -91,7 +89,7 @@ test "a damaged backup that's copied in during a change isn't written over" {
     spliced(Fs.files["dig/pages"], each(0, 2000, page_size - sector_size), noise(sector_size))
   correct_nail()
   var site = Survey.open("dig", :writing)
-  _ = site.record(Measurement { marker: "p200", base: "q200", mm: 1 })
+  _ = site.record("p200", "q200", 1)
   io.save("dig/pages", backup)
   site.commit()
   expect Fs.files["dig/pages"] == backup and Fs.files.has("dig/journal")

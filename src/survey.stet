@@ -23,10 +23,7 @@ pub type Survey { store: Store }
     if succeeds and (old @store).is_sound() and @store.is_faithful { @store.is_sound() }
   }
 
-// `marker` lies `mm` millimeters above `base`.
-pub data Measurement { marker: Name, base: Name, mm: Int }
-
-// The same, but it may be a sum of readings, or one that's turned around.
+// `marker` lies `mm` millimeters above `base`. It's a Difference whose markers go by their names.
 pub data Relation { marker: Name, base: Name, mm: i128 }
 
 pub data Step { number: ReadingNumber, relation: Relation }
@@ -41,7 +38,8 @@ pub data Miss { number: ReadingNumber, relation: Relation, gap: i128 }
 
 pub data Recorded { number: ReadingNumber, miss: Miss? = none }
 
-pub data Conflict { refused: Measurement, known: Finding }
+// The refused reading is `gap` millimeters from what's known.
+pub data Conflict { refused: Relation, gap: i128, known: Finding }
 
 // A change would leave this standing reading in conflict, and no other would be further out.
 pub data WouldRefuse { number: ReadingNumber, conflict: Conflict }
@@ -74,8 +72,8 @@ pub fn Survey.commit(edit self) {
   @store.tables.commit()
 }
 
-spec fn has_markers_of(measurement: Measurement, difference: Difference) -> Bool {
-  is_named(difference.marker, measurement.marker) and is_named(difference.base, measurement.base)
+spec fn is_between(difference: Difference, marker_name: Name, base_name: Name) -> Bool {
+  is_named(difference.marker, marker_name) and is_named(difference.base, base_name)
 }
 
 spec fn is_named(marker: MarkerId, name: Name) -> Bool {
@@ -85,15 +83,16 @@ spec fn is_named(marker: MarkerId, name: Name) -> Bool {
   }
 }
 
-// Adds a reading, and any marker that it's the first to name. A refusal changes nothing.
-pub fn Survey.record(edit self, measurement: Measurement) -> Recorded {
+// Adds a reading that one marker lies `mm` above another, and any marker that it's the first to
+// name. A refusal changes nothing.
+pub fn Survey.record(edit self, marker_name: Name, base_name: Name, mm: Int) -> Recorded {
   spec was = old @store
 
   // The reading is kept as it was given, under a number that no standing one has.
   claim if succeeds and was.is_sound() and @store.is_faithful {
     @store.standing.get(result.number) is some(kept)
-      and has_markers_of(measurement, kept.difference)
-      and kept.difference.mm == measurement.mm
+      and is_between(kept.difference, marker_name, base_name)
+      and kept.difference.mm == mm
       and not was.standing.has(result.number)
       and identical(@store.standing, was.standing.with_entry(result.number, kept))
   }
@@ -111,25 +110,25 @@ pub fn Survey.record(edit self, measurement: Measurement) -> Recorded {
   claim if fails Conflict(conflict) {
     @store.is_unchanged_since(was)
       and if was.is_sound() and @store.is_faithful {
-        distance(conflict.known.relation.mm, measurement.mm) > was.tolerance
+        conflict.gap == distance(conflict.known.relation.mm, mm)
+          and conflict.gap > was.tolerance
           and any known: Difference {
             soundness.implies(was.standing, known)
               and known.mm == conflict.known.relation.mm
-              and has_markers_of(measurement, known)
+              and is_between(known, marker_name, base_name)
           }
       }
   }
 
-  marker_name = @kept_spelling(measurement.marker)
-  base_name = @kept_spelling(measurement.base)
-  if marker_name == base_name { fail Mistake.same_marker }
-  @refuse_invisible(marker_name)
-  @refuse_invisible(base_name)
+  relation = Relation { marker: @kept_spelling(marker_name), base: @kept_spelling(base_name), mm }
+  if relation.marker == relation.base { fail Mistake.same_marker }
+  @refuse_invisible(relation.marker)
+  @refuse_invisible(relation.base)
 
-  marker = @find_or_add(marker_name)
-  base = @find_or_add(base_name)
+  marker = @find_or_add(relation.marker)
+  base = @find_or_add(relation.base)
   number = @store.next_number()
-  reading = Difference { marker, base, mm: measurement.mm }
+  reading = Difference { marker, base, mm }
   given = forest.admit(
     edit @store,
     number,
@@ -139,11 +138,10 @@ pub fn Survey.record(edit self, measurement: Measurement) -> Recorded {
     // What the forest gives for these markers is what the readings imply.
     proof if was.is_sound() and @store.is_faithful {
       soundness.gives_just_what_the_readings_imply(was.shape, was.standing, found.known)
-      prove has_markers_of(measurement, found.known)
+      prove is_between(found.known, marker_name, base_name)
     }
 
-    refused = Measurement { marker: marker_name, base: base_name, mm: measurement.mm }
-    fail Conflict { refused, known: @finding(found.known) }
+    fail Conflict { refused: relation, gap: reading.gap(found.known), known: @finding(found.known) }
   }
 
   proof if was.is_sound() and @store.is_faithful {
@@ -155,7 +153,6 @@ pub fn Survey.record(edit self, measurement: Measurement) -> Recorded {
   gap = reading.gap(given)
   if gap == 0 { return Recorded { number } }
 
-  relation = Relation { marker: marker_name, base: base_name, mm: measurement.mm }
   Recorded { number, miss: Miss { number, relation, gap } }
 }
 
@@ -288,11 +285,11 @@ fn Survey.finding(edit self, answer: Difference) -> Finding {
 }
 
 fn Survey.refusal(edit self, overrun: Overrun) -> WouldRefuse {
-  Relation { marker, base, mm } = @named(overrun.worst.reading)
-  refused = Measurement { marker, base, mm: Int(mm) }
+  worst = overrun.worst
+  refused = @named(worst.reading)
   WouldRefuse {
-    number: overrun.worst.number,
-    conflict: Conflict { refused, known: @finding(overrun.worst.known) },
+    number: worst.number,
+    conflict: Conflict { refused, gap: worst.gap(), known: @finding(worst.known) },
   }
 }
 

@@ -15,10 +15,6 @@ fn empty_survey() -> Survey {
   Survey.open("dig", :writing)
 }
 
-fn Survey.note(edit self, marker: Name, base: Name, mm: Int) {
-  _ = @record(Measurement { marker, base, mm })
-}
-
 // Joins 2^depth markers in pairs, then pairs of pairs and so on, which makes the deepest tree that
 // they can. Marker n is n * n millimeters high. The first is the deepest, and the last is the root.
 fn Survey.note_deep_group(edit self, prefix: Str, depth: Int) {
@@ -26,7 +22,7 @@ fn Survey.note_deep_group(edit self, prefix: Str, depth: Int) {
     half = 1 << level
     for low in 0..1 << depth by 2 * half {
       high = low + half
-      @note("{prefix}{low}", "{prefix}{high}", low * low - high * high)
+      _ = @record("{prefix}{low}", "{prefix}{high}", low * low - high * high)
     }
   }
 }
@@ -46,10 +42,10 @@ fn Survey.pages_written(edit self) -> Int {
 
 test "markers are unrelated until a reading joins their groups" {
   var survey = empty_survey()
-  survey.note("a", "b", 10)
-  survey.note("c", "d", 200)
+  _ = survey.record("a", "b", 10)
+  _ = survey.record("c", "d", 200)
   expect survey.compare("a", "d") is none
-  survey.note("c", "b", -3000)
+  _ = survey.record("c", "b", -3000)
   expect survey.compare("a", "d") == 3210
   expect survey.compare("d", "a") == -3210
   expect survey.compare("a", "a") == 0
@@ -57,22 +53,22 @@ test "markers are unrelated until a reading joins their groups" {
 
 test "a mistake adds no marker" {
   var survey = empty_survey()
-  expect survey.note("a", "a", each(0, 5)) fails Mistake.same_marker
+  expect survey.record("a", "a", each(0, 5)) fails Mistake.same_marker
   expect survey.compare("a", "a") fails Mistake.unknown_marker("a")
   expect survey.pages_written() == 0
 }
 
 test "no invisible character makes a second marker that looks like the first" {
   var survey = empty_survey()
-  survey.note("nail", "hearth", 420)
+  _ = survey.record("nail", "hearth", 420)
   for code in u32(0)..0x11_0000 {
     char = Char.of(code) else continue
     if not unicode.is_default_ignorable(char) { continue }
 
     for spelling in ["{char}nail", "na{char}il", "nail{char}"] {
       twin = Name.of(spelling) else continue
-      expect survey.note(twin, "hearth", 999) fails Mistake(_)
-      expect survey.note("floor", twin, 999) fails Mistake(_)
+      expect survey.record(twin, "hearth", 999) fails Mistake(_)
+      expect survey.record("floor", twin, 999) fails Mistake(_)
     }
   }
 
@@ -82,38 +78,38 @@ test "no invisible character makes a second marker that looks like the first" {
 test "an invisible character is judged by the name's composed form" {
   var survey = empty_survey()
   typed: Name = each("K\u{200d}", "\u{212a}\u{200d}")
-  expect survey.note(typed, "hearth", 1) fails Mistake.invisible_char("K\u{200d}", '\u{200d}')
+  expect survey.record(typed, "hearth", 1) fails Mistake.invisible_char("K\u{200d}", '\u{200d}')
 }
 
 test "a marker that an earlier build let have an invisible character can still be used" {
   var survey = empty_survey()
   _ = survey.find_or_add("\u{feff}nail")
-  survey.note("\u{feff}nail", "hearth", 420)
+  _ = survey.record("\u{feff}nail", "hearth", 420)
   expect survey.explain("hearth", "\u{feff}nail")?.relation.mm == -420
   expect survey.audit() == Census { markers: 2, groups: 1, standing: 1, withdrawn: 0 }
 }
 
 test "a sum may be larger than any one reading can be" {
   var survey = empty_survey()
-  survey.note("a", "b", Int.max_value())
-  survey.note("c", "b", Int.min_value())
+  _ = survey.record("a", "b", Int.max_value())
+  _ = survey.record("c", "b", Int.min_value())
   expect survey.compare("a", "c") == 18_446_744_073_709_551_615
-  expect survey.note("a", "c", -1) fails Conflict { .. }
+  expect survey.record("a", "c", -1) fails Conflict { .. }
 }
 
 test "the largest tolerance still refuses a reading that's further out" {
   var survey = empty_survey()
   survey.set_tolerance(Int.max_value())
-  survey.note("a", "b", Int.max_value())
-  expect survey.record(Measurement { marker: "a", base: "b", mm: 0 }).miss?.gap == Int.max_value()
-  expect survey.note("a", "b", each(-1, Int.min_value())) fails Conflict { .. }
+  _ = survey.record("a", "b", Int.max_value())
+  expect survey.record("a", "b", 0).miss?.gap == Int.max_value()
+  expect survey.record("a", "b", each(-1, Int.min_value())) fails Conflict { .. }
 }
 
 test "a reading is judged by the oldest chain, and not by other check readings" {
   var survey = empty_survey()
   survey.set_tolerance(5)
-  for mm in [100, 105, 95] { survey.note("a", "b", mm) }
-  expect survey.note("a", "b", each(106, 94)) fails Conflict { .. }
+  for mm in [100, 105, 95] { _ = survey.record("a", "b", mm) }
+  expect survey.record("a", "b", each(106, 94)) fails Conflict { .. }
   expect survey.compare("a", "b") == 100
 }
 
@@ -122,7 +118,7 @@ test "a reading that's out writes its root, itself and the header" {
   survey.set_tolerance(5)
   survey.note_deep_group("m", 10)
   survey.commit()
-  survey.note("m1000", "m0", 1_000_003)
+  _ = survey.record("m1000", "m0", 1_000_003)
   expect survey.pages_written() == 3
 }
 
@@ -145,7 +141,7 @@ test "listing the misses or lowering the tolerance shortens nothing" {
   var survey = empty_survey()
   survey.set_tolerance(5)
   survey.note_deep_group("m", 4)
-  survey.note("m0", "m15", -227)
+  _ = survey.record("m0", "m15", -227)
   expect survey.misses().map(miss => miss.gap) == [2]
   survey.set_tolerance(2)
   expect survey.parents("m0").size == 4
@@ -157,8 +153,8 @@ fn Survey.rows(edit self, base: Name, mm: Int) -> List<(Text, i128?)> {
 
 test "a level may lie beyond the range of a reading" {
   var survey = empty_survey()
-  survey.note("top", "b", Int.max_value())
-  survey.note("pit", "b", Int.min_value())
+  _ = survey.record("top", "b", Int.max_value())
+  _ = survey.record("pit", "b", Int.min_value())
   expect survey.rows("pit", Int.max_value()) == [
     ("top", 27_670_116_110_564_327_422),
     ("b", 18_446_744_073_709_551_615),
@@ -180,8 +176,8 @@ test "markers at one level go by code point, and so do the unrelated ones" {
 
   var survey = empty_survey(), shuffled = copy ordered, rng = random.new(1)
   rng.shuffle(edit shuffled)
-  for at in 1..shuffled.size { survey.note(shuffled[at], shuffled[at - 1], 0) }
-  survey.note("b", "a", -1)
+  for at in 1..shuffled.size { _ = survey.record(shuffled[at], shuffled[at - 1], 0) }
+  _ = survey.record("b", "a", -1)
   expect survey.levels("floor", -7).map(level => copy level.name) == ordered + ["a", "b"]
   expect survey.levels("a", -7).map(level => copy level.name) == ["a", "b"] + ordered
 }
@@ -199,7 +195,7 @@ test "joining two large groups writes their roots, the reading and the header" {
   survey.note_deep_group("east", 10)
   survey.note_deep_group("west", 10)
   survey.commit()
-  survey.note("east0", "west0", 7)
+  _ = survey.record("east0", "west0", 7)
   expect survey.pages_written() == 4
   expect survey.compare("east1000", "west10") == 1_000_000 + 7 - 100
 }
@@ -207,12 +203,12 @@ test "joining two large groups writes their roots, the reading and the header" {
 test "the smaller group goes under the larger, whichever a reading names first" {
   var survey = empty_survey()
   survey.note_deep_group("large", 2)
-  survey.note("large4", "large3", 7)
+  _ = survey.record("large4", "large3", 7)
   survey.note_deep_group("small", 2)
   if each(true, false) {
-    survey.note("small0", "large0", 5)
+    _ = survey.record("small0", "large0", 5)
   } else {
-    survey.note("large0", "small0", -5)
+    _ = survey.record("large0", "small0", -5)
   }
 
   expect survey.parents("large3").is_empty()
@@ -224,9 +220,9 @@ test "a line of markers that's longer than any chain may be stays shallow" {
   is_forward = each(true, false)
   for n in 0..100 {
     if is_forward {
-      survey.note("m{n}", "m{n + 1}", 3)
+      _ = survey.record("m{n}", "m{n + 1}", 3)
     } else {
-      survey.note("m{n + 1}", "m{n}", -3)
+      _ = survey.record("m{n + 1}", "m{n}", -3)
     }
   }
 
@@ -246,12 +242,12 @@ fn Finding.notes(self) -> List<Note> {
 
 test "a reading that's 1 mm out is refused with the chain against it, and changes nothing" {
   var survey = empty_survey()
-  survey.note("a", "b", 10)
-  survey.note("b", "x", 1)
-  survey.note("c", "b", 4)
+  _ = survey.record("a", "b", 10)
+  _ = survey.record("b", "x", 1)
+  _ = survey.record("c", "b", 4)
   survey.commit()
-  expect survey.note("a", "c", 7) fails Conflict { .. }
-  survey.note("a", "c", 7) catch Conflict(conflict) {
+  expect survey.record("a", "c", 7) fails Conflict { .. }
+  _ = survey.record("a", "c", 7) catch Conflict(conflict) {
     expect conflict.known.relation == Relation { marker: "a", base: "c", mm: 6 }
     expect conflict.known.notes().map(note => (note.number, note.mm)) == [(1, 10), (3, -4)]
   }
@@ -288,9 +284,9 @@ test "reading a short chain writes nothing" {
 
 test "a group holds together until the last reading across it is withdrawn" {
   var survey = empty_survey()
-  survey.note("a", "b", 10)
-  survey.note("b", "c", 5)
-  survey.note("a", "c", 15)
+  _ = survey.record("a", "b", 10)
+  _ = survey.record("b", "c", 5)
+  _ = survey.record("a", "c", 15)
   expect survey.withdraw(1) == Rebuilt { marker_count: 3, is_split: false }
   expect survey.compare("a", "b") == 10
   expect survey.withdraw(3) == Rebuilt { marker_count: 3, is_split: true }
@@ -298,21 +294,21 @@ test "a group holds together until the last reading across it is withdrawn" {
   expect survey.withdraw(3) fails Mistake.already_withdrawn(3)
   expect survey.withdraw(4) fails Mistake.unknown_reading(4)
 
-  survey.note("a", "b", 11)
+  _ = survey.record("a", "b", 11)
   expect survey.compare("a", "c") == 16
 }
 
 test "a refused withdrawal names the worst reading, and the oldest among equals" {
   var survey = empty_survey()
   survey.set_tolerance(5)
-  for mm in [100, 104, 98, 96, 96] { survey.note("a", "b", mm) }
+  for mm in [100, 104, 98, 96, 96] { _ = survey.record("a", "b", mm) }
   expect survey.withdraw(1) fails WouldRefuse { number: 4, .. }
 }
 
 test "a withdrawal can leave a reading twice the largest tolerance out, and is then refused" {
   var survey = empty_survey()
   survey.set_tolerance(Int.max_value())
-  for mm in [0, Int.max_value(), -Int.max_value()] { survey.note("a", "b", mm) }
+  for mm in [0, Int.max_value(), -Int.max_value()] { _ = survey.record("a", "b", mm) }
   expect survey.withdraw(1) fails WouldRefuse { number: 3, .. }
 }
 
@@ -329,17 +325,17 @@ test "a withdrawal leaves another group's pages alone" {
 
 test "a backup that's copied in beside a later journal gives no answer" {
   var survey = empty_survey()
-  survey.note("a", "b", 10)
+  _ = survey.record("a", "b", 10)
   survey.note_deep_group("m", 7)
   survey.commit()
   backup = copy Fs.files["dig/pages"]
   _ = survey.withdraw(1)
-  survey.note("a", "b", 20)
+  _ = survey.record("a", "b", 20)
   survey.commit()
 
   // This change stays in the journal, as it would after a crash.
   file_details.chmod("dig/pages", 0o444)
-  survey.note("m0", "m1", -1)
+  _ = survey.record("m0", "m1", -1)
   survey.commit()
   _ = take survey
 
@@ -351,9 +347,9 @@ test "a backup that's copied in beside a later journal gives no answer" {
 // Markers 0 to 2 are a, b and c. Reading 1 put a under b, and reading 2 put c there.
 fn triangle() -> Survey {
   var survey = empty_survey()
-  survey.note("a", "b", 10)
-  survey.note("b", "c", 5)
-  survey.note("a", "c", 15)
+  _ = survey.record("a", "b", 10)
+  _ = survey.record("b", "c", 5)
+  _ = survey.record("a", "c", 15)
   expect survey.audit() == Census { markers: 3, groups: 1, standing: 3, withdrawn: 0 }
   survey
 }
@@ -380,7 +376,9 @@ test "an offset that the readings don't bear out is reported as damage" {
   survey.damage_link(0, (edit child) => child.offset = 11)
   expect survey.audit() fails Damaged { what: "the forest disagrees with reading 1" }
   expect survey.explain("a", "b") fails Damaged { what: "the forest disagrees with the readings" }
-  expect survey.note("a", "b", 10) fails Damaged { what: "the forest disagrees with the readings" }
+  expect survey.record("a", "b", 10) fails Damaged {
+    what: "the forest disagrees with the readings",
+  }
 }
 
 test "a wrong offset can't hide within the tolerance" {
@@ -401,7 +399,7 @@ test "a miss is only damage if it's beyond the tolerance" {
 
 test "a reading between separate groups is damage, and not a miss" {
   var survey = triangle()
-  survey.note("x", "y", 1)
+  _ = survey.record("x", "y", 1)
   survey.damage_reading(3, (edit reading) => reading.difference.base = MarkerId(3))
   expect survey.misses() fails Damaged { what: "the forest disagrees with reading 3" }
 }
@@ -410,7 +408,7 @@ test "a withdrawn reading is never shown in a chain, even one that adds up" {
   var survey = triangle()
   survey.damage_reading(1, (edit reading) => reading.is_withdrawn = true)
   expect survey.explain("a", "c") fails Damaged { what: "withdrawn reading 1 is still in use" }
-  expect survey.note("a", "b", 11) fails Damaged { what: "withdrawn reading 1 is still in use" }
+  expect survey.record("a", "b", 11) fails Damaged { what: "withdrawn reading 1 is still in use" }
   expect survey.audit() fails Damaged { what: "a is joined by a withdrawn reading" }
   expect survey.withdraw(2) fails Damaged { what: "reading 1 is wrongly listed in a group" }
 }
@@ -430,21 +428,21 @@ test "a group that has lost a reading is reported as damage" {
 
 test "a group that lists another's reading is reported as damage" {
   var survey = triangle()
-  survey.note("x", "y", 1)
+  _ = survey.record("x", "y", 1)
   survey.damage_reading(1, (edit reading) => reading.earlier[0] = 4)
   expect survey.audit() fails Damaged { what: "the group of b is miscounted" }
 }
 
 test "a reading that's listed twice is reported as damage, and not replayed twice" {
   var survey = triangle()
-  survey.note("x", "y", 1)
+  _ = survey.record("x", "y", 1)
   survey.damage_reading(3, (edit reading) => reading.earlier[1] = 1)
   expect survey.withdraw(2) fails Damaged { what: "reading 1 is wrongly listed in a group" }
 }
 
 test "readings that contradict each other are reported as damage" {
   var survey = triangle()
-  survey.note("c", "a", -15)
+  _ = survey.record("c", "a", -15)
   survey.damage_reading(3, (edit reading) => reading.difference.mm = 16)
   expect survey.audit() fails Damaged { what: "the forest disagrees with reading 3" }
   expect survey.withdraw(4) fails Damaged { what: "reading 3 contradicts the ones before it" }
@@ -478,9 +476,9 @@ fn two_squares() -> Survey {
   var survey = empty_survey()
   survey.note_deep_group("east", 2)
   survey.note_deep_group("west", 2)
-  survey.note("east3", "east0", 9)
-  survey.note("west1", "west2", -3)
-  survey.note("stray", "west0", 1)
+  _ = survey.record("east3", "east0", 9)
+  _ = survey.record("west1", "west2", -3)
+  _ = survey.record("stray", "west0", 1)
   _ = survey.withdraw(9)
   survey
 }
@@ -576,18 +574,18 @@ type Action =
 fn peg(number: Int) -> Name { "peg{number}" }
 
 fn Pair.record(edit self, typed_marker: Name, typed_base: Name, mm: Int) {
-  typed = Measurement { marker: typed_marker, base: typed_base, mm }
   (marker, base) = (@model.meaning(typed_marker), @model.meaning(typed_base))
   if marker == base {
-    expect @survey.record(typed) fails Mistake.same_marker
+    expect @survey.record(typed_marker, typed_base, mm) fails Mistake.same_marker
     return
   }
 
   expected = @model.record(marker, base, mm)
-  recorded = @survey.record(typed) catch Conflict(conflict) {
+  recorded = @survey.record(typed_marker, typed_base, mm) catch Conflict(conflict) {
     expect expected is none and conflict.known.relation.mm == @model.height(marker, base)
     expect conflict.known.notes() == @model.chain(marker, base)
-    expect conflict.refused == Measurement { marker, base, mm }
+    expect conflict.refused == Relation { marker, base, mm }
+    expect conflict.gap == @model.gap(Note { number: 0, marker, base, mm })
     return
   }
 
@@ -627,8 +625,9 @@ fn Pair.confirm(edit self, marker: Name, base: Name, out_by: Int = 0) {
 
 fn WouldRefuse.expect_from(self, would_be: Notebook) {
   note = would_be.objection() else panic("the model allows the change")
-  refused = Measurement { marker: note.marker, base: note.base, mm: Int(note.mm) }
+  refused = Relation { marker: note.marker, base: note.base, mm: note.mm }
   expect @number == note.number and @conflict.refused == refused
+  expect @conflict.gap == would_be.gap(note)
   expect @conflict.known.relation.mm == would_be.height(note.marker, note.base)
   expect @conflict.known.notes() == would_be.chain(note.marker, note.base)
 }

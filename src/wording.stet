@@ -31,14 +31,8 @@ pub fn finding(found: Finding, unsaved: Added? = none) -> Text {
 }
 
 pub fn conflict(found: Conflict, unsaved: Added? = none) -> Text {
-  refused = Relation {
-    marker: found.refused.marker,
-    base: found.refused.base,
-    mm: found.refused.mm,
-  }
-
-  gap = (refused.mm - found.known.relation.mm).abs()
-  "refused: {sentence(refused)}\nthat is {gap} mm out, because {finding(found.known, unsaved)}"
+  reason = finding(found.known, unsaved)
+  "refused: {sentence(found.refused)}\nthat is {found.gap} mm out, because {reason}"
 }
 
 pub fn would_refuse(found: WouldRefuse) -> Text {
