@@ -1,14 +1,14 @@
 // A field book is a text with a reading on each line, as in `nail hearth 420`.
 import ./names { Name }
 import ./readings { ReadingNumber }
-import ./survey { Conflict, Miss, Mistake, Survey }
+import ./survey { Conflict, NamedMiss, Mistake, Survey }
 
 pub type Problem = unreadable | heading | mistake(Mistake)
 pub data BadLine { line: Size, problem: Problem }
 
 // The readings that a book has added so far: the first one's number, each one's line, and those
 // that are out.
-pub data Added { first: ReadingNumber, lines: List<Size> = [], misses: List<Miss> = [] }
+pub data Added { first: ReadingNumber, lines: List<Size> = [], misses: List<NamedMiss> = [] }
 
 // The conflict's chain may have readings from earlier in the book.
 pub data RefusedLine { line: Size, conflict: Conflict, added: Added }

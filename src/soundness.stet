@@ -76,7 +76,7 @@ pub spec fn is_sound(shape: Shape, standing: Standing) -> Bool {
     and invents_nothing(shape, standing)
     and prefers_the_oldest(shape, standing)
     and lists_each_group(shape, standing)
-    and names_each_member(shape, standing)
+    and reaches_each_member(shape, standing)
 }
 
 pub spec fn are_tolerated(shape: Shape, standing: Standing, tolerance: Int) -> Bool {
@@ -165,11 +165,11 @@ spec fn has_a_later(standing: Standing, number: ReadingNumber) -> Bool {
 }
 
 // So a group's readings lead to all of its markers.
-spec fn names_each_member(shape: Shape, standing: Standing) -> Bool {
-  every marker: MarkerId { shape.is_alone(marker) or is_named(standing, marker) }
+spec fn reaches_each_member(shape: Shape, standing: Standing) -> Bool {
+  every marker: MarkerId { shape.is_alone(marker) or has_a_reading(standing, marker) }
 }
 
-pub spec fn is_named(standing: Standing, marker: MarkerId) -> Bool {
+pub spec fn has_a_reading(standing: Standing, marker: MarkerId) -> Bool {
   any _, reading in standing {
     reading.difference.marker == marker or reading.difference.base == marker
   }

@@ -1,11 +1,15 @@
 // The engine's interface, in which markers go by their names. It takes a name in any spelling, and
 // gives back the one that's kept.
+//
+// The core below it knows markers only by number, and is proved that way. Names are looked up here,
+// and just for what's shown: a Difference becomes a Relation, a Step a NamedStep, and a Miss a
+// NamedMiss.
 import ./audit { Census }
 import ./differences { Difference, MarkerId, distance }
-import ./evidence
+import ./evidence { Step }
 import ./forest
 import ./levels { Level }
-import ./misses { Overrun }
+import ./misses { Miss, Overrun }
 import ./names { Name }
 import ./nodes
 import ./readings { ReadingNumber }
@@ -23,20 +27,20 @@ pub type Survey { store: Store }
     if succeeds and (old @store).is_sound() and @store.is_faithful { @store.is_sound() }
   }
 
-// `marker` lies `mm` millimeters above `base`. It's a Difference whose markers go by their names.
+// `marker` lies `mm` millimeters above `base`. It may be one reading or a sum of them.
 pub data Relation { marker: Name, base: Name, mm: i128 }
 
-pub data Step { number: ReadingNumber, relation: Relation }
+pub data NamedStep { number: ReadingNumber, relation: Relation }
 
 // A relation, with the readings that lead from its marker to its base.
-pub data Finding { relation: Relation, steps: List<Step> }
+pub data Finding { relation: Relation, steps: List<NamedStep> }
 
 pub data Original { relation: Relation, is_withdrawn: Bool }
 
 // A reading, as it was recorded, that's `gap` millimeters out.
-pub data Miss { number: ReadingNumber, relation: Relation, gap: i128 }
+pub data NamedMiss { number: ReadingNumber, relation: Relation, gap: i128 }
 
-pub data Recorded { number: ReadingNumber, miss: Miss? = none }
+pub data Recorded { number: ReadingNumber, miss: NamedMiss? = none }
 
 // The refused reading is `gap` millimeters from what's known.
 pub data Conflict { refused: Relation, gap: i128, known: Finding }
@@ -73,10 +77,11 @@ pub fn Survey.commit(edit self) {
 }
 
 spec fn is_between(difference: Difference, marker_name: Name, base_name: Name) -> Bool {
-  is_named(difference.marker, marker_name) and is_named(difference.base, base_name)
+  is_marker_for(difference.marker, marker_name) and is_marker_for(difference.base, base_name)
 }
 
-spec fn is_named(marker: MarkerId, name: Name) -> Bool {
+// It's the marker that the index gave for the name's kept spelling.
+spec fn is_marker_for(marker: MarkerId, name: Name) -> Bool {
   any Survey.kept_spelling(_, typed) returned kept {
     typed == name
       and any Survey.find_or_add(_, asked) returned found { asked == kept and found == marker }
@@ -153,7 +158,7 @@ pub fn Survey.record(edit self, marker_name: Name, base_name: Name, mm: Int) -> 
   gap = reading.gap(given)
   if gap == 0 { return Recorded { number } }
 
-  Recorded { number, miss: Miss { number, relation, gap } }
+  Recorded { number, miss: NamedMiss { number, relation, gap } }
 }
 
 pub fn Survey.kept_spelling(edit self, name: Name) -> Name {
@@ -169,9 +174,9 @@ pub fn Survey.set_tolerance(edit self, tolerance: Tolerance) {
 }
 
 // Returns the standing readings that are out, the worst first, and the oldest first among equals.
-pub fn Survey.misses(edit self) -> List<Miss> {
+pub fn Survey.misses(edit self) -> List<NamedMiss> {
   found = misses.list(edit @store)
-  found.map(miss => Miss { number: miss.number, relation: @named(miss.reading), gap: miss.gap() })
+  found.map(miss => @named_miss(miss))
 }
 
 pub fn Survey.reading_count(self) -> Size { readings.count(@store.tables) }
@@ -276,21 +281,16 @@ fn Survey.finding(edit self, answer: Difference) -> Finding {
   claim @store.is_unchanged_since(old @store)
   claim if succeeds { result.relation.mm == answer.mm }
 
-  var steps = List<Step>()
-  for step in evidence.support(edit @store, answer) {
-    steps.push(Step { number: step.number, relation: @named(step.difference) })
-  }
+  var steps = List<NamedStep>()
+  for step in evidence.support(edit @store, answer) { steps.push(@named_step(step)) }
 
   Finding { relation: @named(answer), steps }
 }
 
 fn Survey.refusal(edit self, overrun: Overrun) -> WouldRefuse {
-  worst = overrun.worst
-  refused = @named(worst.reading)
-  WouldRefuse {
-    number: worst.number,
-    conflict: Conflict { refused, gap: worst.gap(), known: @finding(worst.known) },
-  }
+  NamedMiss { number, relation, gap } = @named_miss(overrun.worst)
+  known = @finding(overrun.worst.known)
+  WouldRefuse { number, conflict: Conflict { refused: relation, gap, known } }
 }
 
 fn Survey.named(edit self, difference: Difference) -> Relation {
@@ -299,6 +299,14 @@ fn Survey.named(edit self, difference: Difference) -> Relation {
     base: names.name_of(edit @store.tables, difference.base),
     mm: difference.mm,
   }
+}
+
+fn Survey.named_step(edit self, step: Step) -> NamedStep {
+  NamedStep { number: step.number, relation: @named(step.difference) }
+}
+
+fn Survey.named_miss(edit self, miss: Miss) -> NamedMiss {
+  NamedMiss { number: miss.number, relation: @named(miss.reading), gap: miss.gap() }
 }
 
 fn Survey.find(edit self, name: Name) -> MarkerId {

@@ -591,7 +591,7 @@ fn Pair.record(edit self, typed_marker: Name, typed_base: Name, mm: Int) {
 
   expect recorded.number == expected
   gap = @model.gap(Note { number: recorded.number, marker, base, mm })
-  miss = Miss { number: recorded.number, relation: Relation { marker, base, mm }, gap }
+  miss = NamedMiss { number: recorded.number, relation: Relation { marker, base, mm }, gap }
   expect recorded.miss == if gap > 0 { miss } else { none }
 }
 
@@ -697,7 +697,7 @@ fn Pair.reopened(take self) -> Pair {
 
 fn Pair.expect_same_misses(edit self) {
   expect @survey.tolerance() == @model.tolerance
-  expect @survey.misses() == @model.misses().map(((note, gap)) => Miss {
+  expect @survey.misses() == @model.misses().map(((note, gap)) => NamedMiss {
     number: note.number,
     relation: Relation { marker: note.marker, base: note.base, mm: note.mm },
     gap,

@@ -4,7 +4,7 @@ import ./field_book { Added, BadLine }
 import ./levels { Level }
 import ./readings { ReadingNumber }
 import ./storage/tables { Tolerance }
-import ./survey { Conflict, Finding, Miss, Mistake, Original, Recorded, Relation, WouldRefuse }
+import ./survey { Conflict, Finding, NamedMiss, Mistake, Original, Recorded, Relation, WouldRefuse }
 import ./withdrawal { Rebuilt }
 
 pub fn sentence(relation: Relation) -> Text {
@@ -53,9 +53,9 @@ pub fn recorded(added: Recorded) -> Text {
   "recorded reading {added.number}\n" + (added.miss.map(miss) else "")
 }
 
-pub fn misses(found: [Miss]) -> Text { found.map(miss).join("") }
+pub fn misses(found: [NamedMiss]) -> Text { found.map(miss).join("") }
 
-fn miss(found: Miss) -> Text {
+fn miss(found: NamedMiss) -> Text {
   "reading {found.number}: {sentence(found.relation)} ({found.gap} mm out)\n"
 }
 

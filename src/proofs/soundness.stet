@@ -125,7 +125,7 @@ pub proof fn admitting_keeps_it_sound(
   after = standing.with_entry(number, as_stored(reading, was))
   prove omits_nothing(now, after)
   admitting_keeps_the_lists(was, now, standing, number, reading)
-  admitting_keeps_the_names(was, now, standing, number, reading)
+  admitting_reaches_each_member(was, now, standing, number, reading)
   admitting_invents_nothing(was, now, standing, number, reading)
   admitting_prefers_the_oldest(was, now, standing, number, reading)
 }
@@ -233,16 +233,16 @@ proof fn admitting_keeps_the_lists(
   }
 }
 
-proof fn admitting_keeps_the_names(
+proof fn admitting_reaches_each_member(
   was: Shape,
   now: Shape,
   standing: Standing,
   number: ReadingNumber,
   reading: Difference,
 ) {
-  require was.is_balanced() and names_each_member(was, standing)
+  require was.is_balanced() and reaches_each_member(was, standing)
   require now.extends(was, number, reading) and not standing.has(number)
-  claim names_each_member(now, standing.with_entry(number, as_stored(reading, was)))
+  claim reaches_each_member(now, standing.with_entry(number, as_stored(reading, was)))
 
   // A root that has a child isn't alone.
   shapes.root_is_a_root(was, reading.marker)
@@ -251,7 +251,7 @@ proof fn admitting_keeps_the_names(
 
 pub proof fn readings_cover_their_groups(shape: Shape, standing: Standing) {
   require is_sound(shape, standing)
-  claim every marker: MarkerId { shape.is_alone(marker) or is_named(standing, marker) }
+  claim every marker: MarkerId { shape.is_alone(marker) or has_a_reading(standing, marker) }
   claim every _, reading in standing {
     not reading.is_withdrawn and shape.relates(reading.difference.marker, reading.difference.base)
   }
@@ -303,7 +303,7 @@ pub proof fn clearing_keeps_the_rest_sound(
     }
   }
 
-  prove names_each_member(now, others) by {
+  prove reaches_each_member(now, others) by {
     prove every number, reading in standing {
       was.relates(reading.difference.marker, group) or others.get(number) == reading
     }
