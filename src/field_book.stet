@@ -1,7 +1,7 @@
 // A field book is a text with a reading on each line, as in `nail hearth 420`.
 import ./names { Name }
 import ./readings { ReadingNumber }
-import ./survey { Conflict, NamedMiss, Mistake, Survey }
+import ./survey { Conflict, Mistake, NamedMiss, Survey }
 
 pub type Problem = unreadable | heading | mistake(Mistake)
 pub data BadLine { line: Size, problem: Problem }

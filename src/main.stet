@@ -3,7 +3,6 @@
 // Each command lets go of the store before it prints, so a slow reader holds nobody up.
 import cli
 import io
-import system
 import ./field_book { BadLine, RefusedLine }
 import ./forest
 import ./names { Name }
@@ -125,8 +124,7 @@ fn load(store: Path, book: [u8]) -> Reply {
     store,
     (edit site) => field_book.record_all(edit site, book),
   ) catch RefusedLine(refused) {
-    conflict = wording.conflict(refused.conflict, refused.added)
-    return Reply { text: "line {refused.line} {conflict}nothing was recorded\n", exit: :no }
+    return Reply { text: wording.refused_line(refused), exit: :no }
   }
 
   Reply { text: wording.loaded(added) }
@@ -167,20 +165,18 @@ fn diff(store: Path, typed_marker: Name, typed_base: Name, is_brief: Bool) -> Re
   marker = site.kept_spelling(typed_marker)
   base = site.kept_spelling(typed_base)
   answer = if is_brief {
-    site.compare(marker, base).map(mm => "{wording.sentence(Relation { marker, base, mm })}\n")
+    site.compare(marker, base).map(mm => wording.brief(Relation { marker, base, mm }))
   } else {
     site.explain(marker, base).map(found => wording.finding(found))
   }
 
   // The answer stands even if the disk is full or read-only.
-  site.commit() catch io.Error(e) { Log.line("heights: couldn't save the shortened chains: {e}") }
-  text = answer else return Reply { text: "{marker} and {base} are unrelated\n", exit: :no }
+  site.commit() catch io.Error(e) { Log.line(wording.not_shortened(e)) }
+  text = answer else return Reply { text: wording.unrelated(marker, base), exit: :no }
   Reply { text }
 }
 
-fn report(exit: Exit, message: Str) -> u8 {
-  io.report(exit.code, "heights: {system.unquoted_line(message)}")
-}
+fn report(exit: Exit, message: Str) -> u8 { io.report(exit.code, wording.complaint(message)) }
 
 fn main() -> u8 {
   options = cli.read<Options>("heights") catch e { return cli.report(e) }
@@ -189,19 +185,15 @@ fn main() -> u8 {
       Mistake(made) => report(:mistake, wording.mistake(made))
       BadLine(bad) => report(:mistake, wording.bad_line(bad))
       NotRead(unread) => report(:mistake, "{unread.cause}")
-      OpenError(:no_store) =>
-        report(:mistake, "there's no store in that folder; make one with init")
-      OpenError(:already_exists) => report(:mistake, "there's already a store in that folder")
-      InTheWay(_) => report(:mistake, "journal is in the way; move it, or choose another folder")
-      Damaged(damage) => report(:trouble, "the store is damaged: {damage.what}")
-      NotSaved(unsaved) => report(:trouble, "the change may not have been saved: {unsaved.cause}")
+      OpenError(error) => report(:mistake, wording.open_error(error))
+      InTheWay(_) => report(:mistake, wording.in_the_way)
+      Damaged(damage) => report(:trouble, wording.damaged(damage))
+      NotSaved(unsaved) => report(:trouble, wording.not_saved(unsaved.cause))
       io.Error(e) => report(:trouble, "{e}")
     }
   }
 
-  io.with_stdout(add => add(reply.text)) catch e {
-    return report(:trouble, "the command ran, but its output was lost: {e}")
-  }
+  io.with_stdout(add => add(reply.text)) catch e { return report(:trouble, wording.output_lost(e)) }
 
   reply.exit.code
 }

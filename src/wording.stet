@@ -1,18 +1,27 @@
-// What the command prints.
+// The words of the command's replies and errors. Three kinds are elsewhere: the help is in
+// main.stet's comments, what's damaged is described where it's found, and storage/ logs its own two
+// warnings.
+import io
+import system
 import ./audit { Census }
-import ./field_book { Added, BadLine }
+import ./field_book { Added, BadLine, RefusedLine }
 import ./levels { Level }
 import ./readings { ReadingNumber }
-import ./storage/tables { Tolerance }
-import ./survey { Conflict, Finding, NamedMiss, Mistake, Original, Recorded, Relation, WouldRefuse }
+import ./storage/pages { Damaged }
+import ./storage/tables { OpenError, Tolerance }
+import ./survey { Conflict, Finding, Mistake, NamedMiss, Original, Recorded, Relation, WouldRefuse }
 import ./withdrawal { Rebuilt }
 
-pub fn sentence(relation: Relation) -> Text {
+fn sentence(relation: Relation) -> Text {
   if relation.mm == 0 { return "{relation.marker} is level with {relation.base}" }
 
   side = if relation.mm > 0 { "above" } else { "below" }
   "{relation.marker} is {relation.mm.abs()} mm {side} {relation.base}"
 }
+
+pub fn brief(relation: Relation) -> Text { "{sentence(relation)}\n" }
+
+pub fn unrelated(marker: Str, base: Str) -> Text { "{marker} and {base} are unrelated\n" }
 
 // The readings of a refused book are never stored, so they go by their lines.
 pub fn finding(found: Finding, unsaved: Added? = none) -> Text {
@@ -33,6 +42,10 @@ pub fn finding(found: Finding, unsaved: Added? = none) -> Text {
 pub fn conflict(found: Conflict, unsaved: Added? = none) -> Text {
   reason = finding(found.known, unsaved)
   "refused: {sentence(found.refused)}\nthat is {found.gap} mm out, because {reason}"
+}
+
+pub fn refused_line(refused: RefusedLine) -> Text {
+  "line {refused.line} {conflict(refused.conflict, refused.added)}nothing was recorded\n"
 }
 
 pub fn would_refuse(found: WouldRefuse) -> Text {
@@ -95,6 +108,9 @@ pub fn census(found: Census) -> Text {
   "ok: {markers} in {groups}, {standing}, {found.withdrawn.with_commas()} withdrawn\n"
 }
 
+// The line for standard error, which has one of the messages below or an io.Error's own.
+pub fn complaint(message: Str) -> LogLine { "heights: {system.unquoted_line(message)}" }
+
 pub fn mistake(made: Mistake) -> Text {
   match made {
     :unknown_marker(name) => "there's no marker named {name}"
@@ -112,4 +128,22 @@ pub fn bad_line(bad: BadLine) -> Text {
     :heading => "line {bad.line}: a lone # begins a heading, and a book can only have readings"
     :mistake(made) => "line {bad.line}: {mistake(made)}"
   }
+}
+
+pub table open_error(error: OpenError) -> Str {
+  :no_store       => "there's no store in that folder; make one with init"
+  :already_exists => "there's already a store in that folder"
+}
+
+pub const in_the_way = "journal is in the way; move it, or choose another folder"
+
+pub fn damaged(damage: Damaged) -> Text { "the store is damaged: {damage.what}" }
+
+pub fn not_saved(cause: io.Error) -> Text { "the change may not have been saved: {cause}" }
+
+pub fn output_lost(cause: io.Error) -> Text { "the command ran, but its output was lost: {cause}" }
+
+// This is only a warning, so it's a whole line for the log.
+pub fn not_shortened(cause: io.Error) -> LogLine {
+  "heights: couldn't save the shortened chains: {cause}"
 }
