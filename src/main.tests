@@ -6,6 +6,7 @@ import server/scenarios {
   remove_file, run_command, set_disk_fault, write_file,
 }
 import ./model { spelled_names }
+import ./old_stores { half_written_journal, old_backup, twins }
 
 // Two trenches, which were surveyed separately.
 fn with_trenches(scene: fn()) {
@@ -489,9 +490,6 @@ fn without_aliases(reply: CommandResult) -> CommandResult {
   named
 }
 
-// old_stores/make_twins.py says what's in this store.
-const twins: [u8] = embed "old_stores/twins/pages"
-
 test "an earlier build's markers are found and printed as it spelled them" with scenarios {
   scenarios.run(main, autostart: false, files: [("dig/pages", twins)], () => {
     for (typed, kept, mm) in [
@@ -638,13 +636,11 @@ test "whatever is left of a store, init either makes it work or changes nothing"
   })
 }
 
-const old_journal: [u8] = embed "old_stores/1/journal"
-
 test "a store that has lost its page file is damaged, and its journal is kept" with scenarios {
-  scenarios.run(main, autostart: false, files: [("dig/journal", old_journal)], () => {
+  scenarios.run(main, autostart: false, files: [("dig/journal", half_written_journal)], () => {
     expect run_command("dig init")
       == complained("the store is damaged: the page file is cut short", exit_code: 3)
-    expect read_file_bytes("dig/journal") == old_journal
+    expect read_file_bytes("dig/journal") == half_written_journal
   })
 }
 
@@ -1017,9 +1013,6 @@ test "a journal that was long stuck isn't mixed with a refreshed backup" with sc
     expect run_command("dig record wall tbm 5") == printed("recorded reading 3")
   })
 }
-
-// old_stores/make_backup.py says what's in this store.
-const old_backup: [u8] = embed "old_stores/backup/pages"
 
 test "the first build's backup isn't overwritten by the journal of an init" with scenarios {
   scenarios.run(main, autostart: false, () => {

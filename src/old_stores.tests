@@ -1,5 +1,5 @@
-// A store that an earlier build wrote has to mean the same to this one. old_stores/make.py says
-// what's in it. Its last change is still in the journal, and only partly written in place.
+// A store that an earlier build wrote has to mean the same to this one. Each of those in
+// old_stores/ has a script beside it, which says what's in it.
 import system { FakeDisk, FakeLog }
 import ./audit { Census }
 import ./names { Name }
@@ -8,13 +8,25 @@ import ./withdrawal { Rebuilt }
 
 with Fs, Disk, FileInfo, FileControl = FakeDisk.new(), Log = FakeLog {}
 
-const old_pages: [u8] = embed "old_stores/1/pages"
-const old_journal: [u8] = embed "old_stores/1/journal"
+// The first build's, with a change that's in its journal and only partly written in place.
+const half_written_pages: [u8] = embed "old_stores/half_written/pages"
+pub const half_written_journal: [u8] = embed "old_stores/half_written/journal"
+
+// The first build's too, with two readings and no stamp.
+pub const old_backup: [u8] = embed "old_stores/backup/pages"
+
+// A later build's, in which two spellings of one name are two markers.
+pub const twins: [u8] = embed "old_stores/twins/pages"
+
 const long_name: Name = "Süd/a-name-that-fills-three-records"
 
+pub fn restore_half_written() {
+  Fs.files["dig/pages"] = copy half_written_pages
+  Fs.files["dig/journal"] = copy half_written_journal
+}
+
 fn old_survey() -> Survey {
-  Fs.files["dig/pages"] = copy old_pages
-  Fs.files["dig/journal"] = copy old_journal
+  restore_half_written()
   Survey.open("dig", :writing)
 }
 

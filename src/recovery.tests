@@ -4,6 +4,7 @@ import io
 import random
 import system { FakeDisk, FakeLog }
 import ./names { Name }
+import ./old_stores { old_backup, restore_half_written, twins }
 import ./storage/journal
 import ./storage/ownership { stamp_at }
 import ./storage/pages { Damaged, page_size }
@@ -106,10 +107,6 @@ fn torn_copies(was: [u8], new: [u8]) -> List<List<u8>> {
   copies
 }
 
-// old_stores/make.py says what's in this store.
-const old_pages: [u8] = embed "old_stores/1/pages"
-const old_journal: [u8] = embed "old_stores/1/journal"
-
 type Writer = this_build | first_build | first_build_then_this
 
 test "however a store's own first page is torn, its journal recovers it" {
@@ -118,8 +115,7 @@ test "however a store's own first page is torn, its journal recovers it" {
     survey.create("dig")
     record("nail", "hearth", 420)
   } else {
-    Fs.files["dig/pages"] = copy old_pages
-    Fs.files["dig/journal"] = copy old_journal
+    restore_half_written()
   }
 
   if writer is not :first_build { _ = record_stuck("peg", "ditch", 900) }
@@ -134,10 +130,6 @@ test "however a store's own first page is torn, its journal recovers it" {
     expect Fs.files["dig/pages"] == recovered and not Fs.files.has("dig/journal")
   }
 }
-
-// old_stores/make_backup.py says what's in this store, and make_twins.py in the next.
-const old_backup: [u8] = embed "old_stores/backup/pages"
-const twins: [u8] = embed "old_stores/twins/pages"
 
 // Takes away the stamps, which leaves the journal as the first build would have written it.
 fn unstamp_journal() {

@@ -1,4 +1,5 @@
-# How the store in 1/ was made, by `python3 make.py PROGRAM 1` with a build of commit 135c558.
+# How the store in half_written/ was made, by `python3 make_half_written.py PROGRAM half_written` with
+# a build of commit 135c558. Its last change is in the journal, and only partly written in place.
 #
 # It stands for the stores that users already have, so never make it again. A new layout gets a
 # folder of its own.
