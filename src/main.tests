@@ -5,6 +5,7 @@ import server/scenarios {
   CommandResult, check_all_or_nothing, check_concurrent, main_host, power_loss, read_file_bytes,
   remove_file, run_command, set_disk_fault, write_file,
 }
+import ./helpers { while_stuck }
 import ./model { spelled_names }
 import ./old_stores { half_written_journal, old_backup, twins }
 
@@ -772,9 +773,7 @@ test "a query is answered even if its shortening can't be saved" with scenarios 
 test "asking for levels neither shortens a chain nor finishes a journal" with scenarios {
   with_long_chain(() => {
     if each(false, true) {
-      main_host().run_function(() => file_details.chmod("dig/pages", 0o444))
-      expect run_command("dig record z h 500").stderr.contains("still in the journal")
-      main_host().run_function(() => file_details.chmod("dig/pages", 0o644))
+      run_stuck("record z h 500")
     } else {
       expect run_command("dig record z h 500") == printed("recorded reading 105")
     }
@@ -927,12 +926,12 @@ test "check finds a reading that was lost with a write of the first page" with s
   })
 }
 
-// The command saves its journal, and writes nothing in place, as if it were killed in between.
+// The command has to succeed, and to warn that its change is only in the journal.
 fn run_stuck(command: Str) {
-  main_host().run_function(() => file_details.chmod("dig/pages", 0o444))
-  reply = run_command("dig {command}")
-  expect reply.exit_code == 0 and reply.stderr.contains("still in the journal")
-  main_host().run_function(() => file_details.chmod("dig/pages", 0o644))
+  main_host().run_function(() => while_stuck(() => {
+    reply = run_command("dig {command}")
+    expect reply.exit_code == 0 and reply.stderr.contains("still in the journal")
+  }))
 }
 
 fn expect_journal_refused() {

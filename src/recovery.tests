@@ -1,8 +1,8 @@
 // A journal has to recover its own pages, whatever a crash did to the first, and no others.
-import file_details
 import io
 import random
 import system { FakeDisk, FakeLog }
+import ./helpers { while_stuck }
 import ./names { Name }
 import ./old_stores { old_backup, restore_half_written, twins }
 import ./storage/journal
@@ -18,14 +18,6 @@ fn record(marker: Name, base: Name, mm: Int) {
   var site = Survey.open("dig", :writing)
   _ = site.record(marker, base, mm)
   site.commit()
-}
-
-// Returns the journal of a change that couldn't be written in place.
-fn record_stuck(marker: Name, base: Name, mm: Int) -> List<u8> {
-  file_details.chmod("dig/pages", 0o444)
-  record(marker, base, mm)
-  file_details.chmod("dig/pages", 0o644)
-  Fs.files["dig/journal"]
 }
 
 // Reading 1 is on other pages than a later reading between p200 and q200.
@@ -73,7 +65,8 @@ test "wherever a backup's first page is damaged, it isn't mixed with a journal" 
   make_store()
   older = copy Fs.files["dig/pages"]
   correct_nail()
-  left = record_stuck("p200", "q200", 1)
+  while_stuck(() => record("p200", "q200", 1))
+  left = copy Fs.files["dig/journal"]
   record("peg", "ditch", 900)
   backup: List<u8> = if each(true, false) { older } else { Fs.files["dig/pages"] }
 
@@ -118,7 +111,7 @@ test "however a store's own first page is torn, its journal recovers it" {
     restore_half_written()
   }
 
-  if writer is not :first_build { _ = record_stuck("peg", "ditch", 900) }
+  if writer is not :first_build { while_stuck(() => record("peg", "ditch", 900)) }
   (was, left) = (copy Fs.files["dig/pages"], copy Fs.files["dig/journal"])
   pending = journal.load(io.Folder.open_to_read("dig")) else panic("a journal was left")
   Survey.open("dig", :writing).commit()
@@ -159,7 +152,7 @@ test "the journal of an init is mixed with no build's backup, damaged or not" {
 
 test "the journal of an init that has grown as large as a backup isn't mixed with it" {
   leave_journal_of_init()
-  _ = record_stuck("peg", "ditch", 900)
+  while_stuck(() => record("peg", "ditch", 900))
   Fs.files["dig/pages"] = copy each(old_backup, twins)
   if each(false, true) { Fs.files["dig/pages"][2000] ^= 1 }
   expect Survey.open("dig", :reading) fails Damaged { .. }

@@ -1,7 +1,7 @@
-import file_details
 import random
 import system { FakeDisk, FakeLog }
 import unicode
+import ./helpers { while_stuck }
 import ./model { Note, Notebook, spelled_names }
 import ./nodes { Child, Group }
 import ./readings { Reading }
@@ -333,10 +333,8 @@ test "a backup that's copied in beside a later journal gives no answer" {
   _ = survey.record("a", "b", 20)
   survey.commit()
 
-  // This change stays in the journal, as it would after a crash.
-  file_details.chmod("dig/pages", 0o444)
   _ = survey.record("m0", "m1", -1)
-  survey.commit()
+  while_stuck(() => survey.commit())
   _ = take survey
 
   Fs.files["dig/pages"] = backup

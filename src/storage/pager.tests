@@ -1,5 +1,5 @@
-import file_details
 import system { FakeDisk, FakeLog }
+import /src/helpers { while_stuck }
 
 with Fs, Disk, FileInfo, FileControl = FakeDisk.new(), Log = FakeLog {}
 
@@ -7,6 +7,13 @@ with Fs, Disk, FileInfo, FileControl = FakeDisk.new(), Log = FakeLog {}
 fn mark_pages(count: Size, mark: u8) {
   var pager = Pager.create("dig")
   while pager.page_count < count { _ = pager.add() }
+  for number in 0..count { pager.write(number, 0, [mark]) }
+  pager.commit()
+}
+
+// Like `mark_pages`, but it makes nothing, so it works while the store is stuck.
+fn change_marks(count: Size, mark: u8) {
+  var pager = Pager.open("dig", :writing)
   for number in 0..count { pager.write(number, 0, [mark]) }
   pager.commit()
 }
@@ -75,16 +82,9 @@ test "a journal whose name can't be synced is still read" {
 
 test "more changes can wait in the journal than its title page has stamps for" {
   mark_pages(2, 0)
-  file_details.chmod("dig/pages", 0o444)
-  for count in 1..=600 {
-    var pager = Pager.open("dig", :writing)
-    pager.write(0, 0, [u8.wrap(count)])
-    pager.commit()
-  }
-
+  for count in 1..=600 { while_stuck(() => change_marks(1, u8.wrap(count))) }
   expect marks() == [u8.wrap(600), 0]
 
-  file_details.chmod("dig/pages", 0o644)
   mark_pages(1, 9)
   expect not Fs.files.has("dig/journal") and marks() == [9, 0]
 }
@@ -109,20 +109,12 @@ fn leave_unstamped_journal(changed: Size) {
   left.save(io.Folder.open_to_edit("dig"))
 }
 
-fn mark_while_stuck(count: Size, mark: u8) {
-  file_details.chmod("dig/pages", 0o444)
-  var pager = Pager.open("dig", :writing)
-  for number in 0..count { pager.write(number, 0, [mark]) }
-  pager.commit()
-  file_details.chmod("dig/pages", 0o644)
-}
-
 test "however long a journal is stuck, it knows each state of its own pages and no later one" {
   if each(true, false) { mark_pages(2, 7) } else { leave_unstamped_journal(each(0, 1)) }
   settled = copy Fs.files["dig/pages"]
   var first_pages: List<List<u8>> = [settled[..page_size]]
   for count in 1..=1100 {
-    mark_while_stuck(2, u8.wrap(count))
+    while_stuck(() => change_marks(2, u8.wrap(count)))
     stuck = copy Fs.files["dig/journal"]
     first_pages.push(Pager.open("dig", :reading).pending.changed[0])
 
