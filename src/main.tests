@@ -5,7 +5,7 @@ import server/scenarios {
   CommandResult, check_all_or_nothing, check_concurrent, main_host, power_loss, read_file_bytes,
   remove_file, run_command, set_disk_fault, write_file,
 }
-import ./helpers { while_stuck }
+import ./helpers { back_up_and_correct_nail, leave_journal_of_init, while_stuck }
 import ./model { spelled_names }
 import ./old_stores { half_written_journal, old_backup, twins }
 
@@ -612,16 +612,22 @@ test "an empty file is in the way, and so is a text that begins as a journal doe
   expect_in_the_way(:text(each("", "heights journal 1\n"), each(1, 255)))
 }
 
-// The disk has room for the journal, but not for the page file.
-fn init_as_far_as_the_journal() {
-  main_host().edit_disk(disk => disk.free_bytes = 2 * 4096)
-  expect run_command("dig init").stderr.contains("still in the journal")
-  main_host().edit_disk(disk => disk.free_bytes = 1_000_000)
+test "an init that only has room for its journal succeeds, with a warning" with scenarios {
+  scenarios.run(main, autostart: false, () => {
+    main_host().edit_disk(disk => disk.free_bytes = 2 * 4096)
+    reply = run_command("dig init")
+    expect reply.exit_code == 0 and reply.stderr.contains("still in the journal")
+  })
 }
 
 test "whatever is left of a store, init either makes it work or changes nothing" with scenarios {
   scenarios.run(main, autostart: false, () => {
-    if each(true, false) { init_as_far_as_the_journal() } else { _ = run_command("dig init") }
+    if each(true, false) {
+      main_host().run_function(() => leave_journal_of_init())
+    } else {
+      _ = run_command("dig init")
+    }
+
     for file in ["dig/pages", "dig/journal"] {
       if each(false, true) and read_file_bytes(file) is not none { remove_file(file) }
     }
@@ -687,9 +693,7 @@ test "the help describes each command beside its name" with scenarios {
 
 test "damage exits with 3" with scenarios {
   with_trenches(() => {
-    var bytes = read_pages()
-    bytes[100] ^= 1
-    write_file("dig/pages", bytes)
+    write_damaged_pages(read_pages(), 100)
     expect run_command("dig diff nail floor")
       == complained("the store is damaged: page 0 fails its checksum", exit_code: 3)
   })
@@ -698,9 +702,7 @@ test "damage exits with 3" with scenarios {
 test "a damaged page gives no table, not even part of one" with scenarios {
   page = each(1, 2, 3)  // the names' text, their index and the markers
   with_trenches(() => {
-    var bytes = read_pages()
-    bytes[page * 4096 + 100] ^= 1
-    write_file("dig/pages", bytes)
+    write_damaged_pages(read_pages(), page * 4096 + 100)
     expect run_command("dig levels nail")
       == complained("the store is damaged: page {page} fails its checksum", exit_code: 3)
   })
@@ -708,12 +710,11 @@ test "a damaged page gives no table, not even part of one" with scenarios {
 
 test "a load that meets damage stops there, and doesn't skip the line" with scenarios {
   with_trenches(() => {
-    var bytes = read_pages()
-    bytes[bytes.size - 100] ^= 1
-    write_file("dig/pages", bytes)
+    write_damaged_pages(read_pages(), read_pages().size - 100)
+    before = read_pages()
     expect run_command("dig load", input: "wall nail 5\n")
       == complained("the store is damaged: page 4 fails its checksum", exit_code: 3)
-    expect read_file_bytes("dig/pages") == bytes
+    expect read_pages() == before
   })
 }
 
@@ -944,22 +945,6 @@ fn expect_journal_refused() {
   expect folder_state() == before
 }
 
-// The scene gets a backup in which nail is still at 420. The journal replaces its first page, but
-// not the pages that have nail and reading 1.
-fn with_backup_and_later_journal(scene: fn([u8])) {
-  var book = "nail hearth 420\n"
-  for n in 1..=200 { book.add("p{n} q{n} 1\n") }
-  scenarios.run(main, autostart: false, () => {
-    expect run_command("dig init") == CommandResult {}
-    expect run_command("dig load", input: book) == printed("recorded readings 1 to 201")
-    backup = read_pages()
-    expect run_command("dig withdraw 1").exit_code == 0
-    expect run_command("dig record nail hearth 402") == printed("recorded reading 202")
-    run_stuck("record p200 q200 1")
-    scene(backup)
-  })
-}
-
 fn write_damaged_pages(file: [u8], at: Size) {
   var damaged = copy file
   damaged[at] ^= 'X'
@@ -967,7 +952,9 @@ fn write_damaged_pages(file: [u8], at: Size) {
 }
 
 test "a backup whose first page is damaged isn't mixed with a later journal" with scenarios {
-  with_backup_and_later_journal(backup => {
+  scenarios.run(main, autostart: false, () => {
+    backup = main_host().run_function(() => back_up_and_correct_nail())
+    run_stuck("record p200 q200 1")
     write_damaged_pages(backup, 2000)
     expect_journal_refused()
   })
@@ -975,7 +962,9 @@ test "a backup whose first page is damaged isn't mixed with a later journal" wit
 
 test "where damage hides a first page's stamp, the records have to fit the journal" with scenarios {
   beside_the_stamp = 4086
-  with_backup_and_later_journal(backup => {
+  scenarios.run(main, autostart: false, () => {
+    backup = main_host().run_function(() => back_up_and_correct_nail())
+    run_stuck("record p200 q200 1")
     own = read_pages()
     write_damaged_pages(backup, beside_the_stamp)
     before = folder_state()
@@ -1015,7 +1004,7 @@ test "a journal that was long stuck isn't mixed with a refreshed backup" with sc
 
 test "the first build's backup isn't overwritten by the journal of an init" with scenarios {
   scenarios.run(main, autostart: false, () => {
-    init_as_far_as_the_journal()
+    main_host().run_function(() => leave_journal_of_init())
     write_file("dig/pages", old_backup)
     expect_journal_refused()
     remove_file("dig/journal")

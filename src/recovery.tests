@@ -2,7 +2,7 @@
 import io
 import random
 import system { FakeDisk, FakeLog }
-import ./helpers { while_stuck }
+import ./helpers { back_up_and_correct_nail, leave_journal_of_init, while_stuck }
 import ./names { Name }
 import ./old_stores { old_backup, restore_half_written, twins }
 import ./storage/journal
@@ -17,23 +17,6 @@ const sector_size = 512
 fn record(marker: Name, base: Name, mm: Int) {
   var site = Survey.open("dig", :writing)
   _ = site.record(marker, base, mm)
-  site.commit()
-}
-
-// Reading 1 is on other pages than a later reading between p200 and q200.
-fn make_store() {
-  survey.create("dig")
-  var site = Survey.open("dig", :writing)
-  _ = site.record("nail", "hearth", 420)
-  for n in 1..=200 { _ = site.record("p{n}", "q{n}", 1) }
-
-  site.commit()
-}
-
-fn correct_nail() {
-  var site = Survey.open("dig", :writing)
-  _ = site.withdraw(1)
-  _ = site.record("nail", "hearth", 402)
   site.commit()
 }
 
@@ -62,9 +45,7 @@ fn damaged_copies(page: [u8]) -> List<List<u8>> {
 }
 
 test "wherever a backup's first page is damaged, it isn't mixed with a journal" {
-  make_store()
-  older = copy Fs.files["dig/pages"]
-  correct_nail()
+  older = back_up_and_correct_nail()
   while_stuck(() => record("p200", "q200", 1))
   left = copy Fs.files["dig/journal"]
   record("peg", "ditch", 900)
@@ -78,10 +59,8 @@ test "wherever a backup's first page is damaged, it isn't mixed with a journal" 
 }
 
 test "a damaged backup that's copied in during a change isn't written over" {
-  make_store()
-  backup =
-    spliced(Fs.files["dig/pages"], each(0, 2000, page_size - sector_size), noise(sector_size))
-  correct_nail()
+  older = back_up_and_correct_nail()
+  backup = spliced(older, each(0, 2000, page_size - sector_size), noise(sector_size))
   var site = Survey.open("dig", :writing)
   _ = site.record("p200", "q200", 1)
   io.save("dig/pages", backup)
@@ -131,13 +110,6 @@ fn unstamp_journal() {
   left.stamps = :unlisted
   left.changed[0].store_le64(stamp_at, 0)
   left.save(folder)
-}
-
-// The disk has room for the journal, but not for the page file.
-fn leave_journal_of_init() {
-  Fs.free_bytes = 2 * page_size
-  survey.create("dig")
-  Fs.free_bytes = 1_000_000
 }
 
 test "the journal of an init is mixed with no build's backup, damaged or not" {
