@@ -5,36 +5,9 @@ import server/scenarios {
   CommandResult, check_all_or_nothing, check_concurrent, main_host, power_loss, read_file_bytes,
   remove_file, run_command, set_disk_fault, write_file,
 }
-import ./helpers { back_up_and_correct_nail, leave_journal_of_init, while_stuck }
+import ./helpers { back_up_and_correct_nail, leave_journal_of_init }
 import ./model { spelled_names }
 import ./old_stores { half_written_journal, old_backup, twins }
-
-// Two trenches, which were surveyed separately.
-fn with_trenches(scene: fn()) {
-  scenarios.run(main, autostart: false, () => {
-    expect run_command("dig init") == CommandResult {}
-    for index, reading in ["nail hearth 420", "floor hearth -35", "peg ditch 900"] {
-      expect run_command("dig record {reading}") == printed("recorded reading {index + 1}")
-    }
-
-    scene()
-  })
-}
-
-fn printed(text: Str, exit_code: Int = 0) -> CommandResult {
-  CommandResult { exit_code, stdout: "{text}\n" }
-}
-
-fn complained(text: Str, exit_code: Int = 2) -> CommandResult {
-  CommandResult { exit_code, stderr: "heights: {text}\n" }
-}
-
-fn read_pages() -> List<u8> {
-  read_file_bytes("dig/pages") else panic("the store has a page file")
-}
-
-const in_the_way = "journal is in the way; move it, or choose another folder"
-const no_store = "there's no store in that folder; make one with init"
 
 test "a difference comes with its readings" with scenarios {
   with_trenches(() => {
@@ -143,7 +116,7 @@ test "books that were joined end to end are read as each would be alone" with sc
 
 test "a site goes from a field book to a table of levels, with a refusal on the way"
     with scenarios {
-  scenarios.run(main, autostart: false, () => {
+  on_machine(() => {
     expect run_command("dig init") == CommandResult {}
     book = """
       nail hearth 420
@@ -209,34 +182,6 @@ test "a tolerance is a whole number from 0 to the largest reading" with scenario
     }
 
     expect read_file_bytes("dig/pages") == before
-  })
-}
-
-const loops = """
-  nail hearth 420
-  floor hearth -35
-  nail floor 452
-  hearth floor 38
-  floor nail -460
-  peg nail 10
-  peg hearth 427
-  hearth nail -420
-  """
-
-// Readings 1, 2 and 6 make the chains, and the others are checks on them.
-fn with_loops(scene: fn()) {
-  scenarios.run(main, autostart: false, () => {
-    expect run_command("dig init") == CommandResult {}
-    expect run_command("dig tolerance 5") == printed("the tolerance is 5 mm")
-    expect run_command("dig load", input: loops) == printed("""
-      recorded readings 1 to 8
-      reading 3: nail is 452 mm above floor (3 mm out)
-      reading 4: hearth is 38 mm above floor (3 mm out)
-      reading 5: floor is 460 mm below nail (5 mm out)
-      reading 7: peg is 427 mm above hearth (3 mm out)
-      """)
-
-    scene()
   })
 }
 
@@ -351,7 +296,7 @@ test "withdrawing a check reading shifts nothing" with scenarios {
 }
 
 test "levels go by the readings that chains use, from the highest down" with scenarios {
-  scenarios.run(main, autostart: false, () => {
+  on_machine(() => {
     expect run_command("dig init") == CommandResult {}
     expect run_command("dig tolerance 5") == printed("the tolerance is 5 mm")
     book = """
@@ -415,7 +360,7 @@ test "a contradiction is refused under another spelling of the same name" with s
 }
 
 test "two spellings are one marker, which is printed in its composed form" with scenarios {
-  scenarios.run(main, autostart: false, () => {
+  on_machine(() => {
     expect run_command("dig init") == CommandResult {}
     expect run_command("dig load", input: "Su\u{308}d peg 100\nnail S\u{fc}d 20\nP\u{b2} P2 7\n")
       == printed("recorded readings 1 to 3")
@@ -464,7 +409,7 @@ fn Request.run(self, store: Str, spell: fn(Typed) -> Text) -> CommandResult {
 test "a name acts as one marker however it's spelled, and never as another" (
   requests: List<Request>,
 ) with scenarios {
-  scenarios.run(main, autostart: false, () => {
+  on_machine(() => {
     for store in ["dig", "plain"] { expect run_command("{store} init") == CommandResult {} }
     for request in requests {
       reply = request.run("dig", typed => {
@@ -492,7 +437,7 @@ fn without_aliases(reply: CommandResult) -> CommandResult {
 }
 
 test "an earlier build's markers are found and printed as it spelled them" with scenarios {
-  scenarios.run(main, autostart: false, files: [("dig/pages", twins)], () => {
+  on_machine(files: [("dig/pages", twins)], () => {
     for (typed, kept, mm) in [
       ("S\u{fc}d", "S\u{fc}d", 100),
       ("Su\u{308}d", "Su\u{308}d", 250),
@@ -522,7 +467,7 @@ test "an earlier build's markers are found and printed as it spelled them" with 
 }
 
 test "the table has each of an earlier build's markers, as it spelled them" with scenarios {
-  scenarios.run(main, autostart: false, files: [("dig/pages", twins)], () => {
+  on_machine(files: [("dig/pages", twins)], () => {
     expect run_command("dig levels H\u{f6}he 30")
       == printed("Su\u{308}d 250\nS\u{fc}d 100\nHo\u{308}he 30\n\u{212b}s 4\npeg 0")
     expect run_command("dig levels Su\u{308}d").stdout.starts_with("Su\u{308}d 0\nS\u{fc}d -150\n")
@@ -550,21 +495,15 @@ test "mistakes exit with 2" with scenarios {
   })
 }
 
+const in_the_way = "journal is in the way; move it, or choose another folder"
+
 test "init doesn't take a diary for a damaged store" with scenarios {
   diary = "Day 1: opened trench A\n"
-  scenarios.run(main, autostart: false, files: [("dig/journal", diary)], () => {
+  on_machine(files: [("dig/journal", diary)], () => {
     expect run_command("dig init") == complained(in_the_way)
     expect read_file_bytes("dig/journal") == diary.bytes and read_file_bytes("dig/pages") is none
     expect run_command("dig list") == complained(no_store)
   })
-}
-
-// Returns each entry's name, kind, size, time and identity, and what each file holds.
-fn folder_state() -> List<(Text, io.Stat, List<u8>)> {
-  main_host().run_function(() => io.list("dig").map(entry => {
-    bytes: List<u8> = if entry.stat.kind is :file { io.read("dig/{entry.name}") } else { [] }
-    (copy entry.name, entry.stat, bytes)
-  }))
 }
 
 // What somebody else might have named journal.
@@ -586,14 +525,8 @@ fn Stranger.put_in_dig(self) {
   })
 }
 
-// Each command but init.
-const store_commands: List<Text> = [
-  "list", "check", "load", "record a b 1", "diff a b", "parents a", "withdraw 1", "tolerance",
-  "tolerance 5", "misses", "levels a",
-]
-
 fn expect_in_the_way(stranger: Stranger) {
-  scenarios.run(main, autostart: false, () => {
+  on_machine(() => {
     stranger.put_in_dig()
     before = folder_state()
     expect run_command("dig init") == complained(in_the_way)
@@ -613,7 +546,7 @@ test "an empty file is in the way, and so is a text that begins as a journal doe
 }
 
 test "an init that only has room for its journal succeeds, with a warning" with scenarios {
-  scenarios.run(main, autostart: false, () => {
+  on_machine(() => {
     main_host().edit_disk(disk => disk.free_bytes = 2 * 4096)
     reply = run_command("dig init")
     expect reply.exit_code == 0 and reply.stderr.contains("still in the journal")
@@ -621,7 +554,7 @@ test "an init that only has room for its journal succeeds, with a warning" with 
 }
 
 test "whatever is left of a store, init either makes it work or changes nothing" with scenarios {
-  scenarios.run(main, autostart: false, () => {
+  on_machine(() => {
     if each(true, false) {
       main_host().run_function(() => leave_journal_of_init())
     } else {
@@ -644,7 +577,7 @@ test "whatever is left of a store, init either makes it work or changes nothing"
 }
 
 test "a store that has lost its page file is damaged, and its journal is kept" with scenarios {
-  scenarios.run(main, autostart: false, files: [("dig/journal", half_written_journal)], () => {
+  on_machine(files: [("dig/journal", half_written_journal)], () => {
     expect run_command("dig init")
       == complained("the store is damaged: the page file is cut short", exit_code: 3)
     expect read_file_bytes("dig/journal") == half_written_journal
@@ -684,7 +617,7 @@ test "the numbers at each end of the range are told apart" with scenarios {
 }
 
 test "the help describes each command beside its name" with scenarios {
-  scenarios.run(main, autostart: false, () => {
+  on_machine(() => {
     help = run_command("--help").stdout.words().list().join(" ")
     expect help.contains("load [FILE] record each") and help.contains("diff MARKER BASE print how")
     expect help.contains("levels BASE [MM] print each marker's level")
@@ -715,20 +648,6 @@ test "a load that meets damage stops there, and doesn't skip the line" with scen
     expect run_command("dig load", input: "wall nail 5\n")
       == complained("the store is damaged: page 4 fails its checksum", exit_code: 3)
     expect read_pages() == before
-  })
-}
-
-// Marker a is three links from its root, h. The pegs put a and b on different pages, so that
-// shortening a's chain takes two writes.
-fn with_long_chain(scene: fn()) {
-  var book = ""
-  for peg in 1..98 { book.add("peg{peg} peg0 {peg}\n") }
-  book.add("a b 1\nc d 2\ne f 4\ng h 8\na c 16\ne g 32\na e 64\n")
-  scenarios.run(main, autostart: false, files: [("book", "x a 5\ny x 6\n")], () => {
-    expect run_command("dig init") == CommandResult {}
-    expect run_command("dig load", input: book) == printed("recorded readings 1 to 104")
-    expect run_command("dig parents a").stdout.lines().size == 4
-    scene()
   })
 }
 
@@ -786,15 +705,13 @@ test "asking for levels neither shortens a chain nor finishes a journal" with sc
   })
 }
 
-const state: List<Text> = ["dig check", "dig list", "dig parents a", "dig parents b"]
-
 test "making a store happens completely or not at all" with scenarios {
-  scenarios.run(main, autostart: false, () => check_all_or_nothing("dig init", reads: state))
+  on_machine(() => check_all_or_nothing("dig init", reads: state))
 }
 
 test "of two inits at once, just one makes the store" with scenarios {
   init = "dig init"
-  scenarios.run(main, autostart: false, () => check_concurrent(init, init, reads: state))
+  on_machine(() => check_concurrent(init, init, reads: state))
 }
 
 test "a join happens completely or not at all" with scenarios {
@@ -806,13 +723,11 @@ test "a withdrawal happens completely or not at all" with scenarios {
 }
 
 test "a load that grows the file happens completely or not at all" with scenarios {
-  scenarios.run(main, autostart: false, () => {
+  on_machine(() => {
     expect run_command("dig init") == CommandResult {}
     check_all_or_nothing("dig load", input: "a b 1\nb c 2\n", reads: state)
   })
 }
-
-const loop_state: List<Text> = ["dig tolerance", "dig misses", "dig check", "dig list"]
 
 // Each of these succeeds alone, but some refuse others.
 table LoopChange | arguments: Str {
@@ -821,14 +736,6 @@ table LoopChange | arguments: Str {
   record_miss    | "dig record nail floor 450"
   shift          | "dig withdraw 6"
   rival_miss     | "dig record peg nail 14"
-}
-
-// The worst miss is 3 mm, and the tolerance is 5.
-fn with_slack(scene: fn()) {
-  with_loops(() => {
-    expect run_command("dig withdraw 5").exit_code == 0
-    scene()
-  })
 }
 
 test "a store's first tolerance is set completely or not at all" with scenarios {
@@ -878,14 +785,10 @@ test "a table shows the store as it was before a rival command, or after it" wit
   with_long_chain(() => check_concurrent("dig levels a 7", rival.arguments, reads: state))
 }
 
-fn contents(store: Str) -> List<CommandResult> {
-  ["check", "list", "parents a"].map(command => run_command("{store} {command}"))
-}
-
 test "a command acts on just one store, whenever another takes its store's name" with scenarios {
   command = each("record a x 7", "withdraw 1")
   operation = each(1..=60)
-  scenarios.run(main, autostart: false, () => {
+  on_machine(() => {
     for store in ["dig", "changed_dig", "other", "changed_other"] {
       book = if store.ends_with("dig") { "a b 1\nb c 2\n" } else { "d e 3\ne a 4\nf a 5\n" }
       expect run_command("{store} init") == CommandResult {}
@@ -916,7 +819,7 @@ fn swap_stores() {
 }
 
 test "check finds a reading that was lost with a write of the first page" with scenarios {
-  scenarios.run(main, autostart: false, () => {
+  on_machine(() => {
     expect run_command("dig init") == CommandResult {}
     expect run_command("dig record nail hearth 420") == printed("recorded reading 1")
     before = read_pages()
@@ -925,14 +828,6 @@ test "check finds a reading that was lost with a write of the first page" with s
     expect run_command("dig check")
       == complained("the store is damaged: markers has more records than page 0 counts", 3)
   })
-}
-
-// The command has to succeed, and to warn that its change is only in the journal.
-fn run_stuck(command: Str) {
-  main_host().run_function(() => while_stuck(() => {
-    reply = run_command("dig {command}")
-    expect reply.exit_code == 0 and reply.stderr.contains("still in the journal")
-  }))
 }
 
 fn expect_journal_refused() {
@@ -945,14 +840,8 @@ fn expect_journal_refused() {
   expect folder_state() == before
 }
 
-fn write_damaged_pages(file: [u8], at: Size) {
-  var damaged = copy file
-  damaged[at] ^= 'X'
-  write_file("dig/pages", damaged)
-}
-
 test "a backup whose first page is damaged isn't mixed with a later journal" with scenarios {
-  scenarios.run(main, autostart: false, () => {
+  on_machine(() => {
     backup = main_host().run_function(() => back_up_and_correct_nail())
     run_stuck("record p200 q200 1")
     write_damaged_pages(backup, 2000)
@@ -962,7 +851,7 @@ test "a backup whose first page is damaged isn't mixed with a later journal" wit
 
 test "where damage hides a first page's stamp, the records have to fit the journal" with scenarios {
   beside_the_stamp = 4086
-  scenarios.run(main, autostart: false, () => {
+  on_machine(() => {
     backup = main_host().run_function(() => back_up_and_correct_nail())
     run_stuck("record p200 q200 1")
     own = read_pages()
@@ -986,7 +875,7 @@ test "where damage hides a first page's stamp, the records have to fit the journ
 
 test "a journal that was long stuck isn't mixed with a refreshed backup" with scenarios {
   diff_count = each(501, 502)
-  scenarios.run(main, autostart: false, () => {
+  on_machine(() => {
     expect run_command("dig init") == CommandResult {}
     run_stuck("record nail hearth 420")
     for _ in 0..diff_count { run_stuck("diff nail hearth") }
@@ -1003,7 +892,7 @@ test "a journal that was long stuck isn't mixed with a refreshed backup" with sc
 }
 
 test "the first build's backup isn't overwritten by the journal of an init" with scenarios {
-  scenarios.run(main, autostart: false, () => {
+  on_machine(() => {
     main_host().run_function(() => leave_journal_of_init())
     write_file("dig/pages", old_backup)
     expect_journal_refused()
@@ -1017,7 +906,7 @@ fn refused_heading(line: Int) -> CommandResult {
 }
 
 test "a heading isn't taken for a reading, but # can still be a name" with scenarios {
-  scenarios.run(main, autostart: false, () => {
+  on_machine(() => {
     expect run_command("dig init") == CommandResult {}
     write_file("book.txt", "nail hearth 420\n\n# trench 3\nfloor hearth -35\n")
     expect run_command("dig load book.txt") == refused_heading(3)
