@@ -1,5 +1,4 @@
 import random
-import system { FakeDisk, FakeLog }
 import unicode
 import ./helpers { while_stuck }
 import ./model { Note, Notebook, spelled_names }
@@ -8,37 +7,7 @@ import ./readings { Reading }
 import ./storage/pages { page_size }
 import ./withdrawal { Shift }
 
-with Fs, Disk, FileInfo, FileControl = FakeDisk.new(), Log = FakeLog {}
-
-fn empty_survey() -> Survey {
-  create("dig")
-  Survey.open("dig", :writing)
-}
-
-// Joins 2^depth markers in pairs, then pairs of pairs and so on, which makes the deepest tree that
-// they can. Marker n is n * n millimeters high. The first is the deepest, and the last is the root.
-fn Survey.note_deep_group(edit self, prefix: Str, depth: Int) {
-  for level in 0..depth {
-    half = 1 << level
-    for low in 0..1 << depth by 2 * half {
-      high = low + half
-      _ = @record("{prefix}{low}", "{prefix}{high}", low * low - high * high)
-    }
-  }
-}
-
-// Commits, and returns how many pages that changed or added.
-fn Survey.pages_written(edit self) -> Int {
-  before = copy Fs.files["dig/pages"]
-  @commit()
-  after = copy Fs.files["dig/pages"]
-  var count = 0
-  for at in 0..after.size by page_size {
-    if before.slice(at, at + page_size) != after[at..at + page_size] { count += 1 }
-  }
-
-  count
-}
+with survey
 
 test "markers are unrelated until a reading joins their groups" {
   var survey = empty_survey()
@@ -55,7 +24,7 @@ test "a mistake adds no marker" {
   var survey = empty_survey()
   expect survey.record("a", "a", each(0, 5)) fails Mistake.same_marker
   expect survey.compare("a", "a") fails Mistake.unknown_marker("a")
-  expect survey.pages_written() == 0
+  expect pages_written(edit survey) == 0
 }
 
 test "no invisible character makes a second marker that looks like the first" {
@@ -83,7 +52,7 @@ test "an invisible character is judged by the name's composed form" {
 
 test "a marker that an earlier build let have an invisible character can still be used" {
   var survey = empty_survey()
-  _ = survey.find_or_add("\u{feff}nail")
+  add_as_spelled(edit survey, "\u{feff}nail")
   _ = survey.record("\u{feff}nail", "hearth", 420)
   expect survey.explain("hearth", "\u{feff}nail")?.relation.mm == -420
   expect survey.audit() == Census { markers: 2, groups: 1, standing: 1, withdrawn: 0 }
@@ -116,15 +85,15 @@ test "a reading is judged by the oldest chain, and not by other check readings" 
 test "a reading that's out writes its root, itself and the header" {
   var survey = empty_survey()
   survey.set_tolerance(5)
-  survey.note_deep_group("m", 10)
+  record_deep_group(edit survey, "m", 10)
   survey.commit()
   _ = survey.record("m1000", "m0", 1_000_003)
-  expect survey.pages_written() == 3
+  expect pages_written(edit survey) == 3
 }
 
 test "the tolerance is printed and raised without reading any page but the header" {
   var survey = empty_survey()
-  survey.note_deep_group("m", 8)
+  record_deep_group(edit survey, "m", 8)
   survey.set_tolerance(5)
   survey.commit()
   _ = take survey
@@ -133,35 +102,31 @@ test "the tolerance is printed and raised without reading any page but the heade
   var reopened = Survey.open("dig", :writing)
   expect reopened.tolerance() == 5
   reopened.set_tolerance(each(5, 6))
-  expect reopened.pages_written() == 1
+  expect pages_written(edit reopened) == 1
   expect reopened.set_tolerance(4) fails Damaged { .. }
 }
 
 test "listing the misses or lowering the tolerance shortens nothing" {
   var survey = empty_survey()
   survey.set_tolerance(5)
-  survey.note_deep_group("m", 4)
+  record_deep_group(edit survey, "m", 4)
   _ = survey.record("m0", "m15", -227)
   expect survey.misses().map(miss => miss.gap) == [2]
   survey.set_tolerance(2)
   expect survey.parents("m0").size == 4
 }
 
-fn Survey.rows(edit self, base: Name, mm: Int) -> List<(Text, i128?)> {
-  @levels(base, mm).map(level => (copy level.name, level.mm))
-}
-
 test "a level may lie beyond the range of a reading" {
   var survey = empty_survey()
   _ = survey.record("top", "b", Int.max_value())
   _ = survey.record("pit", "b", Int.min_value())
-  expect survey.rows("pit", Int.max_value()) == [
+  expect level_rows(edit survey, "pit", Int.max_value()) == [
     ("top", 27_670_116_110_564_327_422),
     ("b", 18_446_744_073_709_551_615),
     ("pit", 9_223_372_036_854_775_807),
   ]
 
-  expect survey.rows("top", Int.min_value()) == [
+  expect level_rows(edit survey, "top", Int.min_value()) == [
     ("top", -9_223_372_036_854_775_808),
     ("b", -18_446_744_073_709_551_615),
     ("pit", -27_670_116_110_564_327_423),
@@ -184,27 +149,27 @@ test "markers at one level go by code point, and so do the unrelated ones" {
 
 test "listing the levels shortens nothing" {
   var survey = empty_survey()
-  survey.note_deep_group("m", 4)
+  record_deep_group(edit survey, "m", 4)
   survey.commit()
-  expect survey.rows("m0", 5).first() == ("m15", 230)
-  expect survey.pages_written() == 0 and survey.parents("m0").size == 4
+  expect level_rows(edit survey, "m0", 5).first() == ("m15", 230)
+  expect pages_written(edit survey) == 0 and survey.parents("m0").size == 4
 }
 
 test "joining two large groups writes their roots, the reading and the header" {
   var survey = empty_survey()
-  survey.note_deep_group("east", 10)
-  survey.note_deep_group("west", 10)
+  record_deep_group(edit survey, "east", 10)
+  record_deep_group(edit survey, "west", 10)
   survey.commit()
   _ = survey.record("east0", "west0", 7)
-  expect survey.pages_written() == 4
+  expect pages_written(edit survey) == 4
   expect survey.compare("east1000", "west10") == 1_000_000 + 7 - 100
 }
 
 test "the smaller group goes under the larger, whichever a reading names first" {
   var survey = empty_survey()
-  survey.note_deep_group("large", 2)
+  record_deep_group(edit survey, "large", 2)
   _ = survey.record("large4", "large3", 7)
-  survey.note_deep_group("small", 2)
+  record_deep_group(edit survey, "small", 2)
   if each(true, false) {
     _ = survey.record("small0", "large0", 5)
   } else {
@@ -249,25 +214,25 @@ test "a reading that's 1 mm out is refused with the chain against it, and change
   expect survey.record("a", "c", 7) fails Conflict { .. }
   _ = survey.record("a", "c", 7) catch Conflict(conflict) {
     expect conflict.known.relation == Relation { marker: "a", base: "c", mm: 6 }
-    expect conflict.known.notes().map(note => (note.number, note.mm)) == [(1, 10), (3, -4)]
+    expect conflict.known.steps.map(step => (step.number, step.relation.mm)) == [(1, 10), (3, -4)]
   }
 
-  expect survey.pages_written() == 0
+  expect pages_written(edit survey) == 0
 }
 
 test "reading a long chain shortens it once, and changes no answer" {
   var survey = empty_survey()
-  survey.note_deep_group("m", 4)
+  record_deep_group(edit survey, "m", 4)
   survey.commit()
   expect survey.parents("m0").map(link => link.base) == ["m1", "m3", "m7", "m15"]
 
   expect survey.compare("m0", "m15") == -225
-  expect survey.pages_written() == 2  // the markers' page and the header
+  expect pages_written(edit survey) == 2  // the markers' page and the header
   for n in [0, 1, 3, 7] {
     expect survey.parents("m{n}") == [Relation { marker: "m{n}", base: "m15", mm: n * n - 225 }]
   }
 
-  expect survey.compare("m0", "m15") == -225 and survey.pages_written() == 0
+  expect survey.compare("m0", "m15") == -225 and pages_written(edit survey) == 0
   for a in 0..16 {
     for b in 0..16 {
       expect survey.explain("m{a}", "m{b}")?.relation.mm == a * a - b * b
@@ -277,9 +242,9 @@ test "reading a long chain shortens it once, and changes no answer" {
 
 test "reading a short chain writes nothing" {
   var survey = empty_survey()
-  survey.note_deep_group("m", 2)
+  record_deep_group(edit survey, "m", 2)
   survey.commit()
-  expect survey.compare("m0", "m3") == -9 and survey.pages_written() == 0
+  expect survey.compare("m0", "m3") == -9 and pages_written(edit survey) == 0
 }
 
 test "a group holds together until the last reading across it is withdrawn" {
@@ -314,19 +279,19 @@ test "a withdrawal can leave a reading twice the largest tolerance out, and is t
 
 test "a withdrawal leaves another group's pages alone" {
   var survey = empty_survey()
-  survey.note_deep_group("large", 10)
-  survey.note_deep_group("small", 2)
+  record_deep_group(edit survey, "large", 10)
+  record_deep_group(edit survey, "small", 2)
   _ = survey.compare("large0", "large500")  // A rebuild would undo this shortening.
   survey.commit()
   expect survey.withdraw(1026) == Rebuilt { marker_count: 4, is_split: true }
-  expect survey.pages_written() == 3  // the small group's markers, its readings and the header
+  expect pages_written(edit survey) == 3  // the small group's markers, its readings and the header
   expect survey.parents("large0").size == 1
 }
 
 test "a backup that's copied in beside a later journal gives no answer" {
   var survey = empty_survey()
   _ = survey.record("a", "b", 10)
-  survey.note_deep_group("m", 7)
+  record_deep_group(edit survey, "m", 7)
   survey.commit()
   backup = copy Fs.files["dig/pages"]
   _ = survey.withdraw(1)
@@ -353,20 +318,20 @@ fn triangle() -> Survey {
 }
 
 fn Survey.damage_link(edit self, marker: Size, change: fn(edit Child)) {
-  :child(child) = @store.node(MarkerId(marker)) else panic("it has a parent")
+  :child(child) = store_of(edit self).node(MarkerId(marker)) else panic("it has a parent")
   var changed = child
   change(edit changed)
-  @store.write_node(MarkerId(marker), :child(changed))
+  store_of(edit self).write_node(MarkerId(marker), :child(changed))
 }
 
 fn Survey.damage_root(edit self, marker: Size, group: Group) {
-  @store.write_node(MarkerId(marker), :root(group))
+  store_of(edit self).write_node(MarkerId(marker), :root(group))
 }
 
 fn Survey.damage_reading(edit self, number: ReadingNumber, change: fn(edit Reading)) {
-  var reading = @store.reading(number)
+  var reading = store_of(edit self).reading(number)
   change(edit reading)
-  @store.write_reading(number, reading)
+  store_of(edit self).write_reading(number, reading)
 }
 
 test "an offset that the readings don't bear out is reported as damage" {
@@ -465,15 +430,15 @@ test "a join that faces the wrong way is reported as damage" {
 
 test "a name that the index has lost is reported as damage" {
   var survey = triangle()
-  survey.store.tables.write(:name_text, 2, "x")
+  store_of(edit survey).tables.write(:name_text, 2, "x")
   expect survey.audit() fails Damaged { what: "x isn't in the index" }
 }
 
 // Two groups of four markers and four readings each. Reading 9 named a ninth, and is withdrawn.
 fn two_squares() -> Survey {
   var survey = empty_survey()
-  survey.note_deep_group("east", 2)
-  survey.note_deep_group("west", 2)
+  record_deep_group(edit survey, "east", 2)
+  record_deep_group(edit survey, "west", 2)
   _ = survey.record("east3", "east0", 9)
   _ = survey.record("west1", "west2", -3)
   _ = survey.record("stray", "west0", 1)
@@ -498,7 +463,7 @@ type Field =
 // Sets a field of the nth node or reading, if it has that field.
 fn Survey.damage(edit self, field: Field, nth: Size, value: Size) {
   (marker, number) = (MarkerId(value), ReadingNumber.of(value))
-  var node = @store.node(MarkerId(nth)), reading = @store.reading(nth + 1)
+  var node = store_of(edit self).node(MarkerId(nth)), reading = store_of(edit self).reading(nth + 1)
   if edit node is :child(child) {
     if field is :parent { child.parent = marker }
     if field is :offset { child.offset = value }
@@ -517,8 +482,8 @@ fn Survey.damage(edit self, field: Field, nth: Size, value: Size) {
   if field is :first_earlier { reading.earlier[0] = number }
   if field is :second_earlier { reading.earlier[1] = number }
   if field is :is_withdrawn { reading.is_withdrawn = value % 2 == 0 }
-  @store.write_node(MarkerId(nth), node)
-  @store.write_reading(nth + 1, reading)
+  store_of(edit self).write_node(MarkerId(nth), node)
+  store_of(edit self).write_reading(nth + 1, reading)
 }
 
 test "if the audit passes a store with a wrong field, it still answers by its readings" {
@@ -536,8 +501,10 @@ test "if the audit passes a store with a wrong field, it still answers by its re
     }
   }
 
-  all_names =
-    List.filled_by(census.markers, id => names.name_of(edit survey.store.tables, MarkerId(id)))
+  all_names = List.filled_by(
+    census.markers,
+    id => names.name_of(edit store_of(edit survey).tables, MarkerId(id)),
+  )
   loop {
     for marker in all_names {
       for base in all_names {
@@ -610,9 +577,9 @@ fn Pair.explain(edit self, typed_marker: Name, typed_base: Name) {
 fn Pair.levels(edit self, typed_base: Name, mm: Int) {
   base = @model.meaning(typed_base)
   if @model.markers.has(base) {
-    expect @survey.rows(typed_base, mm) == @model.levels(base, mm)
+    expect level_rows(edit @survey, typed_base, mm) == @model.levels(base, mm)
   } else {
-    expect @survey.rows(typed_base, mm) fails Mistake.unknown_marker(base)
+    expect level_rows(edit @survey, typed_base, mm) fails Mistake.unknown_marker(base)
   }
 }
 
@@ -820,7 +787,7 @@ test "the engine agrees with the list on names that are spelled in several ways"
   for index, spelling in spellings {
     if (earlier >> index) % 2 == 0 { continue }
 
-    _ = pair.survey.find_or_add(spelling)
+    add_as_spelled(edit pair.survey, spelling)
     pair.model.markers.add(spelling)
   }
 
