@@ -1,11 +1,11 @@
 // A lost write leaves a page as it was before, with a checksum that's still right.
+import io
 import random
-import system { FakeDisk, FakeLog }
+import server/scenarios { CommandResult, run_command, write_file }
+import ./main { complained, on_machine, printed, read_pages }
 import ./names { Name }
 import ./storage/pages { page_size }
-import ./survey { Conflict, Mistake, Survey, WouldRefuse }
-
-with Fs, Disk, FileInfo, FileControl = FakeDisk.new(), Log = FakeLog {}
+import ./survey { Mistake, Survey }
 
 const peg_count = 8
 
@@ -19,7 +19,7 @@ fn history(seed: Int) -> List<List<u8>> {
   for number in 1..[0, 0, 70, 97][seed % 4] { _ = site.record("wall{number}", "wall0", number) }
 
   site.commit()
-  var files: List<List<u8>> = [Fs.files["dig/pages"]], standing = List<Int>()
+  var files: List<List<u8>> = [io.read("dig/pages")], standing = List<Int>()
   for _ in 0..7 {
     if rng.below(3) == 0 and not standing.is_empty() {
       _ = site.withdraw(standing.remove(rng.below(standing.size)))
@@ -30,7 +30,7 @@ fn history(seed: Int) -> List<List<u8>> {
     }
 
     site.commit()
-    files.push(Fs.files["dig/pages"])
+    files.push(io.read("dig/pages"))
   }
 
   files
@@ -52,14 +52,14 @@ fn put_back(earlier: [u8], latest: [u8], stale: [Size]) {
     file[at..at + page_size].copy_from(earlier[at..at + page_size])
   }
 
-  Fs.files["dig/pages"] = file
+  io.save("dig/pages", file)
 }
 
 fn census() -> Census? {
   (Survey.open("dig", :reading).audit()) catch Damaged(_) { none }
 }
 
-test "no reading or marker goes missing with a lost write unless the audit says so" {
+test "no reading or marker goes missing with a lost write unless the audit says so" with survey {
   files = history(each(0..16))
   latest = files[files.size - 1]
   whole = census() else panic("no write has been lost yet")
@@ -94,7 +94,8 @@ fn use_every_command() {
   _ = site.audit()
 }
 
-test "whichever writes are lost, no command finds damage in a store that the audit passes" {
+test "whichever writes are lost, no command finds damage in a store that the audit passes"
+    with survey {
   files = history(each(0..8))
   latest = files[files.size - 1]
   for earlier in files {
@@ -109,4 +110,16 @@ test "whichever writes are lost, no command finds damage in a store that the aud
       if census() is not none { expect use_every_command() succeeds }
     }
   }
+}
+
+test "check finds a reading that was lost with a write of the first page" with scenarios {
+  on_machine(() => {
+    expect run_command("dig init") == CommandResult {}
+    expect run_command("dig record nail hearth 420") == printed("recorded reading 1")
+    before = read_pages()
+    expect run_command("dig record peg ditch 900") == printed("recorded reading 2")
+    write_file("dig/pages", concat([before[..4096], read_pages()[4096..]]))
+    expect run_command("dig check")
+      == complained("the store is damaged: markers has more records than page 0 counts", 3)
+  })
 }

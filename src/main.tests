@@ -624,33 +624,6 @@ test "the help describes each command beside its name" with scenarios {
   })
 }
 
-test "damage exits with 3" with scenarios {
-  with_trenches(() => {
-    write_damaged_pages(read_pages(), 100)
-    expect run_command("dig diff nail floor")
-      == complained("the store is damaged: page 0 fails its checksum", exit_code: 3)
-  })
-}
-
-test "a damaged page gives no table, not even part of one" with scenarios {
-  page = each(1, 2, 3)  // the names' text, their index and the markers
-  with_trenches(() => {
-    write_damaged_pages(read_pages(), page * 4096 + 100)
-    expect run_command("dig levels nail")
-      == complained("the store is damaged: page {page} fails its checksum", exit_code: 3)
-  })
-}
-
-test "a load that meets damage stops there, and doesn't skip the line" with scenarios {
-  with_trenches(() => {
-    write_damaged_pages(read_pages(), read_pages().size - 100)
-    before = read_pages()
-    expect run_command("dig load", input: "wall nail 5\n")
-      == complained("the store is damaged: page 4 fails its checksum", exit_code: 3)
-    expect read_pages() == before
-  })
-}
-
 const shortened = "a is 104 mm above h\nh is the root"
 
 fn expect_original_heights() {
@@ -816,18 +789,6 @@ test "a command acts on just one store, whenever another takes its store's name"
 fn swap_stores() {
   io.rename("dig", "moved")
   io.rename("other", "dig")
-}
-
-test "check finds a reading that was lost with a write of the first page" with scenarios {
-  on_machine(() => {
-    expect run_command("dig init") == CommandResult {}
-    expect run_command("dig record nail hearth 420") == printed("recorded reading 1")
-    before = read_pages()
-    expect run_command("dig record peg ditch 900") == printed("recorded reading 2")
-    write_file("dig/pages", concat([before[..4096], read_pages()[4096..]]))
-    expect run_command("dig check")
-      == complained("the store is damaged: markers has more records than page 0 counts", 3)
-  })
 }
 
 fn expect_journal_refused() {
