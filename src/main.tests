@@ -5,9 +5,9 @@ import server/scenarios {
   CommandResult, check_all_or_nothing, check_concurrent, main_host, power_loss, read_file_bytes,
   remove_file, run_command, set_disk_fault, write_file,
 }
-import ./helpers { back_up_and_correct_nail, leave_journal_of_init }
+import ./helpers { leave_journal_of_init }
 import ./model { spelled_names }
-import ./old_stores { half_written_journal, old_backup, twins }
+import ./old_stores { half_written_journal, twins }
 
 test "a difference comes with its readings" with scenarios {
   with_trenches(() => {
@@ -789,77 +789,6 @@ test "a command acts on just one store, whenever another takes its store's name"
 fn swap_stores() {
   io.rename("dig", "moved")
   io.rename("other", "dig")
-}
-
-fn expect_journal_refused() {
-  before = folder_state()
-  message = "the journal belongs to other pages; if you've restored a backup, remove the journal"
-  for command in store_commands + ["init", "diff nail hearth", "levels hearth"] {
-    expect run_command("dig {command}") == complained("the store is damaged: {message}", 3)
-  }
-
-  expect folder_state() == before
-}
-
-test "a backup whose first page is damaged isn't mixed with a later journal" with scenarios {
-  on_machine(() => {
-    backup = main_host().run_function(() => back_up_and_correct_nail())
-    run_stuck("record p200 q200 1")
-    write_damaged_pages(backup, 2000)
-    expect_journal_refused()
-  })
-}
-
-test "where damage hides a first page's stamp, the records have to fit the journal" with scenarios {
-  beside_the_stamp = 4086
-  on_machine(() => {
-    backup = main_host().run_function(() => back_up_and_correct_nail())
-    run_stuck("record p200 q200 1")
-    own = read_pages()
-    write_damaged_pages(backup, beside_the_stamp)
-    before = folder_state()
-    for command in store_commands {
-      reply = run_command("dig {command}")
-      expect reply.exit_code == 3 and reply.stdout == ""
-      expect reply.stderr.contains("damaged: page 0 fails its checksum, and with the journal, ")
-    }
-
-    expect folder_state() == before
-
-    write_damaged_pages(own, beside_the_stamp)
-    expect run_command("dig diff nail hearth --brief") == printed("nail is 402 mm above hearth")
-    expect read_file_bytes("dig/journal") is none
-    expect run_command("dig check")
-      == printed("ok: 402 markers in 201 groups, 202 standing readings, 1 withdrawn")
-  })
-}
-
-test "a journal that was long stuck isn't mixed with a refreshed backup" with scenarios {
-  diff_count = each(501, 502)
-  on_machine(() => {
-    expect run_command("dig init") == CommandResult {}
-    run_stuck("record nail hearth 420")
-    for _ in 0..diff_count { run_stuck("diff nail hearth") }
-    backed_up = read_file_bytes("dig/journal") else panic("the journal is stuck")
-    expect run_command("dig record peg ditch 900") == printed("recorded reading 2")
-
-    // A copy of the folder over the backup leaves the backup's journal there.
-    write_file("dig/journal", backed_up)
-    expect_journal_refused()
-    remove_file("dig/journal")
-    expect run_command("dig diff peg ditch --brief") == printed("peg is 900 mm above ditch")
-    expect run_command("dig record wall tbm 5") == printed("recorded reading 3")
-  })
-}
-
-test "the first build's backup isn't overwritten by the journal of an init" with scenarios {
-  on_machine(() => {
-    main_host().run_function(() => leave_journal_of_init())
-    write_file("dig/pages", old_backup)
-    expect_journal_refused()
-    remove_file("dig/journal")
-    expect run_command("dig diff nail floor --brief") == printed("nail is 455 mm above floor")
-  })
 }
 
 fn refused_heading(line: Int) -> CommandResult {

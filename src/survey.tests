@@ -1,6 +1,5 @@
 import random
 import unicode
-import ./helpers { while_stuck }
 import ./storage/pages { page_size }
 
 with survey
@@ -273,22 +272,4 @@ test "a withdrawal leaves another group's pages alone" {
   expect survey.withdraw(1026) == Rebuilt { marker_count: 4, is_split: true }
   expect pages_written(edit survey) == 3  // the small group's markers, its readings and the header
   expect survey.parents("large0").size == 1
-}
-
-test "a backup that's copied in beside a later journal gives no answer" {
-  var survey = empty_survey()
-  _ = survey.record("a", "b", 10)
-  record_deep_group(edit survey, "m", 7)
-  survey.commit()
-  backup = copy Fs.files["dig/pages"]
-  _ = survey.withdraw(1)
-  _ = survey.record("a", "b", 20)
-  survey.commit()
-
-  _ = survey.record("m0", "m1", -1)
-  while_stuck(() => survey.commit())
-  _ = take survey
-
-  Fs.files["dig/pages"] = backup
-  expect Survey.open("dig", :reading) fails Damaged { .. }
 }

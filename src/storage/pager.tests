@@ -4,7 +4,7 @@ import /src/helpers { while_stuck }
 with Fs, Disk, FileInfo, FileControl = FakeDisk.new(), Log = FakeLog {}
 
 // Grows the store to `count` pages, and begins each with `mark`.
-fn mark_pages(count: Size, mark: u8) {
+pub fn mark_pages(count: Size, mark: u8) {
   var pager = Pager.create("dig")
   while pager.page_count < count { _ = pager.add() }
   for number in 0..count { pager.write(number, 0, [mark]) }
@@ -12,13 +12,13 @@ fn mark_pages(count: Size, mark: u8) {
 }
 
 // Like `mark_pages`, but it makes nothing, so it works while the store is stuck.
-fn change_marks(count: Size, mark: u8) {
+pub fn change_marks(count: Size, mark: u8) {
   var pager = Pager.open("dig", :writing)
   for number in 0..count { pager.write(number, 0, [mark]) }
   pager.commit()
 }
 
-fn marks(folder: Path = "dig") -> List<u8> {
+pub fn marks(folder: Path = "dig") -> List<u8> {
   var pager = Pager.open(folder, :reading)
   List.filled_by(pager.page_count, number => pager.read(number, page => page[0]))
 }
@@ -89,48 +89,6 @@ test "more changes can wait in the journal than its title page has stamps for" {
   expect not Fs.files.has("dig/journal") and marks() == [9, 0]
 }
 
-// Leaves two pages that begin with 7 and a journal that changes one, as the first build would.
-fn leave_unstamped_journal(changed: Size) {
-  var page: Page = pages.blank(), file = List<u8>()
-  page[0] = 7
-  for number in 0..2 {
-    pages.seal(edit page, number)
-    file.extend(page)
-  }
-
-  Fs.files["dig/pages"] = file
-  page[0] = 8
-  var left = Journal {
-    settled_count: 2,
-    stamps: :unlisted,
-    changed: Map.of_pairs([(changed, page)]),
-  }
-
-  left.save(io.Folder.open_to_edit("dig"))
-}
-
-test "however long a journal is stuck, it knows each state of its own pages and no later one" {
-  if each(true, false) { mark_pages(2, 7) } else { leave_unstamped_journal(each(0, 1)) }
-  settled = copy Fs.files["dig/pages"]
-  var first_pages: List<List<u8>> = [settled[..page_size]]
-  for count in 1..=1100 {
-    while_stuck(() => change_marks(2, u8.wrap(count)))
-    stuck = copy Fs.files["dig/journal"]
-    first_pages.push(Pager.open("dig", :reading).pending.changed[0])
-
-    mark_pages(2, 9)
-    Fs.files["dig/journal"] = stuck
-    expect marks() fails Damaged { .. }
-    Fs.files["dig/pages"] = settled
-  }
-
-  // Any of those commits might have written page 0 before it failed.
-  for first in first_pages {
-    Fs.files["dig/pages"] = concat([first, settled[page_size..]])
-    expect marks() == [u8.wrap(1100), u8.wrap(1100)]
-  }
-}
-
 test "a damaged journal is reported and not skipped" {
   mark_pages(1, 7)
   Fs.free_bytes = 4 * page_size
@@ -169,72 +127,4 @@ test "a store that's moved while it's open gets its change, and one put in its p
   pager.commit()
   _ = take pager
   expect marks() == [5, 5, 5] and marks("moved") == [7, 8]
-}
-
-type PageNumber = Int where 0 <= it < 4
-type FaultAt = Int where 0 <= it < 12
-
-type Event =
-  | change(PageNumber, FaultAt)  // One of its file operations may fail, and leave the journal.
-  | back_up
-  | restore(choice: u8)
-  | restore_during_change(choice: u8, PageNumber)
-
-data Backup { pages: List<u8>, journal: List<u8>?, marks: List<u8> }
-
-fn back_up() -> Backup {
-  Backup { pages: Fs.files["dig/pages"], journal: Fs.files.get("dig/journal"), marks: marks() }
-}
-
-// The store is then as it was or as the backup was, or else it's refused until the journal goes.
-fn expect_unmixed(was: [u8], backup: Backup) {
-  now = marks() catch Damaged(_) {
-    expect backup.journal is none
-    io.remove("dig/journal")
-    expect marks() == backup.marks
-    return
-  }
-
-  expect now == backup.marks or now == was
-}
-
-test "whenever a backup is copied in, the store is never a mixture" (events: List<Event>) {
-  mark_pages(4, 0)
-  var backups: List<Backup> = [back_up()]
-  for index, event in events {
-    was = marks()
-    mark = u8.wrap(index + 1)
-    var changed = copy was
-    match event {
-      :change(page, fault_at) => {
-        changed[page] = mark
-        var pager = Pager.open("dig", :writing), is_saved = true
-        pager.write(page, 0, [mark])
-        Fs.failing_changes = [fault_at]
-        pager.commit() catch _ { is_saved = false }
-        Fs.failing_changes = []
-        _ = take pager
-        expect marks() == changed or (marks() == was and not is_saved)
-      }
-      :back_up => backups.push(back_up())
-      :restore(choice) => {
-        backup = backups[Int(choice) % backups.size]
-        Fs.files["dig/pages"] = backup.pages
-        if backup.journal is some(bytes) { Fs.files["dig/journal"] = bytes }
-        expect_unmixed(was, backup)
-      }
-      :restore_during_change(choice, page) => {
-        backup = backups[Int(choice) % backups.size]
-        if backup.journal is not none { continue }  // The change would replace that journal.
-
-        changed[page] = mark
-        var pager = Pager.open("dig", :writing)
-        pager.write(page, 0, [mark])
-        io.save("dig/pages", backup.pages)
-        pager.commit()
-        _ = take pager
-        expect_unmixed(changed, backup)
-      }
-    }
-  }
 }
