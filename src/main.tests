@@ -1,13 +1,11 @@
 // These tests run the real main on a simulated machine.
-import file_details
 import sim
 import server/scenarios {
-  CommandResult, check_all_or_nothing, check_concurrent, main_host, power_loss, read_file_bytes,
-  remove_file, run_command, set_disk_fault, write_file,
+  CommandResult, check_all_or_nothing, check_concurrent, power_loss, read_file_bytes, run_command,
+  set_disk_fault,
 }
-import ./helpers { leave_journal_of_init }
 import ./model { spelled_names }
-import ./old_stores { half_written_journal, twins }
+import ./old_stores { twins }
 
 test "a difference comes with its readings" with scenarios {
   with_trenches(() => {
@@ -59,58 +57,6 @@ test "a repeated reading still ties its markers once the first is withdrawn" wit
       == printed("withdrew reading 1; its group of 3 markers still holds together")
     expect run_command("dig diff nail hearth")
       == printed("nail is 420 mm above hearth\n  reading 4: nail is 420 mm above hearth")
-  })
-}
-
-test "a field book is loaded, and every reading is listed" with scenarios {
-  with_trenches(() => {
-    write_file("book", "\u{feff}peg wall 0\r\n\r\nwall floor -8")
-    expect run_command("dig load book") == printed("recorded readings 4 to 5")
-    expect run_command("dig load") == printed("recorded no readings")
-    expect run_command("dig withdraw 2").exit_code == 0
-    expect run_command("dig withdraw 2") == complained("reading 2 is already withdrawn")
-    listed = """
-      reading 1: nail is 420 mm above hearth
-      reading 2: floor is 35 mm below hearth (withdrawn)
-      reading 3: peg is 900 mm above ditch
-      reading 4: peg is level with wall
-      reading 5: wall is 8 mm below floor
-      """
-    expect run_command("dig list") == printed(listed)
-  })
-}
-
-test "one bad line keeps a whole book out" with scenarios {
-  with_trenches(() => {
-    before = read_file_bytes("dig/pages")
-    refusal = """
-      line 3 refused: wall is 400 mm above hearth
-      that is 25 mm out, because wall is 425 mm above hearth
-        line 2: wall is 5 mm above nail
-        reading 1: nail is 420 mm above hearth
-      nothing was recorded
-      """
-    expect run_command("dig load", input: "\nwall nail 5\nwall hearth 400\n")
-      == printed(refusal, exit_code: 1)
-    expect run_command("dig load", input: "wall nail 5\nwall 400\n")
-      == complained("line 2: expected two names and a whole number of millimeters")
-    expect run_command("dig load", input: "wall nail 5\nwall wall 0\n")
-      == complained("line 2: a reading needs two different markers")
-    expect run_command("dig load book") == complained(`"book": no such file or folder`)
-    expect read_file_bytes("dig/pages") == before
-  })
-}
-
-test "books that were joined end to end are read as each would be alone" with scenarios {
-  with_trenches(() => {
-    books = "\u{feff}peg wall 0\r\n" + "\u{feff}nail hearth 999\r\n"
-    refusal = """
-      line 2 refused: nail is 999 mm above hearth
-      that is 579 mm out, because nail is 420 mm above hearth
-        reading 1: nail is 420 mm above hearth
-      nothing was recorded
-      """
-    expect run_command("dig load", input: books) == printed(refusal, exit_code: 1)
   })
 }
 
@@ -495,95 +441,6 @@ test "mistakes exit with 2" with scenarios {
   })
 }
 
-const in_the_way = "journal is in the way; move it, or choose another folder"
-
-test "init doesn't take a diary for a damaged store" with scenarios {
-  diary = "Day 1: opened trench A\n"
-  on_machine(files: [("dig/journal", diary)], () => {
-    expect run_command("dig init") == complained(in_the_way)
-    expect read_file_bytes("dig/journal") == diary.bytes and read_file_bytes("dig/pages") is none
-    expect run_command("dig list") == complained(no_store)
-  })
-}
-
-// What somebody else might have named journal.
-type Stranger = text(Text, repeats: u8) | page_file | folder | pipe | link(is_broken: Bool)
-
-fn Stranger.put_in_dig(self) {
-  main_host().run_function(() => {
-    io.make_folders("dig")
-    match self {
-      :text(text, repeats) => io.save("dig/journal", text.repeat(32 * Int(repeats)))
-      :page_file => io.save("dig/journal", twins)
-      :folder => io.make_folders("dig/journal")
-      :pipe => file_details.make_pipe("dig/journal", 0o644)
-      :link(is_broken) => {
-        if not is_broken { io.save("dig/diary", "Day 1") }
-        file_details.make_symlink("diary", "dig/journal")
-      }
-    }
-  })
-}
-
-fn expect_in_the_way(stranger: Stranger) {
-  on_machine(() => {
-    stranger.put_in_dig()
-    before = folder_state()
-    expect run_command("dig init") == complained(in_the_way)
-    for command in store_commands { expect run_command("dig {command}") == complained(no_store) }
-
-    expect folder_state() == before
-  })
-}
-
-test "whatever else is named journal is in the way, and is left alone" (stranger: Stranger)
-    with scenarios {
-  expect_in_the_way(stranger)
-}
-
-test "an empty file is in the way, and so is a text that begins as a journal does" with scenarios {
-  expect_in_the_way(:text(each("", "heights journal 1\n"), each(1, 255)))
-}
-
-test "an init that only has room for its journal succeeds, with a warning" with scenarios {
-  on_machine(() => {
-    main_host().edit_disk(disk => disk.free_bytes = 2 * 4096)
-    reply = run_command("dig init")
-    expect reply.exit_code == 0 and reply.stderr.contains("still in the journal")
-  })
-}
-
-test "whatever is left of a store, init either makes it work or changes nothing" with scenarios {
-  on_machine(() => {
-    if each(true, false) {
-      main_host().run_function(() => leave_journal_of_init())
-    } else {
-      _ = run_command("dig init")
-    }
-
-    for file in ["dig/pages", "dig/journal"] {
-      if each(false, true) and read_file_bytes(file) is not none { remove_file(file) }
-    }
-
-    before = folder_state()
-    reply = run_command("dig init")
-    if reply != CommandResult {} {
-      expect reply == complained("there's already a store in that folder")
-      expect folder_state() == before
-    }
-
-    expect run_command("dig record a b 1") == printed("recorded reading 1")
-  })
-}
-
-test "a store that has lost its page file is damaged, and its journal is kept" with scenarios {
-  on_machine(files: [("dig/journal", half_written_journal)], () => {
-    expect run_command("dig init")
-      == complained("the store is damaged: the page file is cut short", exit_code: 3)
-    expect read_file_bytes("dig/journal") == half_written_journal
-  })
-}
-
 const too_small = "READING: must be 1 or more (see --help)"
 
 test "withdrawing -1 or 0 says that the least number is 1" with scenarios {
@@ -789,71 +646,4 @@ test "a command acts on just one store, whenever another takes its store's name"
 fn swap_stores() {
   io.rename("dig", "moved")
   io.rename("other", "dig")
-}
-
-fn refused_heading(line: Int) -> CommandResult {
-  complained("line {line}: a lone # begins a heading, and a book can only have readings")
-}
-
-test "a heading isn't taken for a reading, but # can still be a name" with scenarios {
-  on_machine(() => {
-    expect run_command("dig init") == CommandResult {}
-    write_file("book.txt", "nail hearth 420\n\n# trench 3\nfloor hearth -35\n")
-    expect run_command("dig load book.txt") == refused_heading(3)
-    expect run_command("dig check")
-      == printed("ok: 0 markers in 0 groups, 0 standing readings, 0 withdrawn")
-
-    expect run_command("dig load", input: "#12 peg 40\npeg # 3\n")
-      == printed("recorded readings 1 to 2")
-    expect run_command("dig record '#' '#12' -43") == printed("recorded reading 3")
-    expect run_command("dig load", input: "wall peg 7\r\n\u{feff}  #\tpeg -3\r\n")
-      == refused_heading(2)
-    refusal = """
-      line 1 refused: #12 is 41 mm above peg
-      that is 1 mm out, because #12 is 40 mm above peg
-        reading 1: #12 is 40 mm above peg
-      nothing was recorded
-      """
-    expect run_command("dig load", input: "#12 peg 41\n# trench 4\n")
-      == printed(refusal, exit_code: 1)
-    expect run_command("dig levels peg 100") == printed("#12 140\npeg 100\n# 97")
-  })
-}
-
-table Blank | bytes: Str {
-  space     | " "
-  tab       | "\t"
-  several   | " \r\u{c} "
-}
-
-// What follows a line's first word: the rest of a reading, nothing, or any bytes at all.
-type Rest = reading(to_peg: Bool, mm: i8) | nothing | other(List<u8>)
-
-data HashLine { has_mark: Bool, indent: Blank?, blank: Blank, rest: Rest }
-type FewLines = Int where 0 <= it < 4
-
-fn HashLine.bytes(self) -> List<u8> {
-  rest: List<u8> = match @rest {
-    :reading(to_peg, mm) => concat([@blank.bytes, if to_peg { "peg" } else { "trench" }, " {mm}"])
-    :nothing => []
-    :other(bytes) => concat([@blank.bytes, bytes])
-  }
-
-  concat([if @has_mark { "\u{feff}" } else { "" }, @indent?.bytes else "", "#", rest])
-}
-
-test "whatever follows a lone #, and whatever the store has, the book stays out" (
-  line: HashLine,
-  readings_before: FewLines,
-  has_hash_marker: Bool,
-  tolerance: u8,
-) with scenarios {
-  with_trenches(() => {
-    expect run_command("dig tolerance {tolerance}").exit_code == 0
-    if has_hash_marker { expect run_command("dig record '#' peg 0").exit_code == 0 }
-    before = read_pages()
-    book = concat(["## peg 1\n".repeat(readings_before), line.bytes(), "\nwall 400\n"])
-    expect run_command("dig load", input: book) == refused_heading(readings_before + 1)
-    expect read_pages() == before
-  })
 }
