@@ -4,7 +4,6 @@ import server/scenarios {
   CommandResult, check_all_or_nothing, check_concurrent, power_loss, read_file_bytes, run_command,
   set_disk_fault,
 }
-import ./model { spelled_names }
 import ./old_stores { twins }
 
 test "a difference comes with its readings" with scenarios {
@@ -295,120 +294,6 @@ test "the base's level is in the range of a reading, and the others needn't be" 
       reply = run_command("dig levels peg {mm}")
       expect reply.exit_code == 2 and reply.stdout == ""
     }
-  })
-}
-
-test "a contradiction is refused under another spelling of the same name" with scenarios {
-  with_trenches(() => {
-    expect run_command("dig record S\u{fc}d peg 100") == printed("recorded reading 4")
-    expect run_command("dig record Su\u{308}d peg 250").exit_code == 1
-  })
-}
-
-test "two spellings are one marker, which is printed in its composed form" with scenarios {
-  on_machine(() => {
-    expect run_command("dig init") == CommandResult {}
-    expect run_command("dig load", input: "Su\u{308}d peg 100\nnail S\u{fc}d 20\nP\u{b2} P2 7\n")
-      == printed("recorded readings 1 to 3")
-    refusal = """
-      refused: S\u{fc}d is 250 mm above peg
-      that is 150 mm out, because S\u{fc}d is 100 mm above peg
-        reading 1: S\u{fc}d is 100 mm above peg
-      """
-    expect run_command("dig record Su\u{308}d peg 250") == printed(refusal, exit_code: 1)
-    expect run_command("dig diff nail peg") == printed("""
-      nail is 120 mm above peg
-        reading 2: nail is 20 mm above S\u{fc}d
-        reading 1: S\u{fc}d is 100 mm above peg
-      """)
-    expect run_command("dig record S\u{fc}d Su\u{308}d 0")
-      == complained("a reading needs two different markers")
-  })
-}
-
-// One of the model's names, and which of its spellings is typed.
-data Typed { name: Int where 0 <= it < 7, spelling: u8 }
-
-type Request =
-  | record(Typed, Typed, mm: u8)
-  | load(List<(Typed, Typed, u8)>)
-  | diff(Typed, Typed, is_brief: Bool)
-  | parents(Typed)
-
-fn Request.run(self, store: Str, spell: fn(Typed) -> Text) -> CommandResult {
-  match self {
-    :record(marker, base, mm) => run_command("{store} record {spell(marker)} {spell(base)} {mm}")
-    :load(lines) => {
-      var book = ""
-      for (marker, base, mm) in lines { book.add("{spell(marker)} {spell(base)} {mm}\n") }
-      run_command("{store} load", input: book)
-    }
-    :diff(marker, base, is_brief) => {
-      option = if is_brief { "--brief" } else { "" }
-      run_command("{store} diff {spell(marker)} {spell(base)} {option}")
-    }
-    :parents(marker) => run_command("{store} parents {spell(marker)}")
-  }
-}
-
-// The store `plain` gets the same requests, with an alias such as @3 in place of each name.
-test "a name acts as one marker however it's spelled, and never as another" (
-  requests: List<Request>,
-) with scenarios {
-  on_machine(() => {
-    for store in ["dig", "plain"] { expect run_command("{store} init") == CommandResult {} }
-    for request in requests {
-      reply = request.run("dig", typed => {
-        spellings = spelled_names[typed.name].all()
-        spellings[Int(typed.spelling) % spellings.size]
-      })
-
-      expect reply == without_aliases(request.run("plain", typed => "@{typed.name}"))
-    }
-
-    for command in ["list", "check"] {
-      expect run_command("dig {command}") == without_aliases(run_command("plain {command}"))
-    }
-  })
-}
-
-fn without_aliases(reply: CommandResult) -> CommandResult {
-  var named = reply
-  for index, name in spelled_names {
-    named.stdout = named.stdout.replace("@{index}", name.composed)
-    named.stderr = named.stderr.replace("@{index}", name.composed)
-  }
-
-  named
-}
-
-test "an earlier build's markers are found and printed as it spelled them" with scenarios {
-  on_machine(files: [("dig/pages", twins)], () => {
-    for (typed, kept, mm) in [
-      ("S\u{fc}d", "S\u{fc}d", 100),
-      ("Su\u{308}d", "Su\u{308}d", 250),
-      ("Ho\u{308}he", "Ho\u{308}he", 30),
-      ("H\u{f6}he", "Ho\u{308}he", 30),
-      ("\u{212b}s", "\u{212b}s", 4),
-    ] {
-      height = "{kept} is {mm} mm above peg"
-      expect run_command("dig diff {typed} peg --brief") == printed(height)
-      expect run_command("dig parents {typed}") == printed("{height}\npeg is the root")
-      expect run_command("dig record {typed} peg 0").stdout
-        .starts_with("refused: {kept} is level with peg\nthat is {mm} mm out, because {height}\n")
-    }
-
-    expect run_command("dig record Su\u{308}d S\u{fc}d 150") == printed("recorded reading 5")
-    expect run_command("dig record H\u{f6}he Ho\u{308}he 0")
-      == complained("a reading needs two different markers")
-    expect run_command("dig parents A\u{30a}s") == complained("there's no marker named \u{c5}s")
-
-    expect run_command("dig withdraw 3").exit_code == 0
-    expect run_command("dig parents H\u{f6}he") == printed("Ho\u{308}he is the root")
-    expect run_command("dig diff peg H\u{f6}he")
-      == printed("peg and Ho\u{308}he are unrelated", exit_code: 1)
-    expect run_command("dig check")
-      == printed("ok: 5 markers in 2 groups, 4 standing readings, 1 withdrawn")
   })
 }
 

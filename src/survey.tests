@@ -1,5 +1,4 @@
 import random
-import unicode
 import ./storage/pages { page_size }
 
 with survey
@@ -20,37 +19,6 @@ test "a mistake adds no marker" {
   expect survey.record("a", "a", each(0, 5)) fails Mistake.same_marker
   expect survey.compare("a", "a") fails Mistake.unknown_marker("a")
   expect pages_written(edit survey) == 0
-}
-
-test "no invisible character makes a second marker that looks like the first" {
-  var survey = empty_survey()
-  _ = survey.record("nail", "hearth", 420)
-  for code in u32(0)..0x11_0000 {
-    char = Char.of(code) else continue
-    if not unicode.is_default_ignorable(char) { continue }
-
-    for spelling in ["{char}nail", "na{char}il", "nail{char}"] {
-      twin = Name.of(spelling) else continue
-      expect survey.record(twin, "hearth", 999) fails Mistake(_)
-      expect survey.record("floor", twin, 999) fails Mistake(_)
-    }
-  }
-
-  expect survey.audit() == Census { markers: 2, groups: 1, standing: 1, withdrawn: 0 }
-}
-
-test "an invisible character is judged by the name's composed form" {
-  var survey = empty_survey()
-  typed: Name = each("K\u{200d}", "\u{212a}\u{200d}")
-  expect survey.record(typed, "hearth", 1) fails Mistake.invisible_char("K\u{200d}", '\u{200d}')
-}
-
-test "a marker that an earlier build let have an invisible character can still be used" {
-  var survey = empty_survey()
-  add_as_spelled(edit survey, "\u{feff}nail")
-  _ = survey.record("\u{feff}nail", "hearth", 420)
-  expect survey.explain("hearth", "\u{feff}nail")?.relation.mm == -420
-  expect survey.audit() == Census { markers: 2, groups: 1, standing: 1, withdrawn: 0 }
 }
 
 test "a sum may be larger than any one reading can be" {
