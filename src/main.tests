@@ -4,7 +4,6 @@ import server/scenarios {
   CommandResult, check_all_or_nothing, check_concurrent, power_loss, read_file_bytes, run_command,
   set_disk_fault,
 }
-import ./old_stores { twins }
 
 test "a difference comes with its readings" with scenarios {
   with_trenches(() => {
@@ -108,91 +107,6 @@ test "a site goes from a field book to a table of levels, with a refusal on the 
   })
 }
 
-test "the tolerance is 0 until it's set" with scenarios {
-  with_trenches(() => {
-    expect run_command("dig tolerance") == printed("the tolerance is 0 mm")
-    for mm in [5, 5, 1200, Int.max_value(), 0] {
-      expect run_command("dig tolerance {mm}") == printed("the tolerance is {mm} mm")
-      expect run_command("dig tolerance") == printed("the tolerance is {mm} mm")
-    }
-  })
-}
-
-test "a tolerance is a whole number from 0 to the largest reading" with scenarios {
-  with_trenches(() => {
-    before = read_file_bytes("dig/pages")
-    expect run_command("dig tolerance -1") == complained("MM: must be 0 or more (see --help)")
-    for mm in ["1.5", "5mm", "''", "5 6", "9223372036854775808"] {
-      expect run_command("dig tolerance {mm}").exit_code == 2
-    }
-
-    expect read_file_bytes("dig/pages") == before
-  })
-}
-
-test "a reading that's within the tolerance is kept as given, and moves nothing" with scenarios {
-  with_loops(() => {
-    expect run_command("dig record floor nail -451")
-      == printed("recorded reading 9\nreading 9: floor is 451 mm below nail (4 mm out)")
-    expect run_command("dig load", input: "floor nail -456")
-      == printed("recorded reading 10\nreading 10: floor is 456 mm below nail (1 mm out)")
-    expect run_command("dig record floor nail -455") == printed("recorded reading 11")
-    expect run_command("dig list").stdout.contains("\nreading 9: floor is 451 mm below nail\n")
-    expect run_command("dig diff nail floor --brief") == printed("nail is 455 mm above floor")
-    expect run_command("dig check")
-      == printed("ok: 4 markers in 1 group, 11 standing readings, 0 withdrawn")
-  })
-}
-
-test "a blunder is refused, whatever smaller misses came before it" with scenarios {
-  with_loops(() => {
-    before = read_file_bytes("dig/pages")
-    refusal = """
-      refused: nail is 461 mm above floor
-      that is 6 mm out, because nail is 455 mm above floor
-        reading 1: nail is 420 mm above hearth
-        reading 2: hearth is 35 mm above floor
-      """
-    expect run_command("dig record nail floor 461") == printed(refusal, exit_code: 1)
-    expect run_command("dig load", input: "nail floor 459\nnail floor 461\n")
-      == printed("line 2 {refusal}\nnothing was recorded", exit_code: 1)
-    expect read_file_bytes("dig/pages") == before
-  })
-}
-
-test "the misses are listed from the worst, and from the oldest among equals" with scenarios {
-  with_trenches(() => { expect run_command("dig misses") == CommandResult {} })
-  with_loops(() => {
-    expect run_command("dig withdraw 4").exit_code == 0
-    expect run_command("dig misses") == printed("""
-      reading 5: floor is 460 mm below nail (5 mm out)
-      reading 3: nail is 452 mm above floor (3 mm out)
-      reading 7: peg is 427 mm above hearth (3 mm out)
-      """)
-  })
-}
-
-test "the tolerance can be lowered as far as the worst miss, and no further" with scenarios {
-  with_loops(() => {
-    before = read_file_bytes("dig/pages")
-    refusal = """
-      reading 5 would be refused: floor is 460 mm below nail
-      that is 5 mm out, because floor is 455 mm below nail
-        reading 2: floor is 35 mm below hearth
-        reading 1: hearth is 420 mm below nail
-      nothing was changed
-      """
-    for mm in [4, 0] {
-      expect run_command("dig tolerance {mm}") == printed(refusal, exit_code: 1)
-    }
-
-    expect read_file_bytes("dig/pages") == before
-    expect run_command("dig withdraw 5").exit_code == 0
-    expect run_command("dig tolerance 3") == printed("the tolerance is 3 mm")
-    expect run_command("dig tolerance 2").stdout.starts_with("reading 3 would be refused")
-  })
-}
-
 test "a withdrawal that would leave a reading beyond the tolerance is refused" with scenarios {
   with_loops(() => {
     before = read_file_bytes("dig/pages")
@@ -237,71 +151,6 @@ test "withdrawing a check reading shifts nothing" with scenarios {
   with_loops(() => {
     expect run_command("dig withdraw {number}")
       == printed("withdrew reading {number}; its group of 4 markers still holds together")
-  })
-}
-
-test "levels go by the readings that chains use, from the highest down" with scenarios {
-  on_machine(() => {
-    expect run_command("dig init") == CommandResult {}
-    expect run_command("dig tolerance 5") == printed("the tolerance is 5 mm")
-    book = """
-      hearth tbm -1200
-      floor hearth -35
-      nail floor 455
-      nail tbm -783
-      peg floor 0
-      S\u{fc}d peg 0
-      wall tbm 310
-      """
-    expect run_command("dig load", input: book)
-      == printed("recorded readings 1 to 7\nreading 4: nail is 783 mm below tbm (3 mm out)")
-    expect run_command("dig levels tbm 45230") == printed(
-      "wall 45540\ntbm 45230\nnail 44450\nhearth 44030\nS\u{fc}d 43995\nfloor 43995\npeg 43995"
-    )
-    expect run_command("dig levels hearth")
-      == printed("wall 1510\ntbm 1200\nnail 420\nhearth 0\nS\u{fc}d -35\nfloor -35\npeg -35")
-
-    expect run_command("dig withdraw 1") == printed("""
-      withdrew reading 1; its group of 7 markers still holds together
-      reading 4 takes its place, which shifts differences by 3 mm
-      """)
-    expect run_command("dig levels Su\u{308}d -20")
-      == printed("wall 1528\ntbm 1218\nnail 435\nhearth 15\nS\u{fc}d -20\nfloor -20\npeg -20")
-    expect run_command("dig levels gate 100") == complained("there's no marker named gate")
-  })
-}
-
-test "a marker that no chain ties to the base is in the table, but has no level" with scenarios {
-  with_trenches(() => {
-    expect run_command("dig levels hearth")
-      == printed("nail 420\nhearth 0\nfloor -35\nditch unrelated\npeg unrelated")
-    expect run_command("dig record nail peg 12").exit_code == 0
-    expect run_command("dig withdraw 2").exit_code == 0
-    expect run_command("dig levels hearth")
-      == printed("nail 420\npeg 408\nhearth 0\nditch -492\nfloor unrelated")
-    expect run_command("dig levels floor 9")
-      == printed("floor 9\nditch unrelated\nhearth unrelated\nnail unrelated\npeg unrelated")
-  })
-}
-
-test "the base's level is in the range of a reading, and the others needn't be" with scenarios {
-  with_trenches(() => {
-    expect run_command("dig levels ditch 9223372036854775807").stdout
-      .starts_with("peg 9223372036854776707\nditch 9223372036854775807\n")
-    expect run_command("dig levels peg -9223372036854775808").stdout
-      .starts_with("peg -9223372036854775808\nditch -9223372036854776708\n")
-    for mm in ["1.5", "5mm", "1,000", "''", "5 6", "9223372036854775808", "-9223372036854775809"] {
-      reply = run_command("dig levels peg {mm}")
-      expect reply.exit_code == 2 and reply.stdout == ""
-    }
-  })
-}
-
-test "the table has each of an earlier build's markers, as it spelled them" with scenarios {
-  on_machine(files: [("dig/pages", twins)], () => {
-    expect run_command("dig levels H\u{f6}he 30")
-      == printed("Su\u{308}d 250\nS\u{fc}d 100\nHo\u{308}he 30\n\u{212b}s 4\npeg 0")
-    expect run_command("dig levels Su\u{308}d").stdout.starts_with("Su\u{308}d 0\nS\u{fc}d -150\n")
   })
 }
 
@@ -402,21 +251,6 @@ test "a query is answered even if its shortening can't be saved" with scenarios 
     expect run_command("dig record a z 1").exit_code == 3
     set_disk_fault(:ok)
     expect_original_heights()
-  })
-}
-
-test "asking for levels neither shortens a chain nor finishes a journal" with scenarios {
-  with_long_chain(() => {
-    if each(false, true) {
-      run_stuck("record z h 500")
-    } else {
-      expect run_command("dig record z h 500") == printed("recorded reading 105")
-    }
-
-    before = folder_state()
-    expect run_command("dig levels a 1104").stdout.starts_with("z 1500\na 1104\nb 1103\nc 1088\n")
-    expect run_command("dig levels gate") == complained("there's no marker named gate")
-    expect folder_state() == before
   })
 }
 

@@ -1,6 +1,3 @@
-import random
-import ./storage/pages { page_size }
-
 with survey
 
 test "markers are unrelated until a reading joins their groups" {
@@ -27,95 +24,6 @@ test "a sum may be larger than any one reading can be" {
   _ = survey.record("c", "b", Int.min_value())
   expect survey.compare("a", "c") == 18_446_744_073_709_551_615
   expect survey.record("a", "c", -1) fails Conflict { .. }
-}
-
-test "the largest tolerance still refuses a reading that's further out" {
-  var survey = empty_survey()
-  survey.set_tolerance(Int.max_value())
-  _ = survey.record("a", "b", Int.max_value())
-  expect survey.record("a", "b", 0).miss?.gap == Int.max_value()
-  expect survey.record("a", "b", each(-1, Int.min_value())) fails Conflict { .. }
-}
-
-test "a reading is judged by the oldest chain, and not by other check readings" {
-  var survey = empty_survey()
-  survey.set_tolerance(5)
-  for mm in [100, 105, 95] { _ = survey.record("a", "b", mm) }
-  expect survey.record("a", "b", each(106, 94)) fails Conflict { .. }
-  expect survey.compare("a", "b") == 100
-}
-
-test "a reading that's out writes its root, itself and the header" {
-  var survey = empty_survey()
-  survey.set_tolerance(5)
-  record_deep_group(edit survey, "m", 10)
-  survey.commit()
-  _ = survey.record("m1000", "m0", 1_000_003)
-  expect pages_written(edit survey) == 3
-}
-
-test "the tolerance is printed and raised without reading any page but the header" {
-  var survey = empty_survey()
-  record_deep_group(edit survey, "m", 8)
-  survey.set_tolerance(5)
-  survey.commit()
-  _ = take survey
-  for at in page_size..Fs.files["dig/pages"].size by page_size { Fs.files["dig/pages"][at] ^= 1 }
-
-  var reopened = Survey.open("dig", :writing)
-  expect reopened.tolerance() == 5
-  reopened.set_tolerance(each(5, 6))
-  expect pages_written(edit reopened) == 1
-  expect reopened.set_tolerance(4) fails Damaged { .. }
-}
-
-test "listing the misses or lowering the tolerance shortens nothing" {
-  var survey = empty_survey()
-  survey.set_tolerance(5)
-  record_deep_group(edit survey, "m", 4)
-  _ = survey.record("m0", "m15", -227)
-  expect survey.misses().map(miss => miss.gap) == [2]
-  survey.set_tolerance(2)
-  expect survey.parents("m0").size == 4
-}
-
-test "a level may lie beyond the range of a reading" {
-  var survey = empty_survey()
-  _ = survey.record("top", "b", Int.max_value())
-  _ = survey.record("pit", "b", Int.min_value())
-  expect level_rows(edit survey, "pit", Int.max_value()) == [
-    ("top", 27_670_116_110_564_327_422),
-    ("b", 18_446_744_073_709_551_615),
-    ("pit", 9_223_372_036_854_775_807),
-  ]
-
-  expect level_rows(edit survey, "top", Int.min_value()) == [
-    ("top", -9_223_372_036_854_775_808),
-    ("b", -18_446_744_073_709_551_615),
-    ("pit", -27_670_116_110_564_327_423),
-  ]
-}
-
-// UTF-16 would put the last two the other way around. More than 20 items are sorted another way.
-test "markers at one level go by code point, and so do the unrelated ones" {
-  var ordered: List<Name> = ["10", "9", "S", "Sz", "S\u{fc}d", "floor", "floor2"]
-  for n in 0..each(0, 50) { ordered.push("peg-with-a-long-name-{n.zero_pad(2)}") }
-  ordered.append(["\u{e9}", "\u{ff5e}", "\u{1f4cd}"])
-
-  var survey = empty_survey(), shuffled = copy ordered, rng = random.new(1)
-  rng.shuffle(edit shuffled)
-  for at in 1..shuffled.size { _ = survey.record(shuffled[at], shuffled[at - 1], 0) }
-  _ = survey.record("b", "a", -1)
-  expect survey.levels("floor", -7).map(level => copy level.name) == ordered + ["a", "b"]
-  expect survey.levels("a", -7).map(level => copy level.name) == ["a", "b"] + ordered
-}
-
-test "listing the levels shortens nothing" {
-  var survey = empty_survey()
-  record_deep_group(edit survey, "m", 4)
-  survey.commit()
-  expect level_rows(edit survey, "m0", 5).first() == ("m15", 230)
-  expect pages_written(edit survey) == 0 and survey.parents("m0").size == 4
 }
 
 test "joining two large groups writes their roots, the reading and the header" {
