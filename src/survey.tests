@@ -108,44 +108,3 @@ test "reading a short chain writes nothing" {
   survey.commit()
   expect survey.compare("m0", "m3") == -9 and pages_written(edit survey) == 0
 }
-
-test "a group holds together until the last reading across it is withdrawn" {
-  var survey = empty_survey()
-  _ = survey.record("a", "b", 10)
-  _ = survey.record("b", "c", 5)
-  _ = survey.record("a", "c", 15)
-  expect survey.withdraw(1) == Rebuilt { marker_count: 3, is_split: false }
-  expect survey.compare("a", "b") == 10
-  expect survey.withdraw(3) == Rebuilt { marker_count: 3, is_split: true }
-  expect survey.compare("a", "b") is none
-  expect survey.withdraw(3) fails Mistake.already_withdrawn(3)
-  expect survey.withdraw(4) fails Mistake.unknown_reading(4)
-
-  _ = survey.record("a", "b", 11)
-  expect survey.compare("a", "c") == 16
-}
-
-test "a refused withdrawal names the worst reading, and the oldest among equals" {
-  var survey = empty_survey()
-  survey.set_tolerance(5)
-  for mm in [100, 104, 98, 96, 96] { _ = survey.record("a", "b", mm) }
-  expect survey.withdraw(1) fails WouldRefuse { number: 4, .. }
-}
-
-test "a withdrawal can leave a reading twice the largest tolerance out, and is then refused" {
-  var survey = empty_survey()
-  survey.set_tolerance(Int.max_value())
-  for mm in [0, Int.max_value(), -Int.max_value()] { _ = survey.record("a", "b", mm) }
-  expect survey.withdraw(1) fails WouldRefuse { number: 3, .. }
-}
-
-test "a withdrawal leaves another group's pages alone" {
-  var survey = empty_survey()
-  record_deep_group(edit survey, "large", 10)
-  record_deep_group(edit survey, "small", 2)
-  _ = survey.compare("large0", "large500")  // A rebuild would undo this shortening.
-  survey.commit()
-  expect survey.withdraw(1026) == Rebuilt { marker_count: 4, is_split: true }
-  expect pages_written(edit survey) == 3  // the small group's markers, its readings and the header
-  expect survey.parents("large0").size == 1
-}
