@@ -1,36 +1,5 @@
-// These tests run the real main on a simulated machine.
-import server/scenarios { CommandResult, power_loss, read_file_bytes, run_command, set_disk_fault }
-
-test "a difference comes with its readings" with scenarios {
-  with_trenches(() => {
-    expect run_command("dig diff nail floor") == printed("""
-      nail is 455 mm above floor
-        reading 1: nail is 420 mm above hearth
-        reading 2: hearth is 35 mm above floor
-      """)
-    expect run_command("dig diff floor nail --brief") == printed("floor is 455 mm below nail")
-    expect run_command("dig diff peg peg") == printed("peg is level with peg")
-    expect run_command("dig parents nail")
-      == printed("nail is 420 mm above hearth\nhearth is the root")
-    expect run_command("dig parents hearth") == printed("hearth is the root")
-  })
-}
-
-test "a conflict is shown, and not stored" with scenarios {
-  with_trenches(() => {
-    before = read_file_bytes("dig/pages")
-    expect run_command("dig record floor nail -450") == printed(
-      """
-        refused: floor is 450 mm below nail
-        that is 5 mm out, because floor is 455 mm below nail
-          reading 2: floor is 35 mm below hearth
-          reading 1: hearth is 420 mm below nail
-        """,
-      exit_code: 1,
-    )
-    expect read_file_bytes("dig/pages") == before
-  })
-}
+// The command line as a whole. Each other subject has a file of tests under its own name.
+import server/scenarios { CommandResult, run_command }
 
 test "a site goes from a field book to a table of levels, with a refusal on the way"
     with scenarios {
@@ -107,44 +76,5 @@ test "the help describes each command beside its name" with scenarios {
     help = run_command("--help").stdout.words().list().join(" ")
     expect help.contains("load [FILE] record each") and help.contains("diff MARKER BASE print how")
     expect help.contains("levels BASE [MM] print each marker's level")
-  })
-}
-
-const shortened = "a is 104 mm above h\nh is the root"
-
-fn expect_original_heights() {
-  for (marker, mm) in [
-    ("a", 104),
-    ("b", 103),
-    ("c", 88),
-    ("d", 86),
-    ("e", 40),
-    ("f", 36),
-    ("g", 8),
-  ] {
-    expect run_command("dig diff {marker} h").stdout.starts_with("{marker} is {mm} mm above h\n")
-  }
-}
-
-test "whatever stops a shortening, no difference changes" with scenarios {
-  with_long_chain(() => {
-    simulate(() => { _ = run_command("dig diff a h") })
-    if each(false, true) { power_loss() }
-    expect_original_heights()
-    power_loss()
-    expect_original_heights()
-    expect run_command("dig parents a") == printed(shortened)
-  })
-}
-
-test "a query is answered even if its shortening can't be saved" with scenarios {
-  with_long_chain(() => {
-    set_disk_fault(:full)
-    reply = run_command("dig diff a h --brief")
-    expect reply.exit_code == 0 and reply.stdout == "a is 104 mm above h\n"
-    expect reply.stderr.contains("couldn't save the shortened chains")
-    expect run_command("dig record a z 1").exit_code == 3
-    set_disk_fault(:ok)
-    expect_original_heights()
   })
 }
