@@ -40,7 +40,7 @@ pub fn of_group(edit store: Store, newest: ReadingNumber?) -> List<Member> {
   spec was = old store
   claim store.is_unchanged_since(was)
   claim every marker: MarkerId {
-    if succeeds and was.is_sound() and store.is_faithful and newest == was.shape.newest(marker) {
+    if succeeds and store.is_trusted_since(was) and newest == was.shape.newest(marker) {
       are_members(result, was, marker)
     }
   }
@@ -69,7 +69,7 @@ pub fn of_group(edit store: Store, newest: ReadingNumber?) -> List<Member> {
     }
 
     invariant every marker: MarkerId {
-      if was.is_sound() and store.is_faithful and newest == was.shape.newest(marker) {
+      if store.is_trusted_since(was) and newest == was.shape.newest(marker) {
         are_in_group(found, was, marker)
           and every link in waiting { stays_in_group(was.shape, was.standing, link, marker) }
       }
@@ -86,7 +86,7 @@ pub fn of_group(edit store: Store, newest: ReadingNumber?) -> List<Member> {
     spec seen = seen.with_key(number)
   }
 
-  proof if was.is_sound() and store.is_faithful {
+  proof if store.is_trusted_since(was) {
     prove every number, reading in was.standing {
       if newest == was.shape.newest(reading.difference.marker) { seen.has(number) }
     } by {

@@ -46,7 +46,7 @@ pub fn list(edit store: Store, base: MarkerId, base_mm: Int) -> List<Level> {
     has_each_once(result, nodes.count(was.tables)) and are_in_order(result)
   }
 
-  claim if succeeds and was.is_sound() and store.is_faithful {
+  claim if succeeds and store.is_trusted_since(was) {
     are_true(result, was.standing, base, base_mm)
   }
 
@@ -54,13 +54,11 @@ pub fn list(edit store: Store, base: MarkerId, base_mm: Int) -> List<Level> {
   for index in 0..nodes.count(store.tables) {
     invariant store.is_unchanged_since(was) and has_each_once(found, index)
     invariant every level in found { level.marker.value < index }
-    invariant if was.is_sound() and store.is_faithful {
-      are_true(found, was.standing, base, base_mm)
-    }
+    invariant if store.is_trusted_since(was) { are_true(found, was.standing, base, base_mm) }
 
     marker = MarkerId(index)
     above = forest.look_up(edit store, marker, base)
-    proof if was.is_sound() and store.is_faithful {
+    proof if store.is_trusted_since(was) {
       soundness.answers_by_the_readings(was.shape, was.standing, marker, base, above)
     }
 

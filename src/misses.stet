@@ -52,7 +52,7 @@ spec fn are_misses(found: [Miss], store: Store, end: Int) -> Bool {
 pub fn list(edit store: Store) -> List<Miss> {
   spec was = old store
   claim store.is_unchanged_since(was)
-  claim if succeeds and was.is_sound() and store.is_faithful {
+  claim if succeeds and store.is_trusted_since(was) {
     are_misses(result, was, 1 << 57) and is_worst(was.shape, was.standing, 0, result.first())
   }
 
@@ -65,7 +65,7 @@ pub fn list(edit store: Store) -> List<Miss> {
   spec counted = store
   for number in 1..end {
     invariant store.is_unchanged_since(counted)
-    invariant if was.is_sound() and store.is_faithful { are_misses(found, was, number) }
+    invariant if store.is_trusted_since(was) { are_misses(found, was, number) }
 
     reading = store.reading(number)
     if reading.is_withdrawn { continue }
@@ -100,8 +100,8 @@ pub fn set_tolerance(edit store: Store, tolerance: Tolerance) {
   claim identical(store.shape, was.shape) and identical(store.standing, was.standing)
   claim was.is_faithful or not store.is_faithful
   claim if succeeds { store.tolerance == tolerance } else { store.tolerance == was.tolerance }
-  claim if succeeds and was.is_sound() and store.is_faithful { store.is_sound() }
-  claim if fails Overrun(overrun) and was.is_sound() and store.is_faithful {
+  claim if succeeds and store.is_trusted_since(was) { store.is_sound() }
+  claim if fails Overrun(overrun) and store.is_trusted_since(was) {
     is_worst(was.shape, was.standing, tolerance, overrun.worst)
   }
 

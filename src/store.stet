@@ -35,6 +35,10 @@ pub spec fn Store.is_sound(self) -> Bool {
   soundness.is_sound(@shape, @standing) and soundness.are_tolerated(@shape, @standing, @tolerance)
 }
 
+// The store was sound, and each read since then has given what had been written. Most claims about
+// the readings have this condition.
+pub spec fn Store.is_trusted_since(self, was: Store) -> Bool { was.is_sound() and @is_faithful }
+
 // The tolerance is the same. Once a read has been unfaithful, no later one makes up for it.
 pub spec fn Store.continues(self, was: Store) -> Bool {
   @tolerance == was.tolerance and (was.is_faithful or not @is_faithful)

@@ -24,7 +24,7 @@ import ./withdrawal { Rebuilt }
 // An open store. Nothing that's done to it reaches the disk until `commit`.
 pub type Survey { store: Store }
   claim every pub method {
-    if succeeds and (old @store).is_sound() and @store.is_faithful { @store.is_sound() }
+    if succeeds and @store.is_trusted_since(old @store) { @store.is_sound() }
   }
 
 // `marker` lies `mm` millimeters above `base`. It may be one reading or a sum of them.
@@ -94,7 +94,7 @@ pub fn Survey.record(edit self, marker_name: Name, base_name: Name, mm: Int) -> 
   spec was = old @store
 
   // The reading is kept as it was given, under a number that no standing one has.
-  claim if succeeds and was.is_sound() and @store.is_faithful {
+  claim if succeeds and @store.is_trusted_since(was) {
     @store.standing.get(result.number) is some(kept)
       and is_between(kept.difference, marker_name, base_name)
       and kept.difference.mm == mm
@@ -103,7 +103,7 @@ pub fn Survey.record(edit self, marker_name: Name, base_name: Name, mm: Int) -> 
   }
 
   // No difference that was known changes, and a miss is reported as just what it is.
-  claim if succeeds and was.is_sound() and @store.is_faithful {
+  claim if succeeds and @store.is_trusted_since(was) {
     (every known: Difference {
       if was.shape.gives(known) { @store.shape.gives(known) }
     })
@@ -114,7 +114,7 @@ pub fn Survey.record(edit self, marker_name: Name, base_name: Name, mm: Int) -> 
   // It's only a conflict if the standing readings imply a difference that's beyond the tolerance.
   claim if fails Conflict(conflict) {
     @store.is_unchanged_since(was)
-      and if was.is_sound() and @store.is_faithful {
+      and if @store.is_trusted_since(was) {
         conflict.gap == distance(conflict.known.relation.mm, mm)
           and conflict.gap > was.tolerance
           and any known: Difference {
@@ -141,7 +141,7 @@ pub fn Survey.record(edit self, marker_name: Name, base_name: Name, mm: Int) -> 
     @tolerance(),
   ) catch forest.Contradiction(found) {
     // What the forest gives for these markers is what the readings imply.
-    proof if was.is_sound() and @store.is_faithful {
+    proof if @store.is_trusted_since(was) {
       soundness.gives_just_what_the_readings_imply(was.shape, was.standing, found.known)
       prove is_between(found.known, marker_name, base_name)
     }
@@ -149,7 +149,7 @@ pub fn Survey.record(edit self, marker_name: Name, base_name: Name, mm: Int) -> 
     fail Conflict { refused: relation, gap: reading.gap(found.known), known: @finding(found.known) }
   }
 
-  proof if was.is_sound() and @store.is_faithful {
+  proof if @store.is_trusted_since(was) {
     soundness.admitting_keeps_it_sound(was.shape, @store.shape, was.standing, number, reading)
     shapes.extending_moves_nothing(was.shape, @store.shape, number, reading)
     soundness.readings_cover_their_groups(was.shape, was.standing)
@@ -192,7 +192,7 @@ pub fn Survey.original(edit self, number: ReadingNumber) -> Original {
 // After a WouldRefuse, the survey is as the withdrawal would have left it, and mustn't be
 // committed.
 pub fn Survey.withdraw(edit self, number: ReadingNumber) -> Rebuilt {
-  claim if succeeds and (old @store).is_sound() and @store.is_faithful {
+  claim if succeeds and @store.is_trusted_since(old @store) {
     withdrawal.has_withdrawn(@store, old @store, number)
   }
 
@@ -213,7 +213,7 @@ spec fn is_answer(standing: Standing, marker_name: Name, base_name: Name, mm: i1
 // Returns how far one marker lies above another, or none if they're unrelated.
 pub fn Survey.compare(edit self, marker_name: Name, base_name: Name) -> i128? {
   claim @store.has_same_readings_as(old @store)
-  claim if succeeds and (old @store).is_sound() and @store.is_faithful {
+  claim if succeeds and @store.is_trusted_since(old @store) {
     is_answer(@store.standing, marker_name, base_name, result)
   }
 
@@ -223,7 +223,7 @@ pub fn Survey.compare(edit self, marker_name: Name, base_name: Name) -> i128? {
 // Like `compare`, with the readings that support the answer.
 pub fn Survey.explain(edit self, marker_name: Name, base_name: Name) -> Finding? {
   claim @store.has_same_readings_as(old @store)
-  claim if succeeds and (old @store).is_sound() and @store.is_faithful {
+  claim if succeeds and @store.is_trusted_since(old @store) {
     is_answer(@store.standing, marker_name, base_name, result?.relation.mm)
   }
 
@@ -240,7 +240,7 @@ pub fn Survey.levels(edit self, base_name: Name, mm: Int) -> List<Level> {
     levels.has_each_once(result, nodes.count(was.tables)) and levels.are_in_order(result)
   }
 
-  claim if succeeds and was.is_sound() and @store.is_faithful {
+  claim if succeeds and @store.is_trusted_since(was) {
     any Survey.find(_, name) returned base {
       name == base_name and levels.are_true(result, was.standing, base, mm)
     }
@@ -262,14 +262,14 @@ pub fn Survey.audit(edit self) -> Census { audit.audit(edit @store) }
 fn Survey.difference(edit self, marker_name: Name, base_name: Name) -> Difference? {
   spec was = old @store
   claim @store.has_same_readings_as(was)
-  claim if succeeds and was.is_sound() and @store.is_faithful {
+  claim if succeeds and @store.is_trusted_since(was) {
     @store.is_sound() and is_answer(was.standing, marker_name, base_name, result?.mm)
   }
 
   marker = @find(marker_name)
   base = @find(base_name)
   answer = forest.difference(edit @store, marker, base)
-  proof if was.is_sound() and @store.is_faithful {
+  proof if @store.is_trusted_since(was) {
     soundness.shortening_keeps_it_sound(was.shape, @store.shape, was.standing)
     soundness.answers_by_the_readings(was.shape, was.standing, marker, base, answer)
   }

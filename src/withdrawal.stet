@@ -50,12 +50,12 @@ pub fn withdraw(edit store: Store, withdrawn: ReadingNumber) -> Rebuilt {
   claim store.continues(was)
 
   // The forest then gives just what the other readings imply.
-  claim if succeeds and was.is_sound() and store.is_faithful {
+  claim if succeeds and store.is_trusted_since(was) {
     store.is_sound() and has_withdrawn(store, was, withdrawn)
   }
 
   // It's only refused for the worst reading that would then be beyond the tolerance.
-  claim if fails Overrun(overrun) and was.is_sound() and store.is_faithful {
+  claim if fails Overrun(overrun) and store.is_trusted_since(was) {
     soundness.is_sound(store.shape, store.standing)
       and has_withdrawn(store, was, withdrawn)
       and misses.is_worst(store.shape, store.standing, was.tolerance, overrun.worst)
@@ -64,8 +64,7 @@ pub fn withdraw(edit store: Store, withdrawn: ReadingNumber) -> Rebuilt {
   // With no tolerance, once a standing reading's group has been listed, only the tables can make it
   // fail.
   claim if fails
-      and was.is_sound()
-      and store.is_faithful
+      and store.is_trusted_since(was)
       and was.standing.has(withdrawn)
       and was.tolerance == 0 {
     tables_failed() or group_readings.of_group failed _
@@ -79,11 +78,11 @@ pub fn withdraw(edit store: Store, withdrawn: ReadingNumber) -> Rebuilt {
   }
 
   spec plan = Plan { was: store, group: difference.marker, members, withdrawn }
-  prove if was.is_sound() and store.is_faithful { plan.is_valid() }
+  prove if store.is_trusted_since(was) { plan.is_valid() }
   take_apart(edit store, members)
   spec apart = store
   store.write_reading(withdrawn, Reading { difference, earlier: [none, none], is_withdrawn: true })
-  proof if was.is_sound() and store.is_faithful { replay_starts(plan, store) }
+  proof if store.is_trusted_since(was) { replay_starts(plan, store) }
 
   // No reading was out by more than the tolerance, and no difference shifts by more than that. So a
   // reading that's now out by over twice as much is damage.
@@ -91,21 +90,21 @@ pub fn withdraw(edit store: Store, withdrawn: ReadingNumber) -> Rebuilt {
   var worst: Miss? = none
   for at, (number, member) in members {
     invariant store.continues(apart)
-    invariant if was.is_sound() and store.is_faithful {
+    invariant if store.is_trusted_since(was) {
       plan.is_replayed(store, at) and plan.has_found(store, at, worst)
     }
 
-    invariant if was.is_sound() and store.is_faithful and was.tolerance == 0 { worst is none }
+    invariant if store.is_trusted_since(was) and was.tolerance == 0 { worst is none }
 
     spec before = store
     spec worst_before = worst
     if number == withdrawn {
-      proof if was.is_sound() and store.is_faithful { replay_skips(plan, store, at, worst) }
+      proof if store.is_trusted_since(was) { replay_skips(plan, store, at, worst) }
       continue
     }
 
     known = forest.admit(edit store, number, member, limit) catch forest.Contradiction(_found) {
-      proof if was.is_sound() and store.is_faithful and was.tolerance == 0 {
+      proof if store.is_trusted_since(was) and was.tolerance == 0 {
         replay_agrees(plan, before, at)
       }
 
@@ -116,13 +115,13 @@ pub fn withdraw(edit store: Store, withdrawn: ReadingNumber) -> Rebuilt {
       worst = Miss { number, reading: member, known }
     }
 
-    proof if was.is_sound() and store.is_faithful {
+    proof if store.is_trusted_since(was) {
       replay_advances(plan, before, store, at)
       replay_finds(plan, before, store, at, known, worst_before, worst)
     }
   }
 
-  proof if was.is_sound() and store.is_faithful {
+  proof if store.is_trusted_since(was) {
     replay_ends(plan, store, worst)
     if was.tolerance == 0 { replay_agrees(plan, store, members.size) }
   }
