@@ -72,86 +72,24 @@ pub fn withdraw(edit store: Store, withdrawn: ReadingNumber) -> Rebuilt {
 
   difference = store.reading(withdrawn).difference
   group = forest.climb(edit store, difference.marker).group
+  members = list_members(edit store, group, withdrawn)
+  spec plan = Plan { was: store, group: difference.marker, members, withdrawn }
+
+  take_apart(edit store, members)
+  store.write_reading(withdrawn, Reading { difference, earlier: [none, none], is_withdrawn: true })
+  worst = replay(edit store, members, withdrawn, proof_only(plan))
+  if worst is some(miss) { fail Overrun { worst: miss } }
+
+  outcome(edit store, group, withdrawn, difference)
+}
+
+fn list_members(edit store: Store, group: Group, withdrawn: ReadingNumber) -> List<Member> {
   members = group_readings.of_group(edit store, group.newest)
   if not members.any(((number, _)) => number == withdrawn) {
     fail Damaged { what: "reading {withdrawn} isn't in its group" }
   }
 
-  spec plan = Plan { was: store, group: difference.marker, members, withdrawn }
-  prove if store.is_trusted_since(was) { plan.is_valid() }
-  take_apart(edit store, members)
-  spec apart = store
-  store.write_reading(withdrawn, Reading { difference, earlier: [none, none], is_withdrawn: true })
-  proof if store.is_trusted_since(was) { replay_starts(plan, store) }
-
-  // No reading was out by more than the tolerance, and no difference shifts by more than that. So a
-  // reading that's now out by over twice as much is damage.
-  limit = 2 * i128(store.tolerance)
-  var worst: Miss? = none
-  for at, (number, member) in members {
-    invariant store.continues(apart)
-    invariant if store.is_trusted_since(was) {
-      plan.is_replayed(store, at) and plan.has_found(store, at, worst)
-    }
-
-    invariant if store.is_trusted_since(was) and was.tolerance == 0 { worst is none }
-
-    spec before = store
-    spec worst_before = worst
-    if number == withdrawn {
-      proof if store.is_trusted_since(was) { replay_skips(plan, store, at, worst) }
-      continue
-    }
-
-    known = forest.admit(edit store, number, member, limit) catch forest.Contradiction(_found) {
-      proof if store.is_trusted_since(was) and was.tolerance == 0 {
-        replay_agrees(plan, before, at)
-      }
-
-      fail Damaged { what: "reading {number} contradicts the ones before it" }
-    }
-
-    if member.gap(known) > (worst?.gap() else store.tolerance) {
-      worst = Miss { number, reading: member, known }
-    }
-
-    proof if store.is_trusted_since(was) {
-      replay_advances(plan, before, store, at)
-      replay_finds(plan, before, store, at, known, worst_before, worst)
-    }
-  }
-
-  proof if store.is_trusted_since(was) {
-    replay_ends(plan, store, worst)
-    if was.tolerance == 0 { replay_agrees(plan, store, members.size) }
-  }
-
-  if worst is some(miss) { fail Overrun { worst: miss } }
-
-  remaining = forest.climb(edit store, difference.marker).group
-  Rebuilt {
-    marker_count: group.marker_count,
-    is_split: remaining.marker_count < group.marker_count,
-    shift: shift_without(edit store, withdrawn, difference),
-  }
-}
-
-// The withdrawn reading and its successor were on one loop, so the first is now out by as much as
-// the second was.
-fn shift_without(edit store: Store, withdrawn: ReadingNumber, reading: Difference) -> Shift? {
-  spec shape = old store.shape
-  claim store.is_unchanged_since(old store)
-  claim if fails and shape.is_balanced() and store.is_faithful {
-    tables_failed() or (shape.relates(reading.marker, reading.base) and not shape.gives(reading))
-  }
-
-  known = try forest.look_up(edit store, reading.marker, reading.base)
-  if known == reading { return none }
-
-  // If older readings connect its markers, no chain used it.
-  successor = evidence.bridge(edit store, reading.marker, reading.base).number
-  if successor < withdrawn { return none }
-  Shift { successor, mm: reading.gap(known) }
+  members
 }
 
 // Leaves each marker of a group alone.
@@ -183,4 +121,84 @@ fn take_apart(edit store: Store, members: [Member]) {
     store.write_node(member.marker, :root(Group {}))
     store.write_node(member.base, :root(Group {}))
   }
+}
+
+// Admits each member again but the withdrawn one, from the oldest on. Returns the worst of those
+// that are then beyond the tolerance.
+fn replay(
+  edit store: Store,
+  members: [Member],
+  withdrawn: ReadingNumber,
+  plan: ProofOnly<Plan>,
+) -> Miss? {
+  spec was = plan.was
+  proved require plan.members == members and plan.withdrawn == withdrawn and store.continues(was)
+  proved require if store.is_trusted_since(was) { plan.is_ready(store) }
+  claim store.continues(old store)
+  claim if succeeds and store.is_trusted_since(was) { plan.is_done(store, result) }
+  claim if fails and store.is_trusted_since(was) and was.tolerance == 0 { tables_failed() }
+
+  proof if store.is_trusted_since(was) { replay_starts(plan, store) }
+  var worst: Miss? = none
+  for at, (number, reading) in members {
+    invariant store.continues(old store)
+    invariant if store.is_trusted_since(was) { plan.has_reached(store, at, worst) }
+
+    spec before = store
+    spec worst_before = worst
+    if number != withdrawn { worst = readmit(edit store, number, reading, worst) }
+    proof if store.is_trusted_since(was) {
+      replay_steps(plan, before, store, at, worst_before, worst)
+    }
+  }
+
+  proof if store.is_trusted_since(was) { replay_ends(plan, store, worst) }
+  worst
+}
+
+// Returns the worst so far, which is this reading if it's further out than `worst` and than the
+// tolerance.
+fn readmit(edit store: Store, number: ReadingNumber, reading: Difference, worst: Miss?) -> Miss? {
+  // No reading was out by more than the tolerance, and no difference shifts by more than that. So a
+  // reading that's now out by over twice as much is damage.
+  limit = 2 * i128(store.tolerance)
+  known = forest.admit(edit store, number, reading, limit) catch forest.Contradiction(_) {
+    fail Damaged { what: "reading {number} contradicts the ones before it" }
+  }
+
+  is_worse = reading.gap(known) > (worst?.gap() else store.tolerance)
+  if is_worse { Miss { number, reading, known } } else { worst }
+}
+
+// `group` is as it was before the withdrawal.
+fn outcome(
+  edit store: Store,
+  group: Group,
+  withdrawn: ReadingNumber,
+  reading: Difference,
+) -> Rebuilt {
+  remaining = forest.climb(edit store, reading.marker).group
+  Rebuilt {
+    marker_count: group.marker_count,
+    is_split: remaining.marker_count < group.marker_count,
+    shift: shift_without(edit store, withdrawn, reading),
+  }
+}
+
+// The withdrawn reading and its successor were on one loop, so the first is now out by as much as
+// the second was.
+fn shift_without(edit store: Store, withdrawn: ReadingNumber, reading: Difference) -> Shift? {
+  spec shape = old store.shape
+  claim store.is_unchanged_since(old store)
+  claim if fails and shape.is_balanced() and store.is_faithful {
+    tables_failed() or (shape.relates(reading.marker, reading.base) and not shape.gives(reading))
+  }
+
+  known = try forest.look_up(edit store, reading.marker, reading.base)
+  if known == reading { return none }
+
+  // If older readings connect its markers, no chain used it.
+  successor = evidence.bridge(edit store, reading.marker, reading.base).number
+  if successor < withdrawn { return none }
+  Shift { successor, mm: reading.gap(known) }
 }

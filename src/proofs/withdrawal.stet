@@ -61,10 +61,61 @@ spec fn Plan.bound(self, worst: Miss?) -> Int {
   }
 }
 
+// The group has been taken apart, and the withdrawn reading is gone.
+spec fn Plan.is_ready(self, now: Store) -> Bool {
+  @is_valid()
+    and now.shape.has_cleared(@was.shape, @group)
+    and identical(now.standing, @was.standing.without(@withdrawn))
+}
+
+// The members before `at` have been replayed.
+spec fn Plan.has_reached(self, now: Store, at: Int, worst: Miss?) -> Bool {
+  @is_replayed(now, at)
+    and @has_found(now, at, worst)
+    and if @was.tolerance == 0 { worst is none and @has_no_miss(now) }
+}
+
+spec fn Plan.is_done(self, now: Store, worst: Miss?) -> Bool {
+  soundness.is_sound(now.shape, now.standing)
+    and misses.is_worst(now.shape, now.standing, @was.tolerance, worst)
+    and has_lost_just(now, @was, @withdrawn)
+    and keeps_other_groups(now, @was, @group)
+    and if @was.tolerance == 0 { worst is none and @has_no_miss(now) }
+}
+
+// No reading is out, be it replayed, withdrawn or still to come.
+spec fn Plan.has_no_miss(self, now: Store) -> Bool {
+  every _, reading in @was.standing {
+    if now.shape.relates(reading.difference.marker, reading.difference.base) {
+      now.shape.gives(reading.difference)
+    }
+  }
+}
+
+// The member at `at` has been admitted again, and is now the worst if it's beyond the bound.
+spec fn Plan.has_readmitted(
+  self,
+  before: Store,
+  now: Store,
+  at: Size,
+  worst_before: Miss?,
+  worst: Miss?,
+) -> Bool {
+  @members.get(at) is some((number, reading))
+    and forest.has_admitted(now, before, number, reading)
+    and if now.shape.gap(reading) > @bound(worst_before) {
+      worst is some(miss)
+        and miss.number == number
+        and miss.reading == reading
+        and forest.is_answer_in(now.shape, reading.marker, reading.base, miss.known)
+    } else {
+      worst == worst_before
+    }
+}
+
 proof fn replay_starts(plan: Plan, now: Store) {
-  require plan.is_valid() and now.shape.has_cleared(plan.was.shape, plan.group)
-  require identical(now.standing, plan.was.standing.without(plan.withdrawn))
-  claim plan.is_replayed(now, 0) and plan.has_found(now, 0, none)
+  require plan.is_ready(now)
+  claim plan.has_reached(now, 0, none)
 
   was = plan.was
   shapes.clearing_leaves_other_groups(was.shape, now.shape, plan.group)
@@ -89,6 +140,33 @@ proof fn replay_starts(plan: Plan, now: Store) {
   }
 
   unfold plan.has_found(now, 0, none)
+  if was.tolerance == 0 { replay_agrees(plan, now, 0) }
+}
+
+proof fn replay_steps(
+  plan: Plan,
+  before: Store,
+  now: Store,
+  at: Size,
+  worst_before: Miss?,
+  worst: Miss?,
+) {
+  require plan.is_valid() and plan.has_reached(before, at, worst_before) and at < plan.members.size
+  require if plan.members[at].0 == plan.withdrawn {
+    identical(now, before) and worst == worst_before
+  } else {
+    plan.has_readmitted(before, now, at, worst_before, worst)
+  }
+
+  claim plan.has_reached(now, at + 1, worst)
+
+  if plan.members[at].0 == plan.withdrawn {
+    replay_skips(plan, now, at, worst)
+  } else {
+    replay_advances(plan, before, now, at)
+    replay_finds(plan, before, now, at, worst_before, worst)
+    if plan.was.tolerance == 0 { replay_agrees(plan, now, at + 1) }
+  }
 }
 
 // Only the member at `at` is settled by moving past it.
@@ -154,8 +232,7 @@ proof fn replay_finds(
   plan: Plan,
   before: Store,
   now: Store,
-  at: Int,
-  known: Difference,
+  at: Size,
   worst_before: Miss?,
   worst: Miss?,
 ) {
@@ -163,14 +240,7 @@ proof fn replay_finds(
     and plan.is_replayed(before, at)
     and plan.has_found(before, at, worst_before)
   require 0 <= at < plan.members.size and plan.members[at].0 != plan.withdrawn
-  require forest.has_admitted(now, before, plan.members[at].0, plan.members[at].1)
-  require forest.is_answer_in(now.shape, plan.members[at].1.marker, plan.members[at].1.base, known)
-  require if now.shape.gap(plan.members[at].1) > plan.bound(worst_before) {
-    worst == Miss { number: plan.members[at].0, reading: plan.members[at].1, known }
-  } else {
-    worst == worst_before
-  }
-
+  require plan.has_readmitted(before, now, at, worst_before, worst)
   claim plan.has_found(now, at + 1, worst)
 
   (number, reading) = plan.members[at]
@@ -192,11 +262,7 @@ proof fn replay_finds(
 // With no tolerance, the heights that fitted all of the readings fit those that have been replayed.
 proof fn replay_agrees(plan: Plan, now: Store, at: Int) {
   require plan.is_valid() and plan.is_replayed(now, at) and plan.was.tolerance == 0
-  claim every _, reading in plan.was.standing {
-    if now.shape.relates(reading.difference.marker, reading.difference.base) {
-      now.shape.gives(reading.difference)
-    }
-  }
+  claim plan.has_no_miss(now)
 
   settled = plan.settled(now.standing, at)
   heights = plan.was.shape.heights(raised: none)
@@ -208,11 +274,8 @@ proof fn replay_agrees(plan: Plan, now: Store, at: Int) {
 }
 
 proof fn replay_ends(plan: Plan, now: Store, worst: Miss?) {
-  require plan.is_replayed(now, plan.members.size) and plan.has_found(now, plan.members.size, worst)
-  claim soundness.is_sound(now.shape, now.standing)
-    and misses.is_worst(now.shape, now.standing, plan.was.tolerance, worst)
-    and has_lost_just(now, plan.was, plan.withdrawn)
-    and keeps_other_groups(now, plan.was, plan.group)
+  require plan.has_reached(now, plan.members.size, worst)
+  claim plan.is_done(now, worst)
 
   soundness.equal_readings_are_as_sound(
     now.shape,
