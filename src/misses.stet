@@ -12,7 +12,8 @@ import ./store { Standing, Store }
 // `known` is the difference that the forest gives for the reading's two markers.
 pub data Miss { number: ReadingNumber, reading: Difference, known: Difference }
 
-// A change would leave readings beyond the tolerance, and `list` would begin with this one.
+// A change would leave readings beyond the tolerance. `worst` is the one that would be furthest
+// out, and the oldest among equals.
 pub data Overrun { worst: Miss }
 
 pub fn Miss.gap(self) -> i128 { @reading.gap(@known) }
@@ -53,7 +54,8 @@ pub fn list(edit store: Store) -> List<Miss> {
   spec was = old store
   claim store.is_unchanged_since(was)
   claim if succeeds and store.is_trusted_since(was) {
-    are_misses(result, was, 1 << 57) and is_worst(was.shape, was.standing, 0, result.first())
+    are_misses(result, was, readings.max_number + 1)
+      and is_worst(was.shape, was.standing, 0, result.first())
   }
 
   proof if was.is_sound() {

@@ -3,9 +3,12 @@ import ./differences { Difference, MarkerId }
 import ./storage/pages { Damaged, load_size }
 import ./storage/tables { Tables }
 
+// A table counts its records in a Size, so no reading has a higher number.
+pub const max_number = Size.largest()
+
 // Readings are numbered from 1, in the order that they were accepted. This isn't made from Size,
 // whose own range would be checked first, and would tell the user that 0 is allowed.
-pub type ReadingNumber = Int where it >= 1, "must be 1 or more", it <= 1 << 56, "is too large"
+pub type ReadingNumber = Int where it >= 1, "must be 1 or more", it <= max_number, "is too large"
 
 // `earlier` names the reading that was newest in each marker's group before this one came. So a
 // group's readings form a tree below its newest, and a join puts two trees together without

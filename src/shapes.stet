@@ -5,6 +5,9 @@ import ./differences { Difference, Heights, MarkerId, distance }
 import ./nodes { Group, Node }
 import ./readings { ReadingNumber }
 
+// A MarkerId is a Size, so heights for the ids from 0 to this one cover every marker.
+const max_id = Size.largest()
+
 // A marker's weight is how many markers it counted when it was last a root.
 pub spec data Shape { nodes: SpecMap<MarkerId, Node>, weights: SpecMap<MarkerId, Size> }
 
@@ -16,6 +19,10 @@ pub spec fn Shape.empty() -> Shape {
 pub spec fn Shape.node(self, marker: MarkerId) -> Node { @nodes.get(marker) else :root(Group {}) }
 
 pub spec fn Shape.weight(self, marker: MarkerId) -> Size { @weights.get(marker) else 1 }
+
+// A weight is a Size, and grows on the way to a root. So this shrinks, which shows that the way
+// ends.
+spec fn Shape.room_above(self, marker: MarkerId) -> Int { Size.largest() - @weight(marker) }
 
 pub spec fn Shape.with_node(self, marker: MarkerId, node: Node) -> Shape {
   Shape {
@@ -39,7 +46,7 @@ pub spec fn Shape.is_balanced(self) -> Bool {
 
 // The test of the weights only ends the recursion. It always passes in a balanced forest.
 pub spec fn Shape.root(self, marker: MarkerId) -> MarkerId {
-  decreases (1 << 56) - @weight(marker)
+  decreases @room_above(marker)
 
   if @node(marker) is :child(child) and @weight(marker) < @weight(child.parent) {
     @root(child.parent)
@@ -50,7 +57,7 @@ pub spec fn Shape.root(self, marker: MarkerId) -> MarkerId {
 
 // How far the marker lies above its root.
 pub spec fn Shape.height(self, marker: MarkerId) -> Int {
-  decreases (1 << 56) - @weight(marker)
+  decreases @room_above(marker)
 
   if @node(marker) is :child(child) and @weight(marker) < @weight(child.parent) {
     child.offset + @height(child.parent)
@@ -95,8 +102,8 @@ pub spec fn Shape.heights(self, raised: MarkerId?) -> Heights {
   claim every marker: MarkerId { result.at(marker) == @height_raising(raised, marker) }
 
   Heights {
-    by_marker: range_list(0, (1 << 56) + 1)
-      .map(id => if 0 <= id <= 1 << 56 { @height_raising(raised, MarkerId(id)) } else { 0 }),
+    by_marker: range_list(0, max_id + 1)
+      .map(id => if 0 <= id <= max_id { @height_raising(raised, MarkerId(id)) } else { 0 }),
   }
 }
 
@@ -107,8 +114,8 @@ pub spec fn Shape.heights_within(self, group: MarkerId, others: Heights) -> Heig
   claim every marker: MarkerId { result.at(marker) == @height_within(group, others, marker) }
 
   Heights {
-    by_marker: range_list(0, (1 << 56) + 1)
-      .map(id => if 0 <= id <= 1 << 56 { @height_within(group, others, MarkerId(id)) } else { 0 }),
+    by_marker: range_list(0, max_id + 1)
+      .map(id => if 0 <= id <= max_id { @height_within(group, others, MarkerId(id)) } else { 0 }),
   }
 }
 
@@ -119,8 +126,8 @@ pub spec fn Shape.heights_outside(self, group: MarkerId, inside: Heights) -> Hei
   claim every marker: MarkerId { result.at(marker) == @height_outside(group, inside, marker) }
 
   Heights {
-    by_marker: range_list(0, (1 << 56) + 1)
-      .map(id => if 0 <= id <= 1 << 56 { @height_outside(group, inside, MarkerId(id)) } else { 0 }),
+    by_marker: range_list(0, max_id + 1)
+      .map(id => if 0 <= id <= max_id { @height_outside(group, inside, MarkerId(id)) } else { 0 }),
   }
 }
 

@@ -2,7 +2,7 @@ part of shapes
 
 pub proof fn root_is_a_root(shape: Shape, marker: MarkerId) {
   require shape.is_balanced()
-  decreases (1 << 56) - shape.weight(marker)
+  decreases shape.room_above(marker)
   claim shape.node(shape.root(marker)) is :root(_)
   claim shape.root(shape.root(marker)) == shape.root(marker)
     and shape.height(shape.root(marker)) == 0
@@ -115,7 +115,7 @@ pub proof fn linking_extends(was: Shape, now: Shape, number: ReadingNumber, link
 proof fn linking_moves_one_group(was: Shape, now: Shape, link: Difference, marker: MarkerId) {
   require was.is_balanced() and now.is_balanced() and now.has_linked(was, link)
   require was.node(link.marker) is :root(_) and was.node(link.base) is :root(_)
-  decreases (1 << 56) - was.weight(marker)
+  decreases was.room_above(marker)
   claim if was.root(marker) == link.marker {
     now.root(marker) == link.base and now.height(marker) == was.height(marker) + link.mm
   } else {
@@ -136,7 +136,7 @@ proof fn stays_put(was: Shape, now: Shape, marker: MarkerId) {
     }
   }
 
-  decreases (1 << 56) - now.weight(marker)
+  decreases now.room_above(marker)
   claim now.root(marker) == was.root(marker) and now.height(marker) == was.height(marker)
 
   if now.node(marker) is :child(child) { stays_put(was, now, child.parent) }
@@ -158,7 +158,7 @@ pub proof fn clearing_leaves_other_groups(was: Shape, now: Shape, group: MarkerI
 
 proof fn is_left_alone(was: Shape, now: Shape, group: MarkerId, marker: MarkerId) {
   require was.is_balanced() and now.is_clearing(was, group) and not was.relates(marker, group)
-  decreases (1 << 56) - was.weight(marker)
+  decreases was.room_above(marker)
   claim now.root(marker) == was.root(marker) and now.height(marker) == was.height(marker)
 
   if was.node(marker) is :child(child) { is_left_alone(was, now, group, child.parent) }

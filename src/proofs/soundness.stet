@@ -397,7 +397,7 @@ pub proof fn lists_reach(
     }
   }
 
-  decreases (1 << 56) - number
+  decreases readings.max_number - number
   claim found.has(number)
 
   prove every later, reading in standing {

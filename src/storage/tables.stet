@@ -1,8 +1,14 @@
 // Numbered records of a fixed size, in tables that share one page file.
 //
-// Page 0 says how many records each table has, and which page is its top. That's the table's only
-// page of records, or else a directory of page numbers, with as many levels below it as it needs.
-// Page 0 also has the store's tolerance.
+// Each table has a top page. That's its only page of records, or else a directory of page numbers,
+// with as many levels below it as it needs.
+//
+// Page 0 holds, in this order:
+// - the title
+// - how many pages the file has
+// - each table's extent, which is how many records it has and which page is its top
+// - the store's tolerance
+// - zeros, and then the stamp, which the pager writes (ownership.stet)
 import io
 import ./ownership { Origin }
 import ./pager { Access, Pager }
@@ -23,8 +29,14 @@ const tolerant_title = "heights pages 2"
 
 const page_count_at = 16
 const extents_at = 24
-const tolerance_at = 88
 const extent_size = 16
+
+// Existing stores have their tolerance right after this many extents, so it can't move. Another
+// table's extent would have to go after it.
+const extent_slots = 4
+const tolerance_at = extents_at + extent_slots * extent_size
+claim Table.all.size <= extent_slots
+
 const directory_size = content_size / 8
 
 // How many millimeters a reading may be out.

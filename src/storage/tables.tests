@@ -80,6 +80,14 @@ test "a store keeps the title that earlier builds know until it has had a tolera
   }
 }
 
+test "the tolerance is where existing stores have it" {
+  create("dig")
+  var tables = Tables.open("dig", :writing)
+  tables.set_tolerance(5)
+  tables.commit()
+  expect Fs.files["dig/pages"].load_le64(88) == 5
+}
+
 test "a tolerance that no command could have set is reported as damage" {
   create("dig")
   var tables = Tables.open("dig", :writing)
