@@ -172,6 +172,7 @@ them (src/store.stet), so it says nothing about a damaged store.
   it's unrelated to BASE.
 - Every standing reading is within the tolerance of the difference that a query gives for its markers.
   With a tolerance of 0, the standing readings never contradict each other.
+- With a tolerance of 0, the differences don't depend on the order of the readings.
 - Shortening a chain changes no difference, even if it fails partway. That it survives being killed
   depends on the journal, and is only tested.
 - An accepted reading is kept as it was given, and changes no difference that was known. The figure
@@ -190,6 +191,7 @@ them (src/store.stet), so it says nothing about a damaged store.
 **Proved of any store:**
 - Accepting a reading writes one reading at most, and rewrites at most two markers' places in the forest.
 - A difference that the forest gives, and each link that a query writes, follow from the stored links.
+- Whichever of a chain's links have been shortened, they allow just the heights that the chain did.
 - Raising the tolerance reads no marker and no reading.
 - A table of levels has each marker that the store counts exactly once. It goes from the highest down,
   with ties in order of name and the unrelated markers last. Asking for it makes, writes and removes

@@ -1,5 +1,7 @@
 // Chains of differences, in which each link starts where the one before it ends. The way from a
 // marker to its root is one, and so are the readings that support an answer.
+part results/chains
+
 import ./differences { Difference, Heights, all_hold }
 
 pub spec fn is_chain(links: [Difference]) -> Bool {
@@ -61,41 +63,4 @@ pub fn shortened(links: [Difference]) -> List<Difference> {
   }
 
   shortcuts
-}
-
-// However many of a chain's links have been replaced, and whichever they are, the stored links
-// allow exactly the heights that the chain did.
-pub proof fn shortening_changes_no_difference(
-  links: [Difference],
-  shortcuts: [Difference],
-  stored: [Difference],
-  heights: Heights,
-) {
-  require is_chain(links) and are_shortcuts(shortcuts, links) and stored.size == links.size
-  require every i in 0..links.size { stored[i] == links[i] or stored[i] == shortcuts[i] }
-  claim all_hold(stored, heights) == all_hold(links, heights)
-
-  tails_agree(links, shortcuts, stored, heights, 0)
-}
-
-spec fn tail_holds(links: [Difference], heights: Heights, from: Int) -> Bool {
-  every i in 0..links.size { i < from or links[i].holds(heights) }
-}
-
-// The induction runs from the end of the chain toward its start.
-proof fn tails_agree(
-  links: [Difference],
-  shortcuts: [Difference],
-  stored: [Difference],
-  heights: Heights,
-  from: Int,
-) {
-  require is_chain(links) and are_shortcuts(shortcuts, links) and stored.size == links.size
-  require every i in 0..links.size { stored[i] == links[i] or stored[i] == shortcuts[i] }
-  require 0 <= from <= links.size
-  decreases links.size - from
-  claim tail_holds(stored, heights, from) == tail_holds(links, heights, from)
-  claim if from < links.size and tail_holds(links, heights, from) { shortcuts[from].holds(heights) }
-
-  if from < links.size { tails_agree(links, shortcuts, stored, heights, from + 1) }
 }
