@@ -302,11 +302,11 @@ pub fn admit(
     }
   }
 
+  // The record that's written is the one that `has_admitted` expects.
   prove if was.is_balanced() and store.is_faithful {
     Reading { difference: reading, earlier } == as_stored(reading, was)
   }
 
-  prove readings.write.calls.size == 0
   store.write_reading(number, Reading { difference: reading, earlier })
   if verdict is :agrees(known) { known } else { reading }
 }

@@ -54,6 +54,8 @@ pub fn list(edit store: Store, base: MarkerId, base_mm: Int) -> List<Level> {
   for index in 0..nodes.count(store.tables) {
     invariant store.is_unchanged_since(was) and has_each_once(found, index)
     invariant every level in found { level.marker.value < index }
+
+    // Each level so far is what the readings imply.
     invariant if store.is_trusted_since(was) { are_true(found, was.standing, base, base_mm) }
 
     marker = MarkerId(index)
