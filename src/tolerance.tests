@@ -1,4 +1,5 @@
-// Setting the tolerance, and the readings that are out. withdrawal.tests has its effect there.
+// Setting the tolerance, and the readings that are out. For a withdrawal that it refuses, see
+// withdrawal.tests.
 import server/scenarios { CommandResult, read_file_bytes, run_command }
 import ./main { complained, printed, with_loops, with_trenches }
 import ./storage/pages { Damaged, page_size }

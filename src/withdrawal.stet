@@ -92,7 +92,7 @@ fn list_members(edit store: Store, group: Group, withdrawn: ReadingNumber) -> Li
   members
 }
 
-// Leaves each marker of a group alone.
+// Puts each of the members' markers in a group of its own.
 fn take_apart(edit store: Store, members: [Member]) {
   spec was = old store
   claim store.has_same_readings_as(was)

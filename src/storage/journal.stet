@@ -30,8 +30,8 @@ pub type Stamps =
 // keeps the first and the newest, which are the ones that the page file is likely to have.
 data StoredStamps { on_title_page: List<u64>, extra: List<u64> = [] }
 
-// The first stamp in the file is always the page file's when the journal began. One that began
-// empty had none, so this fills its place.
+// A saved journal's first stamp is the one that the page file had when the journal began. An empty
+// page file had none, so this fills its place.
 const stand_in: u64 = 0
 
 // Returns how many pages the page file has once the journal is written in place.
